@@ -1,0 +1,107 @@
+// Totals and exclusive ors of a stream of numbers.
+//
+// Neither decodes the numbers. They combine the stream's bytes in eight columns, by each byte's
+// position modulo 8, and only then give each column its place value. So one vector loop serves
+// every size and byte order, and a number may be split between two pieces of the stream.
+import ./covered { Covered }
+
+const column_count = 8
+const row_size = 32
+
+// This many bytes always add up to less than 2^16.
+const rows_per_batch = 256
+
+pub type Endian = little | big
+pub type ItemSize = Int where 1 <= it <= 8 and it.is_power_of_two()
+
+// How the numbers in a stream are stored.
+pub data Items { size: ItemSize = 1, endian: Endian = :little }
+
+// How many bits to the left a byte in this column belongs in its number.
+fn Items.shift(self, column: Size) -> Int {
+  match @endian {
+    :little => 8 * (column % @size)
+    :big => 8 * (@size - 1 - column % @size)
+  }
+}
+
+// Adds up unsigned numbers. If the last is incomplete, it's padded with zeros.
+pub fn unsigned_total(covered: Covered, items: Items) -> i128 {
+  var total = i128(0)
+  for column, sum in column_sums(covered, mask: 0xff) {
+    total += i128(sum) * (1 << items.shift(column))
+  }
+
+  total
+}
+
+// Adds up two's complement numbers.
+pub fn signed_total(covered: Covered, items: Items) -> i128 {
+  // The unsigned total adds each sign bit, which should have been subtracted.
+  var total = unsigned_total(covered, items)
+  for column, sign_bits in column_sums(covered, mask: 0x80) {
+    shift = items.shift(column)
+    if shift == 8 * (items.size - 1) { total -= 2 * i128(sign_bits) * (1 << shift) }
+  }
+
+  total
+}
+
+pub fn exclusive_or(covered: Covered, items: Items) -> u64 {
+  var combined = u64(0), position: Size = 0
+  covered.each_piece(piece => {
+    for lane, byte in xor_of_rows(piece) { combined ^= u64(byte) << items.shift(position + lane) }
+    position += piece.size
+  })
+
+  combined
+}
+
+// The Internet checksum of RFC 1071, as a big-endian number.
+pub fn internet_checksum(covered: Covered) -> u16 {
+  var total = unsigned_total(covered, Items { size: 2, endian: :big })
+  while total > 0xffff { total = total % 0x1_0000 + total / 0x1_0000 }
+  ~u16(total)
+}
+
+// Adds up each column, counting only the bits of a byte that are in `mask`.
+fn column_sums(covered: Covered, mask: u8) -> [Int; column_count] {
+  var sums = [0; column_count], position: Size = 0
+  covered.each_piece(piece => {
+    for start in 0..piece.size by rows_per_batch * row_size {
+      batch = piece[start..].first_items(rows_per_batch * row_size)
+      for lane, sum in sum_of_rows(batch, mask) { sums[(position + lane) % column_count] += sum }
+    }
+
+    position += piece.size
+  })
+
+  sums
+}
+
+simd fn sum_of_rows(batch: [u8], mask: u8) -> [u16; row_size] {
+  require batch.size <= rows_per_batch * row_size
+
+  // The limit on the batch keeps these sums from wrapping, and a guard would slow the loop.
+  var lanes = [u16(0); row_size], at: Size = 0
+  while at + row_size <= batch.size {
+    for lane in 0..row_size { lanes[lane] = lanes[lane] +% u16(batch[at + lane] & mask) }
+    at += row_size
+  }
+
+  var sums = lanes
+  for lane, byte in batch[at..] { sums[lane] += u16(byte & mask) }
+  sums
+}
+
+simd fn xor_of_rows(piece: [u8]) -> [u8; row_size] {
+  var lanes = [u8(0); row_size], at: Size = 0
+  while at + row_size <= piece.size {
+    for lane in 0..row_size { lanes[lane] ^= piece[at + lane] }
+    at += row_size
+  }
+
+  var combined = lanes
+  for lane, byte in piece[at..] { combined[lane] ^= byte }
+  combined
+}
