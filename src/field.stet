@@ -1,0 +1,102 @@
+// A derived field: where it is, which bytes it covers, and what it should hold.
+import sha256
+import ./covered { Covered }
+import ./crcs
+import ./span { Span }
+import ./sums { Endian, Items }
+
+// What's done to a sum or an exclusive or before it's stored.
+pub type Finish = plain | invert | negate
+
+pub data Checksum { items: Items, init: u64 = 0, finish: Finish = :plain }
+
+// How a field is calculated. A total is exact, while a sum keeps only the bits that fit its field.
+pub type Method =
+  | mirror(is_inverted: Bool)
+  | total(items: Items, is_signed: Bool)
+  | sum(Checksum)
+  | xor(Checksum)
+  | crc(crcs.Calculator, Endian)
+  | internet
+  | sha256
+
+pub data Field {
+  name: Text,
+  place: Span,
+  method: Method,
+  inputs: List<Span>,
+  is_self_zero: Bool = false,  // Whether its own bytes count as zero where its inputs include them.
+  formula: Text = "",          // The method and the inputs in the layout's own words, for reports.
+}
+
+// A total that its field is too small to hold.
+pub data Overflow { name: Text, size: Size, total: i128 }
+
+pub fn Field.is_mirror(self) -> Bool { @method is :mirror(_) }
+
+// The bytes that a mirror is a copy of.
+pub fn Field.source(self) -> Span { @inputs[0] }
+
+// Returns the bytes that the field should hold, given the rest of the block.
+pub fn Field.calculate(self, block: [u8]) -> List<u8> fails Overflow {
+  covered = Covered { block, ranges: @inputs, zeroed: if @is_self_zero { @place } else { none } }
+  match @method {
+    :mirror(false) => copy @source().within(block)
+    :mirror(true) => @source().within(block).map(byte => ~byte)
+    :total(items, is_signed) => @encode(@exact_total(covered, items, is_signed), items.endian)
+    :sum(checksum) => {
+      sum = u64.wrap(sums.unsigned_total(covered, checksum.items)) +% checksum.init
+      @encode(checksum.finish.apply(sum), checksum.items.endian)
+    }
+    :xor(checksum) => {
+      combined = sums.exclusive_or(covered, checksum.items) ^ checksum.init
+      @encode(checksum.finish.apply(combined), checksum.items.endian)
+    }
+    :crc(calculator, endian) => @encode(calculator.checksum(covered), endian)
+    :internet => @encode(sums.internet_checksum(covered), :big)
+    :sha256 => {
+      var hash = sha256.Sha256.new()
+      covered.each_piece(piece => hash.add(piece))
+      copy hash.digest()[..]
+    }
+  }
+}
+
+// Whether the field's relationship to the rest of the block holds.
+pub fn Field.holds(self, block: [u8]) -> Bool {
+  expected = @calculate(block) catch _ { return false }  // No bytes can equal that total.
+  @place.within(block) == expected[..]
+}
+
+// Returns the total in two's complement.
+fn Field.exact_total(self, covered: Covered, items: Items, is_signed: Bool) -> u64 fails Overflow {
+  total = if is_signed {
+    sums.signed_total(covered, items)
+  } else {
+    sums.unsigned_total(covered, items)
+  }
+
+  value_count = i128(1) << (8 * @place.size())
+  least = if is_signed { -value_count / 2 } else { 0 }
+  if total < least or total >= least + value_count {
+    fail Overflow { name: @name, size: @place.size(), total }
+  }
+
+  u64.wrap(total)
+}
+
+// Returns as many of the number's low bytes as the field has room for.
+fn Field.encode(self, number: u64, endian: Endian) -> List<u8> {
+  match endian {
+    :little => copy number.le_bytes()[..@place.size()]
+    :big => copy number.be_bytes()[8 - @place.size()..]
+  }
+}
+
+fn Finish.apply(self, number: u64) -> u64 {
+  match self {
+    :plain => number
+    :invert => ~number
+    :negate => 0 -% number
+  }
+}
