@@ -37,6 +37,13 @@ pub fn Field.is_mirror(self) -> Bool { @method is :mirror(_) }
 // The bytes that a mirror is a copy of.
 pub fn Field.source(self) -> Span { @inputs[0] }
 
+// Where the last byte that the field reads or writes ends.
+pub fn Field.end(self) -> Size {
+  var end = @place.end
+  for input in @inputs { end = max(end, input.end) }
+  end
+}
+
 // Returns the bytes that the field should hold, given the rest of the block.
 pub fn Field.calculate(self, block: [u8]) -> List<u8> fails Overflow {
   covered = Covered { block, ranges: @inputs, zeroed: if @is_self_zero { @place } else { none } }
