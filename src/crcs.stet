@@ -24,6 +24,8 @@ table Preset   | word: Str           | width: Width | poly: u32   | init: u32   
   crc32_mpeg2  | "crc32-mpeg2"       | 4            | 0x04c1_1db7 | 0xffff_ffff | false              | 0
 }
 
+pub fn preset_words() -> List<Str> { Preset.all.map(each => each.word) }
+
 // Returns the model of a well-known CRC, such as "crc16-modbus".
 pub fn preset(word: Str) -> Model? {
   found = try Preset.all.first_where(candidate => candidate.word == word)
