@@ -1,0 +1,101 @@
+// Reads a layout's text. A line is one of these, and lines may come in any order:
+//
+//     size NUMBER
+//     endian big|little
+//     NAME at RANGE
+//     NAME at RANGE = METHOD of INPUT, ... [with OPTION ...]
+//
+// An input is a range or a name, and # begins a comment.
+import ./field { Field }
+import ./layout { Layout }
+import ./methods
+import ./span { Span }
+import ./sums { Endian }
+import ./words { Mistake, mistake }
+
+const separators = ascii_set(" \t,")
+
+pub data InvalidLine { line_number: Int, message: Text }
+
+// An empty layout would call every block sealed, so it's taken for a mistake.
+pub data NoFields {}
+
+// What the first pass over the lines finds, which a formula on any line may need.
+type Declarations { places: Map<Text, Span> = Map(), size: Size? = none, endian: Endian? = none }
+
+pub fn parse_layout(text: Str) -> Layout {
+  var declared = Declarations {}
+  each_line(text, line => declared.add(line))
+
+  var reader = methods.Reader(declared.endian else :little), fields = List<Field>()
+  each_line(text, line => {
+    if line is [name, "at", _, "=", ..] {
+      fields.push(declared.read_field(name, line[4..], edit reader))
+    }
+  })
+
+  if fields.is_empty() { fail NoFields {} }
+  Layout(fields, declared.size)
+}
+
+// Passes on each line's words, and adds the line's number to any mistake in them.
+fn each_line(text: Str, handle: fn([Str]) fails Mistake) fails InvalidLine {
+  for index, line in text.lines() {
+    handle(line.cut('#').0.split_in(separators).filter(word => not word.is_empty())) catch e {
+      fail InvalidLine { line_number: index + 1, message: e.message }
+    }
+  }
+}
+
+fn Declarations.add(edit self, line: [Str]) fails Mistake {
+  match line {
+    [] => {}
+    ["size", word] => {
+      if @size is not none { fail mistake("the size is given twice") }
+      @size = words.offset(word)
+    }
+    ["endian", word] => {
+      if @endian is not none { fail mistake("the byte order is given twice") }
+      @endian = words.endian(word)
+    }
+    [name, "at", range] | [name, "at", range, "=", ..] => {
+      if not words.is_name(name) or name == "with" { fail mistake("'{name}' can't be a name") }
+      if @places.has(name) { fail mistake("the name '{name}' is given twice") }
+      @places[name] = words.range(range)
+    }
+    else => fail mistake("expected NAME at RANGE, or NAME at RANGE = METHOD of RANGE")
+  }
+}
+
+// Reads the words after a field's equals sign.
+fn Declarations.read_field(self, name: Str, formula: [Str], edit reader: methods.Reader) -> Field
+    fails Mistake {
+  options_start = formula.find("with") else formula.size
+  [method_word, "of", _, ..] =
+    formula[..options_start] else fail mistake("expected METHOD of RANGE after the =")
+
+  input_words = formula[2..options_start]
+  var inputs = List<Span>()
+  for word in input_words { inputs.push(@resolve(word)) }
+
+  place = @resolve(name)
+  var options = methods.Options(formula[min(options_start + 1, formula.size)..])
+  method = reader.method(method_word, place.size(), edit options)
+  is_self_zero = method is not :mirror(_) and options.is_self_zero()
+  options.check_all_read(method_word)
+  methods.check_inputs(method, place.size(), inputs)
+
+  Field {
+    name,
+    place,
+    method,
+    inputs,
+    is_self_zero,
+    formula: "{method_word} of {input_words.join(", ")}",
+  }
+}
+
+fn Declarations.resolve(self, word: Str) -> Span fails Mistake {
+  if not words.is_name(word) { return words.range(word) }
+  @places.get(word) else fail mistake("nothing is named '{word}'")
+}

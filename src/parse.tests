@@ -1,0 +1,39 @@
+const drive: Str = embed "../examples/drive.layout"
+
+test "the example's fields are read, and put in order" {
+  layout = parse_layout(drive)
+  expect layout.block_size == 64
+  expect layout.order.map(index => copy layout.fields[index].name)
+    == ["not_version", "header_sum", "hours_total", "bank_crc", "backup", "seal"]
+}
+
+test "a name or a byte order may be declared after it's used" {
+  layout = parse_layout("c at 8+2 = sum of late,0x4+2 with self=zero\r\nlate at 0..2\nendian big")
+  field = layout.fields[0]
+  expect field.inputs == [Span { start: 0, end: 2 }, Span { start: 4, end: 6 }]
+  expect field.is_self_zero and field.formula == "sum of late, 0x4+2"
+  expect field.calculate([1, 2, 0, 0, 3, 4, 0, 0, 0, 0]) == [0, 10]
+}
+
+expect parse_layout("# nothing\na at 0+1\n") fails NoFields {}
+
+fn complaint(text: Str) -> Text {
+  _ = parse_layout(text) catch InvalidLine(e) { return "{e.line_number}: {e.message}" }
+  ""
+}
+
+test complaint {
+  "\n# two\nsize"                         => "3: expected NAME at RANGE, or NAME at RANGE = METHOD of RANGE"
+  "size 1\nsize 1"                        => "2: the size is given twice"
+  "endian big\nendian big"                => "2: the byte order is given twice"
+  "a at 0+1\na at 1+1"                    => "2: the name 'a' is given twice"
+  "1a at 0+1"                             => "1: '1a' can't be a name"
+  "with at 0+1"                           => "1: 'with' can't be a name"
+  "a at 7"                                => "1: '7' isn't a range: write START..END or START+SIZE"
+  "a at 0+1 ="                            => "1: expected METHOD of RANGE after the ="
+  "a at 0+1 = sum of with invert"         => "1: expected METHOD of RANGE after the ="
+  "a at 0+1 = sum of b"                   => "1: nothing is named 'b'"
+  "a at 0+1 = sum of 1+1 with self=one"   => "1: the only value for self is zero, not 'one'"
+  "a at 0+1 = mirror of a with self=zero" => "1: mirror has no option 'self'"
+  "a at 0+1 = mirror of 1+2"              => "1: a mirror of 0x01..0x03 needs a field of 2 bytes, but this one has 1"
+}
