@@ -38,6 +38,11 @@ pub fn Layout.misfit(self, size: Size) -> Misfit? {
   if furthest.end() > size { :too_short(furthest.end(), furthest.name) } else { none }
 }
 
+// Returns the indexes of the fields that don't hold in this block, in the order of calculation.
+pub fn Layout.broken_fields(self, block: [u8]) -> List<u32> {
+  @order.filter(index => not @fields[index].holds(block))
+}
+
 // Returns the index of the field that has this byte, or else of the next one, if there is one.
 pub fn first_field_from(fields: [Field], offset: Size) -> Size {
   fields.partition_point(field => field.place.end <= offset)
