@@ -12,6 +12,9 @@ pub fn Span.overlaps(self, other: Span) -> Bool { @start < other.end and other.s
 // Returns the bytes of `block` that are in this span.
 pub fn Span.within(self, block: [u8]) -> [u8] { block[@start..@end] }
 
+// Whether two blocks have different bytes in this span.
+pub fn Span.differs(self, first: [u8], second: [u8]) -> Bool { @within(first) != @within(second) }
+
 pub Span is Shown {
   fn text(self) -> Text { "{address(@start)}..{address(@end)}" }
 }
