@@ -27,7 +27,7 @@ pub data Field {
   inputs: List<Span>,
   is_self_zero: Bool = false,  // Whether its own bytes count as zero where its inputs include them.
   formula: Text = "",          // The method and the inputs in the layout's own words, for reports.
-}
+} where not inputs.is_empty()
 
 // A total that its field is too small to hold.
 pub data Overflow { name: Text, size: Size, total: i128 }

@@ -38,9 +38,21 @@ pub fn Layout.misfit(self, size: Size) -> Misfit? {
   if furthest.end() > size { :too_short(furthest.end(), furthest.name) } else { none }
 }
 
-// Returns the indexes of the fields that don't hold in this block, in the order of calculation.
-pub fn Layout.broken_fields(self, block: [u8]) -> List<u32> {
-  @order.filter(index => not @fields[index].holds(block))
+// Returns the indexes of the fields that don't hold in this block.
+pub fn Layout.broken_fields(self, block: [u8]) -> List<Size> {
+  claim result.is_empty() == every field in @fields { field.holds(block) }
+
+  @fields_where(field => not field.holds(block))
+}
+
+// Returns the indexes of the fields that pass a test.
+pub fn Layout.fields_where(self, passes: fn(Field) -> Bool) -> List<Size> {
+  var indexes = List<Size>()
+  for index, field in @fields {
+    if passes(field) { indexes.push(index) }
+  }
+
+  indexes
 }
 
 // Returns the index of the field that has this byte, or else of the next one, if there is one.

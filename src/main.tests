@@ -32,14 +32,14 @@ test "check lists each wrong field" with scenarios {
 
     write_file("block", edited([(0x18, 0x79)]))
     expected = """
+      seal at 0x00..0x04 = crc32 of 0x00..0x40
+        0x00: has 1b 92 1c 17, but its inputs give 5c 00 58 b8
       hours_total at 0x20..0x24 = total of hours
         0x20: has 0b 02 00 00, but its inputs give 0c 02 00 00
       bank_crc at 0x26..0x28 = crc16-modbus of 0x10..0x26
         0x26: has fb c9, but its inputs give fb 08
       backup at 0x28..0x40 = mirror of bank
         0x30: has 78, but its inputs give 79
-      seal at 0x00..0x04 = crc32 of 0x00..0x40
-        0x00: has 1b 92 1c 17, but its inputs give 5c 00 58 b8
       Wrong fields: 4 of 6.
 
       """

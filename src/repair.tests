@@ -1,3 +1,4 @@
+import ./mirrors { Conflicts }
 import ./parse { parse_layout }
 
 // Two values, their total, a copy of the total, and a check on all of that. The outer ones come
@@ -11,7 +12,7 @@ const nested = """
 const sealed: List<u8> = [9, 3, 3, 1, 2]
 
 fn repaired(edited: [u8], has_original: Bool = true) -> List<u8> {
-  repair(parse_layout(nested), edited, if has_original { sealed[..] } else { none })
+  repair(parse_layout(nested), edited, if has_original { :original(sealed) } else { :unknown })
 }
 
 test "one edit reaches every field that depends on it, and a second run changes nothing" {
@@ -30,7 +31,9 @@ test "a total that no longer fits stops the repair" {
 }
 
 test "an original that breaks the layout stops the repair" {
-  expect repair(parse_layout(nested), sealed, [8, 3, 3, 1, 2]) fails BrokenOriginal { fields: [0] }
+  expect repair(parse_layout(nested), sealed, :original([8, 3, 3, 1, 2])) fails BrokenOriginal {
+    fields: [0],
+  }
 }
 
 test "a field is affected only by the bytes that it has or covers" {
@@ -39,4 +42,61 @@ test "a field is affected only by the bytes that it has or covers" {
   var block = copy sealed
   block[offset] += 1
   expect is_affected(total, sealed, block) == (offset >= 2)
+}
+
+// A two-byte value and its sum, a copy of all three bytes, and an inverted copy of that copy.
+const banks = """
+  sum at 2+1 = sum of 0..2
+  second at 3+3 = mirror of 0..3
+  third at 6+3 = mirror of second with invert
+  """
+
+const sealed_banks: List<u8> = [1, 2, 3, 1, 2, 3, ~1, ~2, ~3]
+const resealed_banks: List<u8> = [5, 2, 7, 5, 2, 7, ~5, ~2, ~7]
+
+fn repaired_banks(edited: [u8], history: History = :original(sealed_banks)) -> List<u8> {
+  repair(parse_layout(banks), edited, history)
+}
+
+test "copies follow their source, whether or not they were given the same edit" {
+  expect repaired_banks([5, 2, 3, 1, 2, 3, ~1, ~2, ~3]) == resealed_banks
+  expect repaired_banks([5, 2, 3, 5, 2, 3, ~1, ~2, ~3]) == resealed_banks
+  expect repaired_banks([5, 2, 3, 5, 2, 3, ~5, ~2, ~3]) == resealed_banks
+  expect repaired_banks([5, 2, 3, 1, 2, 3, ~5, ~2, ~7]) == resealed_banks
+}
+
+test "copies that were edited differently stop the repair, even in different bytes" {
+  expect repaired_banks([5, 2, 3, 6, 2, 3, ~1, ~2, ~3]) fails Conflicts {
+    reason: :both_edited,
+    fields: [1],
+  }
+
+  expect repaired_banks([5, 2, 3, 1, 6, 3, ~1, ~2, ~3]) fails Conflicts {
+    reason: :both_edited,
+    fields: [1],
+  }
+
+  expect repaired_banks([5, 2, 3, 6, 2, 3, 6, ~2, ~3]) fails Conflicts {
+    reason: :both_edited,
+    fields: [1, 2],
+  }
+}
+
+test "an edit of just a copy isn't undone" {
+  expect repaired_banks([1, 2, 3, 5, 2, 3, ~1, ~2, ~3]) fails Conflicts {
+    reason: :copy_edited,
+    fields: [1],
+  }
+
+  expect repaired_banks([5, 2, 3, 1, 2, 3, ~6, ~2, ~3]) fails Conflicts {
+    reason: :copy_edited,
+    fields: [2],
+  }
+}
+
+test "with no original, copies that differ are only overwritten if their sources are trusted" {
+  edited: List<u8> = [5, 2, 3, 6, 2, 3, ~6, ~2, ~3]
+  expect repaired_banks(edited, :unknown) fails Conflicts { reason: :unknown, fields: [1] }
+  expect repaired_banks(edited, :sources_are_right) == resealed_banks
+  expect repaired_banks([5, 2, 3, 5, 2, 3, ~5, ~2, ~3], :unknown) == resealed_banks
 }

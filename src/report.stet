@@ -50,7 +50,7 @@ pub fn overflow(found: Overflow) -> Text {
 }
 
 // Lists the fields that don't hold in this block, and what their inputs give.
-pub fn broken(layout: Layout, indexes: [u32], block: [u8]) -> Text {
+pub fn broken(layout: Layout, indexes: [Size], block: [u8]) -> Text {
   var output = ""
   for index in indexes {
     field = layout.fields[index]

@@ -13,7 +13,15 @@ pub fn Span.overlaps(self, other: Span) -> Bool { @start < other.end and other.s
 pub fn Span.within(self, block: [u8]) -> [u8] { block[@start..@end] }
 
 // Whether two blocks have different bytes in this span.
-pub fn Span.differs(self, first: [u8], second: [u8]) -> Bool { @within(first) != @within(second) }
+pub fn Span.differs(self, first: [u8], second: [u8]) -> Bool {
+  claim result == is_changed(self, first, second)
+
+  @within(first) != @within(second)
+}
+
+pub spec fn is_changed(span: Span, before: [u8], after: [u8]) -> Bool {
+  before.slice(span.start, span.end) != after.slice(span.start, span.end)
+}
 
 pub Span is Shown {
   fn text(self) -> Text { "{address(@start)}..{address(@end)}" }

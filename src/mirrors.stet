@@ -1,0 +1,62 @@
+// Finds the mirrors whose copy can't be overwritten without losing what may be someone's edit.
+import ./field { Field }
+import ./layout { Layout }
+import ./span { is_changed }
+
+pub type Reason =
+  | both_edited  // The source and the copy were edited differently.
+  | copy_edited  // Only the copy was edited, and the repair would undo that.
+  | unknown      // They differ, and there's no original to say which was edited.
+
+// `fields` has the indexes of the mirrors.
+pub data Conflicts { reason: Reason, fields: List<Size> }
+
+// Compares whole copies and not single bytes, since two edits of one number may be in different
+// bytes.
+pub fn refuse_different_edits(layout: Layout, original: [u8], edited: [u8]) fails Conflicts {
+  claim fails == any field in layout.fields { were_edited_differently(field, original, edited) }
+
+  refuse(layout, :both_edited, mirror => {
+    mirror.place.differs(original, edited)
+      and mirror.source().differs(original, edited)
+      and not mirror.holds(edited)
+  })
+}
+
+// This needs the repair's result, since a source that nobody edited may still be recalculated.
+pub fn refuse_undone_edits(layout: Layout, original: [u8], edited: [u8], repaired: [u8])
+    fails Conflicts {
+  claim fails == any field in layout.fields { is_undone(field, original, edited, repaired) }
+
+  refuse(layout, :copy_edited, mirror => {
+    mirror.place.differs(original, edited)
+      and not mirror.source().differs(original, edited)
+      and mirror.place.differs(edited, repaired)
+  })
+}
+
+pub fn refuse_any_difference(layout: Layout, edited: [u8]) fails Conflicts {
+  claim fails
+    == any field in layout.fields { field.method is :mirror(_) and not field.holds(edited) }
+
+  refuse(layout, :unknown, mirror => not mirror.holds(edited))
+}
+
+fn refuse(layout: Layout, reason: Reason, is_conflict: fn(Field) -> Bool) fails Conflicts {
+  fields = layout.fields_where(field => field.is_mirror() and is_conflict(field))
+  if not fields.is_empty() { fail Conflicts { reason, fields } }
+}
+
+pub spec fn were_edited_differently(field: Field, original: [u8], edited: [u8]) -> Bool {
+  field.method is :mirror(_)
+    and is_changed(field.place, original, edited)
+    and is_changed(field.inputs[0], original, edited)
+    and not field.holds(edited)
+}
+
+spec fn is_undone(field: Field, original: [u8], edited: [u8], repaired: [u8]) -> Bool {
+  field.method is :mirror(_)
+    and is_changed(field.place, original, edited)
+    and not is_changed(field.inputs[0], original, edited)
+    and is_changed(field.place, edited, repaired)
+}
