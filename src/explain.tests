@@ -1,0 +1,62 @@
+import ./parse { parse_layout }
+import ./repair
+
+const nested = "outer at 0+1 = sum of 0..12 with self=zero\ninner at 4+1 = xor of 1..4"
+
+// Explains the repair of a block of zeros, which is sealed, after these bytes are set.
+fn explained(edits: [(Int, u8)], has_original: Bool = true) -> Text {
+  layout = parse_layout(nested)
+  original = List.filled(12, u8(0))
+  var edited = copy original
+  for (offset, byte) in edits { edited[offset] = byte }
+  repaired = repair.repair(layout, edited, :original(original))
+  changes(layout, if has_original { original[..] } else { none }, edited, repaired).text
+}
+
+expect explained([]) == ""
+
+test "each change names the edits and the other changes that caused it" {
+  expect explained([(2, 1), (3, 2), (5, 1)]) == """
+    inner at 0x04..0x05 = xor of 1..4
+      0x04: 00 -> 03
+      because 0x02..0x04 was edited
+    outer at 0x00..0x01 = sum of 0..12
+      0x00: 00 -> 07
+      because 0x02..0x04 was edited, inner was recalculated, 0x05 was edited
+
+    """
+}
+
+test "a field that was corrected by hand is a cause, and not a change" {
+  expect explained([(3, 2), (4, 2)]) == """
+    outer at 0x00..0x01 = sum of 0..12
+      0x00: 00 -> 04
+      because 0x03 was edited, inner was edited
+
+    """
+}
+
+test "only the first few causes are listed" {
+  expect explained([(5, 1), (7, 1), (9, 1), (11, 1)])
+    .ends_with("because 0x05 was edited, 0x07 was edited, 0x09 was edited, and more\n")
+}
+
+test "a change with no other cause says so" {
+  expect explained([(0, 9)]).ends_with("0x00: 09 -> 00\n  because it was edited itself\n")
+  expect explained([(5, 9)], has_original: false).ends_with("because it didn't match its inputs\n")
+}
+
+test "a conflict in a long mirror shows just the bytes that disagree" {
+  layout = parse_layout("backup at 16+16 = mirror of 0+16 with invert")
+  original = concat([List.filled(16, u8(0)), List.filled(16, u8(0xff))])
+  var edited = copy original
+  (edited[1], edited[17], edited[20]) = (1, 2, 3)
+  expect conflicts(layout, Conflicts { reason: :both_edited, fields: [0] }, original, edited) == """
+    backup at 0x10..0x20 = mirror of 0+16
+      source 0x01: 01 (was 00)
+      copy   0x11: 02 (was ff)
+      source 0x04: 00 (not edited)
+      copy   0x14: 03 (was ff)
+
+    """
+}
