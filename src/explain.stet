@@ -4,7 +4,7 @@
 import ./difference
 import ./field { Field }
 import ./layout { Layout, first_field_from }
-import ./mirrors { Conflicts }
+import ./mirrors { Conflicts, Reason }
 import ./report { differences, heading, hex }
 import ./span { Span, address }
 
@@ -88,8 +88,25 @@ fn Comparison.change_at(self, start: Size, limit: Size) -> (Size, Text) {
   (run.end, "{if run.size() == 1 { address(start) } else { "{run}" }} was edited")
 }
 
+// Says why the mirrors stopped a repair, shows them, and says what to do next.
+pub fn refusal(layout: Layout, found: Conflicts, original: [u8]?, edited: [u8]) -> Text {
+  "{problem(found.reason)}:\n{conflicts(layout, found, original, edited)}{advice(found.reason)}"
+}
+
+table problem(reason: Reason) -> Str {
+  :both_edited => "both copies of a mirror were edited differently"
+  :copy_edited => "a mirror's copy was edited, but its source wasn't"
+  :unknown     => "a mirror's copies differ, and either may be the one that was edited"
+}
+
+table advice(reason: Reason) -> Str {
+  :both_edited => "Make them agree. If an earlier repair changed the copy, use its result as the original."
+  :copy_edited => "A repair would undo that. Make the same edit in the source, or put the copy back."
+  :unknown     => "Give the unedited block as --original, or overwrite the copies with --trust-sources."
+}
+
 // Shows both copies of each mirror where they disagree, and what they were before.
-pub fn conflicts(layout: Layout, found: Conflicts, original: [u8]?, edited: [u8]) -> Text {
+fn conflicts(layout: Layout, found: Conflicts, original: [u8]?, edited: [u8]) -> Text {
   var text = ""
   for index in found.fields {
     mirror = layout.fields[index]

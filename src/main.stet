@@ -1,16 +1,32 @@
 // The reseal command. Only this module reads or writes files.
 import cli
 import io
+import ./explain { Explanation }
+import ./field { Overflow }
 import ./layout { Cycle, Layout, Overlap }
+import ./mirrors { Conflicts }
 import ./parse { InvalidLine, NoFields }
+import ./repair { BrokenOriginal, History }
 import ./report
 
 // Repairs the mirrors, totals and checksums in a binary block that was edited by hand.
 type Command =
+  | repair(layout: cli.File, block: cli.File, Repair)  // recalculate the fields that are wrong
   | check(layout: cli.File, block: cli.File)  // list the fields that are wrong
   | order(layout: cli.File)  // list the fields in the order that they're calculated
 
+data Repair {
+  original: cli.File?,  // the block before it was edited, to tell which copy of a mirror changed
+  trust_sources: Bool,  // with no original, overwrite each mirror's copy from its source
+  out: cli.File?,       // save the result here, and leave BLOCK as it is
+  dry_run: Bool,        // explain the changes, but save nothing
+} where original is none or not trust_sources, "--trust-sources can't be used with --original"
+
 Command is cli.Cli
+
+Repair is cli.Cli {
+  original as "--original FILE", out as "-o --out FILE", dry_run as "-n --dry-run"
+}
 
 table Exit    | code: u8 {
   unsealed    | 1
@@ -21,12 +37,20 @@ table Exit    | code: u8 {
 // Ends the run, with a message for standard error.
 data Stop { exit: Exit, message: Text }
 
+// A block from before the edit.
+data Original { path: Path, bytes: List<u8> }
+
+// What a repair needs, apart from the edited block's bytes.
+data Job { layout: Layout, path: Path, original: Original?, trusts_sources: Bool }
+
 fn stop(exit: Exit, path: Path, message: Str) -> Stop {
   Stop { exit, message: "{path.display()}: {message}" }
 }
 
+fn io_stop(exit: Exit, error: io.Error) -> Stop { Stop { exit, message: error.unquoted() } }
+
 fn read_layout(path: Path) -> Layout fails Stop {
-  text = io.read_text(path) catch e { fail Stop { exit: :bad_input, message: e.unquoted() } }
+  text = io.read_text(path) catch e { fail io_stop(:bad_input, e) }
   parse.parse_layout(text) catch e {
     fail stop(:bad_input, path, match e {
       InvalidLine(invalid) => "line {invalid.line_number}: {invalid.message}"
@@ -37,13 +61,14 @@ fn read_layout(path: Path) -> Layout fails Stop {
   }
 }
 
-fn read_block(layout: Layout, path: Path) -> List<u8> fails Stop {
-  block = io.read(path) catch e { fail Stop { exit: :bad_input, message: e.unquoted() } }
+fn read_file(path: Path) -> List<u8> fails Stop {
+  io.read(path) catch e { fail io_stop(:bad_input, e) }
+}
+
+fn check_size(layout: Layout, path: Path, block: [u8]) fails Stop {
   if layout.misfit(block.size) is some(reason) {
     fail stop(:bad_input, path, report.misfit(reason, block.size))
   }
-
-  block
 }
 
 fn print(text: Str) fails Stop {
@@ -53,15 +78,102 @@ fn print(text: Str) fails Stop {
 }
 
 fn check(layout: Layout, path: Path) -> u8 fails Stop {
-  block = read_block(layout, path)
+  block = read_file(path)
+  check_size(layout, path, block)
   broken = layout.broken_fields(block)
   print(report.broken(layout, broken, block))
   print("Wrong fields: {broken.size} of {layout.fields.size}.\n")
   if broken.is_empty() { 0 } else { Exit.unsealed.code }
 }
 
+fn Job.run(self, edited: [u8]) -> (List<u8>, Explanation) fails Stop {
+  check_size(@layout, @path, edited)
+  before: [u8]? = if @original is some(original) { original.bytes[..] } else { none }
+  if before is some(bytes) and bytes.size != edited.size {
+    fail stop(:bad_input, @path, "its size is {edited.size}, but the original's is {bytes.size}")
+  }
+
+  history: History = match before {
+    some(bytes) => :original(bytes)
+    none => if @trusts_sources { :sources_are_right } else { :unknown }
+  }
+
+  repaired = repair.repair(@layout, edited, history) catch e {
+    fail match e {
+      Overflow(found) => stop(:unsealed, @path, "{found.name}: {report.overflow(found)}")
+      Conflicts(found) => stop(:unsealed, @path, explain.refusal(@layout, found, before, edited))
+      BrokenOriginal(found) => {
+        original = @original else panic("only an original can be broken")
+        stop(
+          :unsealed,
+          original.path,
+          report.broken_original(@layout, found.fields, original.bytes),
+        )
+      }
+    }
+  }
+
+  explanation = explain.changes(@layout, before, edited, repaired)
+  (repaired, explanation)
+}
+
+// Other runs on the same file wait their turn, and a block that needs no change isn't replaced.
+fn Job.save_in_place(self) -> Explanation fails Stop {
+  var explanation: Explanation? = none
+  io.update(@path, contents => {
+    (repaired, changes) = @run(contents else fail io_stop(:bad_input, io.error(@path, :missing)))
+    explanation = changes
+    repaired
+  }) catch io.Error(e) {
+    fail io_stop(if e.reason is :missing | :is_folder { :bad_input } else { :not_written }, e)
+  }
+
+  explanation else panic("an update that succeeds has made its change")
+}
+
+fn Job.save_as(self, out: Path) -> Explanation fails Stop {
+  (repaired, explanation) = @run(read_file(@path))
+  io.save(out, repaired) catch e { fail io_stop(:not_written, e) }
+  explanation
+}
+
+fn refuse_to_overwrite(target: Path, input: Path, role: Str) fails Stop {
+  is_same = io.is_same_file(target, input) catch e { fail io_stop(:bad_input, e) }
+  if is_same {
+    fail stop(:bad_input, target, "the result can't be saved over the {role}")
+  }
+}
+
+fn repair_file(layout_path: Path, path: Path, options: Repair) fails Stop {
+  claim if options.dry_run { io.save never called and io.update never called }
+  claim never uses files except [files.read, io.save, io.update]
+
+  layout = read_layout(layout_path)
+  target = options.out?.path() else path
+  refuse_to_overwrite(target, layout_path, "layout")
+
+  var original: Original? = none
+  if options.original is some(file) {
+    refuse_to_overwrite(target, file.path(), "original")
+    original = Original { path: file.path(), bytes: read_file(file.path()) }
+  }
+
+  job = Job { layout, path, original, trusts_sources: options.trust_sources }
+  explanation = if options.dry_run {
+    job.run(read_file(path)).1
+  } else if options.out is some(out) {
+    job.save_as(out.path())
+  } else {
+    job.save_in_place()
+  }
+
+  label = if options.dry_run { "Fields that would change" } else { "Changed fields" }
+  print("{explanation.text}{label}: {explanation.changed_count} of {job.layout.fields.size}.\n")
+}
+
 fn run(command: Command) -> u8 fails Stop {
   match command {
+    :repair(layout, block, options) => repair_file(layout.path(), block.path(), options)
     :check(layout, block) => return check(read_layout(layout.path()), block.path())
     :order(layout) => print(report.order(read_layout(layout.path())))
   }

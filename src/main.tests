@@ -1,5 +1,7 @@
 // These tests run the real main on a simulated machine.
-import server/scenarios { CommandResult, run_command, write_file }
+import server/scenarios {
+  CommandResult, check_all_or_nothing, check_concurrent, read_file_bytes, run_command, write_file,
+}
 
 const drive_layout: Str = embed "../examples/drive.layout"
 
@@ -97,5 +99,141 @@ test "a bad layout or block is named, with the reason" with scenarios {
       a at 0x01..0x03 = sum of 0+1
       b at 0x02..0x03 = sum of 0+1
       """)
+  })
+}
+
+// The block after its first counter of hours goes up by one, before and after a repair.
+fn more_hours() -> List<u8> { edited([(0x18, 0x79)]) }
+
+fn more_hours_repaired() -> List<u8> {
+  var block = edited([(0x18, 0x79), (0x20, 0x0c), (0x26, 0xfa), (0x27, 0xbf)])
+  block.copy_items(0x10, 0x28, 0x18)
+  block[..4].copy_from([0x73, 0x57, 0xcf, 0xdb])
+  block
+}
+
+const more_hours_explained = """
+  hours_total at 0x20..0x24 = total of hours
+    0x20: 0b 02 00 00 -> 0c 02 00 00
+    because 0x18 was edited
+  bank_crc at 0x26..0x28 = crc16-modbus of 0x10..0x26
+    0x26: fb c9 -> fa bf
+    because 0x18 was edited, hours_total was recalculated
+  backup at 0x28..0x40 = mirror of bank
+    0x30: 78 -> 79
+    0x38: 0b -> 0c
+    0x3e: fb c9 -> fa bf
+    because 0x18 was edited, hours_total was recalculated, bank_crc was recalculated
+  seal at 0x00..0x04 = crc32 of 0x00..0x40
+    0x00: 1b 92 1c 17 -> 73 57 cf db
+    because 0x18 was edited, hours_total was recalculated, bank_crc was recalculated, and more
+
+  """
+
+test "a repair explains and saves its changes, and a second run makes none" with scenarios {
+  with_tool(() => {
+    write_file("block", more_hours())
+    for report in ["{more_hours_explained}Changed fields: 4 of 6.\n", "Changed fields: 0 of 6.\n"] {
+      expect run_command("repair layout block --original original")
+        == CommandResult { stdout: report }
+      expect read_file_bytes("block") == more_hours_repaired()
+    }
+  })
+}
+
+test "a dry run and --out leave the block alone" with scenarios {
+  with_tool(() => {
+    write_file("block", more_hours())
+    expect run_command("repair layout block --original original -n -o out")
+      == CommandResult { stdout: "{more_hours_explained}Fields that would change: 4 of 6.\n" }
+    expect read_file_bytes("out") is none
+
+    expect run_command("repair layout block --trust-sources -o out").exit_code == 0
+    expect read_file_bytes("out") == more_hours_repaired()
+    expect read_file_bytes("block") == more_hours()
+  })
+}
+
+// Expects a repair of this block to stop with this message, and to save nothing.
+fn expect_refusal(block: [u8], options: Str, exit_code: u8, message: Str) {
+  write_file("block", block)
+  for destination in ["", "-o out"] {
+    expect run_command("repair layout block {options} {destination}") == stopped(exit_code, message)
+    expect read_file_bytes("block") == copy block and read_file_bytes("out") is none
+  }
+}
+
+test "a conflict stops the repair, and shows both copies" with scenarios {
+  with_tool(() => {
+    expect_refusal(edited([(0x10, 1), (0x28, 2)]), "--original original", 1, """
+      block: both copies of a mirror were edited differently:
+      backup at 0x28..0x40 = mirror of bank
+        source 0x10: 01 (was b8)
+        copy   0x28: 02 (was b8)
+      Make them agree. If an earlier repair changed the copy, use its result as the original.
+      """)
+    expect_refusal(edited([(5, 0xfb)]), "--original original", 1, """
+      block: a mirror's copy was edited, but its source wasn't:
+      not_version at 0x05..0x06 = mirror of version
+        source 0x04: 03 (not edited)
+        copy   0x05: fb (was fc)
+      A repair would undo that. Make the same edit in the source, or put the copy back.
+      """)
+    expect_refusal(more_hours(), "", 1, """
+      block: a mirror's copies differ, and either may be the one that was edited:
+      backup at 0x28..0x40 = mirror of bank
+        source 0x18: 79
+        copy   0x30: 78
+      Give the unedited block as --original, or overwrite the copies with --trust-sources.
+      """)
+  })
+}
+
+test "a wrong original, a wrong size or an overflow stops the repair" with scenarios {
+  with_tool(() => {
+    write_file("bad", edited([(0, 0)]))
+    expect_refusal(more_hours(), "--original bad", 1, """
+      bad: the original doesn't follow the layout, so one of them is wrong:
+      seal at 0x00..0x04 = crc32 of 0x00..0x40
+        0x00: has 00 92 1c 17, but its inputs give 1b 92 1c 17
+      """)
+
+    write_file("bad", drive[..63])
+    expect_refusal(drive, "--original bad", 2, "block: its size is 64, but the original's is 63")
+    expect_refusal([], "", 2, "block: it has 0 bytes, but the layout's size is 64")
+
+    write_file("layout", "t at 0+1 = total of 1..3")
+    expect_refusal([0, 200, 100], "", 1, "block: t: the total 300 doesn't fit in 1 byte")
+    expect run_command("check layout block").stdout
+      .contains("  the total 300 doesn't fit in 1 byte")
+  })
+}
+
+test "a repair never writes over its other inputs, or makes up a block" with scenarios {
+  with_tool(() => {
+    write_file("block", more_hours())
+    expect run_command("repair layout block --original original -o original")
+      == stopped(2, "original: the result can't be saved over the original")
+    expect run_command("repair layout block --trust-sources -o layout")
+      == stopped(2, "layout: the result can't be saved over the layout")
+    expect run_command("repair layout block --original original --trust-sources").exit_code == 2
+    expect run_command("repair layout x") == stopped(2, "x: no such file or folder")
+    expect run_command("repair layout x/y") == stopped(2, "x/y: no such file or folder")
+    expect read_file_bytes("x") is none
+  })
+}
+
+test "whatever fails, the block is the edited one or the repaired one" with scenarios {
+  with_tool(() => {
+    write_file("block", more_hours())
+    check_all_or_nothing("repair layout block --original original {each("", "-o out")}")
+  })
+}
+
+test "two commands at once act as if one ran after the other" with scenarios {
+  with_tool(() => {
+    write_file("block", more_hours())
+    second = each("repair layout block --trust-sources", "check layout block")
+    check_concurrent("repair layout block --original original", second)
   })
 }

@@ -70,6 +70,10 @@ pub fn broken(layout: Layout, indexes: [Size], block: [u8]) -> Text {
   output
 }
 
+pub fn broken_original(layout: Layout, indexes: [Size], original: [u8]) -> Text {
+  "the original doesn't follow the layout, so one of them is wrong:\n{broken(layout, indexes, original)}"
+}
+
 pub fn heading(field: Field) -> Text { "{field.name} at {field.place} = {field.formula}\n" }
 
 // Joins a description of each part in which two versions of a field differ.
