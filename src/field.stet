@@ -71,6 +71,13 @@ pub fn Field.calculate(self, block: [u8]) -> List<u8> fails Overflow {
 
 // Whether the field's relationship to the rest of the block holds.
 pub fn Field.holds(self, block: [u8]) -> Bool {
+  // The claims about conflicts rest on this: a mirror holds exactly when its copies agree.
+  claim if @method is :mirror(is_inverted) {
+    source = @inputs[0].within(block)
+    result
+      == (@place.within(block) == if is_inverted { source.map(byte => ~byte)[..] } else { source })
+  }
+
   expected = @calculate(block) catch _ { return false }  // No bytes can equal that total.
   @place.within(block) == expected[..]
 }

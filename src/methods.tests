@@ -9,6 +9,7 @@ fn read_method(text: Str, size: Size) -> Method {
 
 test "options override the defaults and the layout's byte order" {
   expect read_method("mirror invert", 100) is :mirror(true)
+  expect read_method("internet", 2) is :internet and read_method("sha256", 32) is :sha256
   expect read_method("total", 4) is :total(Items { size: 1, endian: :big }, false)
   expect read_method("total signed item=2 endian=little", 4)
     is :total(Items { size: 2, endian: :little }, true)
@@ -19,6 +20,7 @@ test "options override the defaults and the layout's byte order" {
 test "a CRC is the same by its name or by its parameters" {
   spelled_out = read_method("crc poly=0x1021 init=0xffff reflect xorout=0xffff", 2)
   expect spelled_out is :crc(calculator, :big) and crcs.preset("crc16-x25") == calculator.model
+  expect read_method("crc poly=7", 1) is :crc(plain, _) and crcs.preset("crc8-smbus") == plain.model
   expect read_method("crc16-x25 endian=little", 2) is :crc(_, :little)
 }
 

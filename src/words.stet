@@ -60,6 +60,7 @@ expect number("0") == 0 and number("255") == 255 and number("0x0aF") == 0xaf
 expect number("0xffffffffffffffff") == u64.max_value()
 expect range("0x10..32") == Span { start: 16, end: 32 }
 expect range("16+0x10") == Span { start: 16, end: 32 }
+expect offset("0xffffffffffffffff") fails Mistake { .. }
 expect is_name("bank_a.crc-16") and not is_name("2nd") and not is_name("a+1") and not is_name("")
 
 test "a doubtful number or range is refused" {
