@@ -100,7 +100,7 @@ table problem(reason: Reason) -> Str {
 }
 
 table advice(reason: Reason) -> Str {
-  :both_edited => "Make them agree. If an earlier repair changed the copy, use its result as the original."
+  :both_edited => "Make them agree, or keep the sources with --trust-sources in place of --original."
   :copy_edited => "A repair would undo that. Make the same edit in the source, or put the copy back."
   :unknown     => "Give the unedited block as --original, or overwrite the copies with --trust-sources."
 }

@@ -170,7 +170,7 @@ test "a conflict stops the repair, and shows both copies" with scenarios {
       backup at 0x28..0x40 = mirror of bank
         source 0x10: 01 (was b8)
         copy   0x28: 02 (was b8)
-      Make them agree. If an earlier repair changed the copy, use its result as the original.
+      Make them agree, or keep the sources with --trust-sources in place of --original.
       """)
     expect_refusal(edited([(5, 0xfb)]), "--original original", 1, """
       block: a mirror's copy was edited, but its source wasn't:
@@ -186,6 +186,17 @@ test "a conflict stops the repair, and shows both copies" with scenarios {
         copy   0x30: 78
       Give the unedited block as --original, or overwrite the copies with --trust-sources.
       """)
+  })
+}
+
+test "a copy that an earlier repair changed counts as edited, and the advice works" with scenarios {
+  with_tool(() => {
+    var block = more_hours_repaired()
+    block[0x18] = drive[0x18] + 2
+    write_file("block", block)
+    expect run_command("repair layout block --original original").stderr.contains("--trust-sources")
+    expect run_command("repair layout block --trust-sources").exit_code == 0
+    expect run_command("check layout block").exit_code == 0
   })
 }
 
