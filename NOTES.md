@@ -13,3 +13,17 @@
 5. A repair that stops, or is cut short, leaves my file as it was.
 6. A circular dependency is shown to me, and a layout without one is never called circular.
 7. Every change is explained, and a field that my edit didn't reach is left alone.
+
+## Other rules
+- A mirror is compared as a whole, so edits to different bytes of its two copies are a conflict.
+- A copy that an earlier repair changed counts as edited. After a second edit, the original has to be that repair's result, or the second repair stops.
+- A total or a checksum that was edited by hand to a wrong value is recalculated. Only a mirror's copy stops the repair.
+- Two derived fields can't share a byte, and a layout needs at least one derived field.
+- A cycle is refused even if the edit doesn't reach it. If there are several, one is shown.
+- Each input of a total, a sum or an xor has to be a whole number of items. A byte that's in two inputs counts twice.
+- A decimal number can't start with 0, since it's probably hex that was copied from a dump.
+- A name starts with a letter or `_`, may also have digits, `-` and `.`, and can't be `with`.
+- Without a `size` line, a block may be longer than its layout. The original has to be as long as the block.
+- The result is never saved over the layout or the original.
+- A repair in place replaces the file, so other hard links keep the edited bytes. If nothing changes, the file isn't replaced.
+- A report shows up to three causes of a change. For a field of over 8 bytes, it shows up to eight runs of differing bytes, and 32 bytes of each.

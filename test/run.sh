@@ -1,7 +1,29 @@
 #!/bin/sh
-# Tries the built program, $PROGRAM, on the example. It runs in an empty folder.
+# Runs the README's example with the built program, $PROGRAM. It starts in an empty folder.
 set -eu
-examples=$(dirname "$0")/../examples
+project=$(dirname "$0")/..
+layout=$project/examples/drive.layout
+original=$project/examples/drive.bin
 
-"$PROGRAM" check "$examples/drive.layout" "$examples/drive.bin" | grep -qF 'Wrong fields: 0 of 6.'
+cp "$original" edited.bin
+printf '\171' | dd of=edited.bin bs=1 seek=24 conv=notrunc 2> /dev/null
+
+code=0
+"$PROGRAM" check "$layout" edited.bin > report || code=$?
+[ "$code" = 1 ]
+
+"$PROGRAM" repair "$layout" edited.bin --original "$original" -o elsewhere.bin > /dev/null
+"$PROGRAM" repair "$layout" edited.bin --original "$original" > report
+sed -n '/^    hours_total at 0x20\.\./,/^    Changed fields/s/^    //p' "$project/README.md" | diff - report
+cmp edited.bin elsewhere.bin
+
+"$PROGRAM" check "$layout" edited.bin > report
+grep -qF 'Wrong fields: 0 of 6.' report
+
+# A second run doesn't even replace the file.
+ln edited.bin link.bin
+"$PROGRAM" repair "$layout" edited.bin --original "$original" > report
+grep -qF 'Changed fields: 0 of 6.' report
+[ edited.bin -ef link.bin ]
+
 "$PROGRAM" --help | grep -q usage
