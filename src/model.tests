@@ -7,7 +7,9 @@ import ./layout { Layout }
 import ./mirrors { Conflicts }
 import ./parse { parse_layout }
 import ./repair { BrokenOriginal, History }
+import ./report
 import ./rules { Kind, Rule, block_size, coin, layout_text, random_byte, random_rules }
+import ./wording
 
 // How a repair ends. Fields are named by their addresses, in order.
 type Outcome =
@@ -98,6 +100,55 @@ fn random_edit(edit rng: random.Rng, rules: [Rule], edit block: [u8]) {
   }
 }
 
+fn rules_at(rules: [Rule], starts: [Size]) -> List<Rule> {
+  rules.filter(rule => starts.has(rule.start)).sorted_by(rule => rule.start)
+}
+
+fn compare_check(rules: [Rule], layout: Layout, block: [u8]) {
+  wrong = rules_at(rules, addresses(rules, rule => not rule.holds(block)))
+  expect report.broken(layout, layout.broken_fields(block), block)
+    == wrong.map(rule => wording.fault(rule, block)).join("")
+}
+
+// Expects both copies of each mirror that stopped the repair, between the first line and the last.
+fn compare_refusal(mirrors: [Rule], layout: Layout, history: History, edited: [u8]) {
+  original = original_of(history)
+  _ = repair.repair(layout, edited, history) catch Conflicts(found) {
+    lines = explain.refusal(layout, found, original, edited).lines()
+    expect lines[1..lines.size - 1].join("\n") + "\n"
+      == mirrors.map(mirror => wording.conflict(mirror, original, edited)).join("")
+    return
+  }
+
+  panic("the same repair stopped before")
+}
+
+// Expects each changed field's bytes and causes, after those of the fields that it covers, and
+// nothing else. Returns the explanation.
+fn compare_explanation(rules: [Rule], layout: Layout, original: [u8]?, edited: [u8]) -> Text {
+  repaired = settled(rules, edited)
+  explanation = explain.changes(layout, original, edited, repaired)
+  changed = rules
+    .filter(rule => rule.own(repaired) != rule.own(edited))
+    .sorted_by(rule => explanation.text.find_bytes("{rule.name()} at ") else 0)
+  expect explanation.changed_count == changed.size
+  expect explanation.text
+    == changed.map(rule => wording.change(rules, rule, original, edited, repaired)).join("")
+  for position, rule in changed {
+    expect not changed[position + 1..].any(later => rule.covers(later))
+  }
+
+  explanation.text
+}
+
+fn original_of(history: History) -> [u8]? {
+  if history is :original(block) { block } else { none }
+}
+
+const phrases: List<Text> = [
+  "was recalculated", "was edited,", "edited itself", "didn't match", "and more", "more bytes",
+]
+
 // Returns the names of the cases that this seed reached.
 fn compare_with_model(seed: Int) -> List<Text> {
   var rng = random.new(seed), reached = List<Text>()
@@ -109,26 +160,30 @@ fn compare_with_model(seed: Int) -> List<Text> {
   var edited = copy original
   for _ in 0..rng.below(6) { random_edit(edit rng, rules, edit edited) }
 
-  expect starts(layout, layout.broken_fields(edited))
-    == addresses(rules, rule => not rule.holds(edited))
+  // Every other byte of a range makes many short runs.
+  if rng.below(8) == 0 {
+    for at in rng.below(block_size)..block_size by 2 { edited[at] = ~edited[at] }
+  }
 
+  compare_check(rules, layout, edited)
   for history in [History.original(original), :unknown, :sources_are_right] {
     outcome = real_outcome(rules, layout, history, edited)
     expect outcome == model_outcome(rules, history, edited)
     expect repair.second_run_changes_nothing(layout, edited, history)
+    reached.push("{outcome}".cut('(').0)
 
-    :repaired(repaired) = outcome else {
-      reached.push("{outcome}".cut('(').0)
-      continue
-    }
-
-    explanation = explain.changes(layout, original, edited, repaired)
-    for rule in rules {
-      is_changed = rule.own(repaired) != rule.own(edited)
-      expect explanation.text.contains("{rule.name()} at ") == is_changed
-      if is_changed {
-        reached.push("{rule.kind.name} with self=zero {rule.is_self_zero}")
+    match outcome {
+      :repaired(repaired) => {
+        text = compare_explanation(rules, layout, original_of(history), edited)
+        reached.extend(phrases.filter(phrase => text.contains(phrase)))
+        for rule in rules.filter(each => each.own(repaired) != each.own(edited)) {
+          reached.push("{rule.kind.name} with self=zero {rule.is_self_zero}")
+        }
       }
+      :both_edited(found) | :copy_edited(found) | :copies_differ(found) => {
+        compare_refusal(rules_at(rules, found), layout, history, edited)
+      }
+      :broken_original(_) | :overflow => {}
     }
   }
 
@@ -139,11 +194,11 @@ test "a repair agrees with the model" (seed: u32) { _ = compare_with_model(seed)
 
 test "a repair agrees with the model on a fixed set of layouts, which reach every case" {
   var counts = Map<Text, Int>()
-  for seed in 0..600 {
+  for seed in 0..1000 {
     for case in compare_with_model(seed) { counts.increment(case) }
   }
 
-  // There are five ways to stop, and each kind but a mirror is written with and without self=zero.
-  expect counts.size == 5 + 2 * Kind.all.size - 1
+  // There are six outcomes, and each kind but a mirror is written with and without self=zero.
+  expect counts.size == 6 + 2 * Kind.all.size - 1 + phrases.size
   expect counts.all((_, count) => count >= 5)
 }

@@ -1,0 +1,103 @@
+// What the reports about the model's layouts should say, worked out a byte at a time.
+import ./rules { Rule }
+
+fn address(at: Int) -> Text { "0x{at.hex(2)}" }
+
+fn hex(bytes: [u8]) -> Text { bytes.map(byte => Int(byte).hex(2)).join(" ") }
+
+fn heading(rule: Rule) -> Text {
+  "{rule.name()} at {address(rule.start)}..{address(rule.start + rule.size)} = {rule.formula()}\n"
+}
+
+// Joins each offset to the one before it, if they're neighbors.
+fn runs(offsets: [Int]) -> List<(Int, Int)> {
+  var found = List<(Int, Int)>()
+  for at in offsets {
+    if found.last()?.1 == at { found[found.size - 1].1 += 1 } else { found.push((at, at + 1)) }
+  }
+
+  found
+}
+
+// Describes a short field whole, and a long one by its first eight runs of differing bytes.
+fn parts(first: [u8], second: [u8], describe: fn(Int, Int) -> Text) -> Text {
+  if first.size <= 8 { return describe(0, first.size) }
+  differing = runs(List.filled_by(first.size, at => at).filter(at => first[at] != second[at]))
+  shown = differing.first_items(8)
+  rest = differing[shown.size..].sum(((start, end)) => end - start)
+  more = if rest == 0 { "" } else { "  and {rest} more byte{if rest == 1 { "" } else { "s" }}\n" }
+  shown.map(((start, end)) => describe(start, end)).join("") + more
+}
+
+// Lists every change among the bytes that a rule covers.
+fn causes(rules: [Rule], rule: Rule, earliest: [u8], edited: [u8], repaired: [u8]) -> List<Text> {
+  var found = List<Text>()
+  for (start, end) in rule.inputs {
+    changed = List
+      .filled_by(end - start, at => start + at)
+      .filter(at => earliest[at] != repaired[at] and not rule.has(at))
+    edits = runs(changed.filter(at => not rules.any(other => other.has(at))))
+    for at in changed {
+      if rules.first_where(each => each.has(at)) is some(other) {
+        verb = if other.own(edited) == other.own(repaired) { "edited" } else { "recalculated" }
+        found.push_unique("{other.name()} was {verb}")
+      } else if edits.first_where(run => run.0 == at) is some((_, to)) {
+        found.push_unique(
+          "{address(at)}{if to == at + 1 { "" } else { "..{address(to)}" }} was edited"
+        )
+      }
+    }
+  }
+
+  found
+}
+
+// Explains the change of one rule's bytes.
+pub fn change(rules: [Rule], rule: Rule, original: [u8]?, edited: [u8], repaired: [u8]) -> Text {
+  (before, after) = (rule.own(edited), rule.own(repaired))
+  bytes = parts(before, after, (start, end) => {
+    "  {address(rule.start + start)}: {hex(before[start..end])} -> {hex(after[start..end])}\n"
+  })
+
+  all = causes(rules, rule, original else edited, edited, repaired)
+  reason: Text = if not all.is_empty() {
+    all.first_items(3).join(", ") + if all.size > 3 { ", and more" } else { "" }
+  } else if original is some(block) {
+    expect rule.own(block) != before
+    "it was edited itself"
+  } else {
+    expect not rule.holds(edited)
+    "it didn't match its inputs"
+  }
+
+  "{heading(rule)}{bytes}  because {reason}\n"
+}
+
+// Shows both copies of a mirror.
+pub fn conflict(mirror: Rule, original: [u8]?, edited: [u8]) -> Text {
+  heading(mirror) + parts(mirror.own(edited), mirror.expected(edited), (start, end) => {
+    source = one_copy(mirror.inputs[0].0 + start, end - start, original, edited)
+    "  source {source}\n  copy   {one_copy(mirror.start + start, end - start, original, edited)}\n"
+  })
+}
+
+fn one_copy(at: Int, size: Int, original: [u8]?, edited: [u8]) -> Text {
+  now = hex(edited[at..at + size])
+  block = original else return "{address(at)}: {now}"
+  was = hex(block[at..at + size])
+  "{address(at)}: {now} ({if was == now { "not edited" } else { "was {was}" }})"
+}
+
+// Shows a rule that doesn't hold.
+pub fn fault(rule: Rule, block: [u8]) -> Text {
+  if rule.overflow(block) is some(total) {
+    room = "{rule.size} byte{if rule.size == 1 { "" } else { "s" }}"
+    return "{heading(rule)}  the total {total} doesn't fit in {room}\n"
+  }
+
+  (actual, expected) = (rule.own(block), rule.expected(block))
+  heading(rule) + parts(actual, expected, (start, end) => {
+    at = address(rule.start + start)
+    "  {at}: has {hex(actual[start..end])}, but its inputs give {hex(expected[start..end])}\n"
+  })
+}
