@@ -37,6 +37,13 @@ pub fn Field.is_mirror(self) -> Bool { @method is :mirror(_) }
 // The bytes that a mirror is a copy of.
 pub fn Field.source(self) -> Span { @inputs[0] }
 
+// Whether the field covers any of the other's bytes, apart from its own that it reads as zero.
+pub spec fn depends(field: Field, other: Field) -> Bool {
+  not (field.is_self_zero and field.place == other.place) and any input in field.inputs {
+    input.start < other.place.end and other.place.start < input.end
+  }
+}
+
 // Where the last byte that the field reads or writes ends.
 pub fn Field.end(self) -> Size {
   var end = @place.end

@@ -1,13 +1,36 @@
 // A block's derived fields, and the order in which they can be calculated.
 //
 // A field depends on each field that lies in the bytes it covers, even partly.
+part proofs/layout
+
 import graph
-import ./field { Field }
+import ./field { Field, depends }
 
 pub type Layout {
   pub readonly fields: List<Field>,  // In order of address. No two overlap.
   pub readonly order: List<u32>,     // Indexes of all the fields, each after those it depends on.
   pub readonly block_size: Size?,    // The block's exact size, if the layout gives one.
+}
+  claim are_apart(@fields)
+  claim is_order(@fields, @order)
+
+// Each field ends before the next begins.
+pub spec fn are_apart(fields: [Field]) -> Bool {
+  every later in 0..fields.size {
+    every earlier in 0..later { fields[earlier].place.end <= fields[later].place.start }
+  }
+}
+
+// The order has each field's index once, and no field depends on itself or on a later one.
+pub spec fn is_order(fields: [Field], order: [u32]) -> Bool {
+  (every index in order { index < fields.size })
+    and (every index in 0..fields.size {
+      any listed in order { listed == index }
+    })
+    and order.all_distinct(index => index)
+    and every later in 0..order.size {
+      every position in 0..=later { not depends(fields[order[position]], fields[order[later]]) }
+    }
 }
 
 // Two fields that would both write the same byte.
@@ -21,8 +44,15 @@ pub type Misfit = wrong_size(expected: Size) | too_short(needed: Size, name: Tex
 
 pub fn Layout.new(take fields: List<Field>, block_size: Size? = none) -> Layout
     fails Overlap | Cycle {
+  // No field is lost, changed or made up.
+  claim if succeeds {
+    is_permutation(result.fields, old fields) and result.block_size == block_size
+  }
+
   fields.sort_by_int(field => field.place.start)
   for index in 1..fields.size {
+    invariant are_apart(fields[..min(index, fields.size)])
+
     if fields[index - 1].place.overlaps(fields[index].place) {
       fail Overlap { first: fields[index - 1], second: fields[index] }
     }
@@ -64,45 +94,81 @@ pub fn first_field_from(fields: [Field], offset: Size) -> Size {
 // fields in a range are neighbors. So the fields are made the leaves of a binary tree, in which
 // node n depends on nodes 2n and 2n + 1, and a field depends on a few whole subtrees.
 fn dependency_order(fields: [Field]) -> List<u32> fails Cycle {
+  proved require are_apart(fields)
+  claim if succeeds { is_order(fields, result) }
+
   var leaf_count = 1
   while leaf_count < fields.size { leaf_count *= 2 }
 
-  needs = graph.Graph.filled_by(leaf_count + fields.size, (edit edges, node) => {
-    if node >= leaf_count {
-      each_dependency_run(fields, node - leaf_count, (first, end) => {
-        add_subtrees(edit edges, leaf_count + first, leaf_count + end)
-      })
-    } else if node > 0 {
-      for child in 2 * node..min(2 * node + 2, leaf_count + fields.size) { edges.add(child) }
-    }
-  })
-
+  needs = dependency_graph(fields, leaf_count)
   nodes = needs.reverse_toposort() catch cycle {
     fail Cycle { fields: leaves(cycle.nodes, leaf_count).map(index => copy fields[index]) }
   }
 
+  proof leaves_are_in_order(fields, leaf_count, needs, nodes)
+  prove every index in 0..fields.size { nodes.has(u32(leaf_count + index)) }
   leaves(nodes, leaf_count)
 }
 
-// Passes on the fields that one depends on, as half-open ranges of indexes, which may be empty.
-fn each_dependency_run(fields: [Field], index: Size, handle: fn(Size, Size)) {
+fn dependency_graph(fields: [Field], leaf_count: Size) -> graph.Graph {
+  proved require are_apart(fields) and fields.size <= leaf_count
+  claim result.node_count == leaf_count + fields.size
+  claim every node in 0..result.node_count {
+    has_edges(fields, leaf_count, node, result.successors(node))
+  }
+
+  var edges = graph.Graph.new()
+  for node in 0..leaf_count + fields.size {
+    invariant edges.node_count == node and edges.first_edge(node) == edges.targets.size
+    invariant every done in 0..node { has_edges(fields, leaf_count, done, edges.successors(done)) }
+
+    if node >= leaf_count {
+      add_dependencies(edit edges, fields, leaf_count, node - leaf_count)
+    } else if node > 0 {
+      for child in 2 * node..min(2 * node + 2, leaf_count + fields.size) { edges.add(child) }
+    }
+
+    edges.end_node()
+  }
+
+  edges
+}
+
+// Adds edges that lead to each field that the one at `index` depends on.
+fn add_dependencies(edit edges: graph.Graph, fields: [Field], leaf_count: Size, index: Size) {
+  proved require are_apart(fields) and index < fields.size <= leaf_count
+  claim (old edges).targets.is_prefix_of(edges.targets)
+  claim every other in 0..fields.size {
+    if depends(fields[index], fields[other]) {
+      leads_to(edges.targets[old edges.targets.size..], leaf_count + other)
+    }
+  }
+
   for input in fields[index].inputs {
     first = first_field_from(fields, input.start)
     end = fields.partition_point(field => field.place.start < input.end)
     if fields[index].is_self_zero and first <= index < end {
-      handle(first, index)
-      handle(index + 1, end)
+      add_subtrees(edit edges, leaf_count + first, leaf_count + index)
+      add_subtrees(edit edges, leaf_count + index + 1, leaf_count + end)
     } else {
-      handle(first, end)
+      add_subtrees(edit edges, leaf_count + first, leaf_count + end)
     }
   }
 }
 
 // Adds an edge to each of the largest subtrees whose leaves are all in `first..end`.
 fn add_subtrees(edit edges: graph.Graph, first: Size, end: Size) {
+  proved require first > 0
+  claim (old edges).targets.is_prefix_of(edges.targets)
+  claim every leaf in first..end { leads_to(edges.targets[old edges.targets.size..], leaf) }
+
   var leaf = first
   while leaf < end {
+    invariant (old edges).targets.is_prefix_of(edges.targets) and leaf >= first
+    invariant every done in first..leaf { leads_to(edges.targets[old edges.targets.size..], done) }
+
     height = min(u64(leaf).trailing_zeros(), u64(end - leaf).bit_width() - 1)
+    proof subtree_has_leaves(leaf, height)
     edges.add(leaf >> height)
     leaf += 1 << height
   }
@@ -110,5 +176,10 @@ fn add_subtrees(edit edges: graph.Graph, first: Size, end: Size) {
 
 // Returns the indexes of the fields among these nodes.
 fn leaves(nodes: [u32], leaf_count: Size) -> List<u32> {
+  claim every node in nodes {
+    node < leaf_count or any index in result { index == node - leaf_count }
+  }
+
+  proof filter_is(nodes, node => node >= leaf_count)
   nodes.filter(node => node >= leaf_count).map(node => u32(node - leaf_count))
 }
