@@ -38,6 +38,13 @@ pub fn Field.is_mirror(self) -> Bool { @method is :mirror(_) }
 pub fn Field.source(self) -> Span { @inputs[0] }
 
 // Whether the field covers any of the other's bytes, apart from its own that it reads as zero.
+pub fn Field.depends_on(self, other: Field) -> Bool {
+  claim result == depends(self, other)
+
+  if @is_self_zero and @place == other.place { return false }
+  @inputs.any(input => input.overlaps(other.place))
+}
+
 pub spec fn depends(field: Field, other: Field) -> Bool {
   not (field.is_self_zero and field.place == other.place) and any input in field.inputs {
     input.start < other.place.end and other.place.start < input.end

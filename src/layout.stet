@@ -36,8 +36,21 @@ pub spec fn is_order(fields: [Field], order: [u32]) -> Bool {
 // Two fields that would both write the same byte.
 pub data Overlap { first: Field, second: Field }
 
+pub type Cycle { pub readonly fields: List<Field> }
+  claim is_cycle(@fields)
+
 // Each field depends on the next, and the last depends on the first.
-pub data Cycle { fields: List<Field> }
+pub spec fn is_cycle(ring: [Field]) -> Bool {
+  ring.size > 0
+    and depends(ring[ring.size - 1], ring[0])
+    and every next in 1..ring.size { depends(ring[next - 1], ring[next]) }
+}
+
+spec fn are_among(some_fields: [Field], fields: [Field]) -> Bool {
+  every wanted in some_fields {
+    any field in fields { identical(field, wanted) }
+  }
+}
 
 // Why a block can't have this layout.
 pub type Misfit = wrong_size(expected: Size) | too_short(needed: Size, name: Text)
@@ -47,6 +60,26 @@ pub fn Layout.new(take fields: List<Field>, block_size: Size? = none) -> Layout
   // No field is lost, changed or made up.
   claim if succeeds {
     is_permutation(result.fields, old fields) and result.block_size == block_size
+  }
+
+  // A cycle or an overlap that's reported is among these fields, and is a real one.
+  claim if fails Cycle(cycle) {
+    is_cycle(cycle.fields) and are_among(cycle.fields, old fields)
+  }
+
+  claim if fails Overlap(found) {
+    found.first.place.overlaps(found.second.place) and any index in 0..(old fields).size {
+      any other in 0..(old fields).size {
+        index != other
+          and identical((old fields)[index], found.first)
+          and identical((old fields)[other], found.second)
+      }
+    }
+  }
+
+  // Fields that have a cycle are always refused.
+  claim every ring: List<Field> {
+    if is_cycle(ring) and are_among(ring, old fields) { fails }
   }
 
   fields.sort_by_int(field => field.place.start)
@@ -59,6 +92,12 @@ pub fn Layout.new(take fields: List<Field>, block_size: Size? = none) -> Layout
   }
 
   order = dependency_order(fields)
+  prove every ring: List<Field> {
+    if are_among(ring, fields) { not is_cycle(ring) }
+  } by {
+    order_rules_out_cycle(fields, order, ring)
+  }
+
   Layout { fields, order, block_size }
 }
 
@@ -96,18 +135,30 @@ pub fn first_field_from(fields: [Field], offset: Size) -> Size {
 fn dependency_order(fields: [Field]) -> List<u32> fails Cycle {
   proved require are_apart(fields)
   claim if succeeds { is_order(fields, result) }
+  claim if fails cycle { are_among(cycle.fields, fields) }
 
   var leaf_count = 1
   while leaf_count < fields.size { leaf_count *= 2 }
 
   needs = dependency_graph(fields, leaf_count)
   nodes = needs.reverse_toposort() catch cycle {
-    fail Cycle { fields: leaves(cycle.nodes, leaf_count).map(index => copy fields[index]) }
+    fail checked_cycle(leaves(cycle.nodes, leaf_count).map(index => copy fields[index]))
   }
 
   proof leaves_are_in_order(fields, leaf_count, needs, nodes)
   prove every index in 0..fields.size { nodes.has(u32(leaf_count + index)) }
   leaves(nodes, leaf_count)
+}
+
+// The graph library proves its orders, but not its cycles.
+fn checked_cycle(take ring: List<Field>) -> Cycle {
+  if ring.is_empty() { panic("a cycle has a field") }
+  for index, field in ring {
+    next = if index + 1 < ring.size { index + 1 } else { 0 }
+    if not field.depends_on(ring[next]) { panic("each field in a cycle depends on the next") }
+  }
+
+  Cycle { fields: ring }
 }
 
 fn dependency_graph(fields: [Field], leaf_count: Size) -> graph.Graph {

@@ -1,4 +1,4 @@
-// Why a topological order of the tree's nodes has the fields in order.
+// Why a topological order of the tree's nodes has the fields in order, and why no cycle can.
 part of layout
 
 // Whether `node` is `root`, or is somewhere below it.
@@ -137,6 +137,35 @@ proof fn leaves_are_in_order(fields: [Field], leaf_count: Size, needs: graph.Gra
   } by {
     if depends(fields[nodes[position] - leaf_count], fields[nodes[later] - leaf_count]) {
       dependency_comes_first(fields, leaf_count, needs, nodes, position, nodes[later] - leaf_count)
+    }
+  }
+}
+
+// Each step along a ring goes to a field that's earlier in the order, so it can't come back.
+proof fn order_rules_out_cycle(fields: [Field], order: [u32], ring: [Field]) {
+  require is_order(fields, order) and are_among(ring, fields)
+  claim not is_cycle(ring)
+
+  if is_cycle(ring) {
+    none_is_before(fields, order, ring, order.size)
+    prove any position in 0..order.size { identical(fields[order[position]], ring[0]) }
+  }
+}
+
+proof fn none_is_before(fields: [Field], order: [u32], ring: [Field], count: Int) {
+  require is_order(fields, order) and are_among(ring, fields) and is_cycle(ring)
+  require 0 <= count <= order.size
+  decreases count
+  claim every position in 0..count {
+    every index in 0..ring.size { not identical(fields[order[position]], ring[index]) }
+  }
+
+  if count > 0 {
+    none_is_before(fields, order, ring, count - 1)
+    prove every index in 0..ring.size { not identical(fields[order[count - 1]], ring[index]) } by {
+      next = if index + 1 < ring.size { index + 1 } else { 0 }
+      prove depends(ring[index], ring[next])
+      prove any position in 0..order.size { identical(fields[order[position]], ring[next]) }
     }
   }
 }
