@@ -6,20 +6,82 @@ pub const max_zeroed = 32
 
 const zeros = [u8(0); max_zeroed]
 
+// One range's bytes: some of the block's, then zeros, and then more of the block's.
+data Part { before: [u8], zero_count: Size = 0, after: [u8] = [] }
+
+// It has no other part of the block, so a check's result can't depend on one.
+pub type Covered { parts: List<Part> }
+
 // The bytes of `block` in each of `ranges` in turn. Those in `zeroed` are read as zero.
-pub data Covered { block: [u8], ranges: [Span], zeroed: Span? = none }
+pub fn Covered.new(block: [u8], ranges: [Span], zeroed: Span? = none) -> Covered {
+  claim identical(result, covered_bytes(block, ranges, zeroed))
+
+  Covered { parts: ranges.map(range => part(block, range, zeroed)) }
+}
+
+fn part(block: [u8], range: Span, zeroed: Span?) -> Part {
+  claim identical(result, part_in(block, range, zeroed))
+
+  if zeroed is some(hole) and hole.overlaps(range) {
+    start = max(hole.start, range.start)
+    end = min(hole.end, range.end)
+    Part {
+      before: block[range.start..start],
+      zero_count: end - start,
+      after: block[end..range.end],
+    }
+  } else {
+    Part { before: range.within(block) }
+  }
+}
+
+// The first range's bytes, up to any that are read as zero.
+pub fn Covered.first_piece(self) -> [u8] { @parts[0].before }
 
 pub fn Covered.each_piece(self, handle: fn([u8])) {
-  for range in @ranges {
-    if @zeroed is some(hole) and hole.overlaps(range) {
-      start = max(hole.start, range.start)
-      end = min(hole.end, range.end)
-      handle(@block[range.start..start])
-      handle(zeros[..end - start])
-      handle(@block[end..range.end])
-    } else {
-      handle(range.within(@block))
+  for each in @parts {
+    handle(each.before)
+    if each.zero_count > 0 {
+      handle(zeros[..each.zero_count])
+      handle(each.after)
     }
+  }
+}
+
+// What `Covered.new` returns, but with a value for ranges that are outside the block too.
+pub spec fn covered_bytes(block: [u8], ranges: [Span], zeroed: Span?) -> Covered {
+  Covered { parts: ranges.map(range => part_in(block, range, zeroed)) }
+}
+
+spec fn part_in(block: [u8], range: Span, zeroed: Span?) -> Part {
+  if zeroed is some(hole) and hole.overlaps(range) {
+    (start, end) = (max(hole.start, range.start), min(hole.end, range.end))
+    Part {
+      before: block.slice(range.start, start) else [],
+      zero_count: end - start,
+      after: block.slice(end, range.end) else [],
+    }
+  } else {
+    Part { before: block.slice(range.start, range.end) else [] }
+  }
+}
+
+// Whether the stream has the block's byte at this offset.
+pub spec fn is_read(ranges: [Span], zeroed: Span?, at: Int) -> Bool {
+  (any range in ranges { range.start <= at < range.end })
+    and not (zeroed is some(hole) and hole.start <= at < hole.end)
+}
+
+pub proof fn ignores_other_bytes(first: [u8], second: [u8], ranges: [Span], zeroed: Span?) {
+  require first.size == second.size and every range in ranges { range.end <= first.size }
+  require every at in 0..first.size {
+    if is_read(ranges, zeroed, at) { first[at] == second[at] }
+  }
+
+  claim identical(covered_bytes(first, ranges, zeroed), covered_bytes(second, ranges, zeroed))
+
+  prove every range in ranges {
+    identical(part_in(first, range, zeroed), part_in(second, range, zeroed))
   }
 }
 
@@ -27,7 +89,7 @@ test "the ranges are joined in their order, with the zeroed bytes as zero" {
   block: List<u8> = [1, 2, 3, 4, 5, 6]
   ranges = [Span { start: 3, end: 6 }, Span { start: 0, end: 3 }, Span { start: 1, end: 5 }]
   var joined = List<u8>()
-  covered = Covered { block, ranges, zeroed: Span { start: 2, end: 4 } }
+  covered = Covered(block, ranges, zeroed: Span { start: 2, end: 4 })
   covered.each_piece(piece => joined.extend(piece))
   expect joined == [0, 5, 6, 1, 2, 0, 2, 0, 0, 5]
 }

@@ -1,6 +1,6 @@
 // A derived field: where it is, which bytes it covers, and what it should hold.
 import sha256
-import ./covered { Covered }
+import ./covered { Covered, covered_bytes, is_read }
 import ./crcs
 import ./span { Span }
 import ./sums { Endian, Items }
@@ -27,7 +27,7 @@ pub data Field {
   inputs: List<Span>,
   is_self_zero: Bool = false,  // Whether its own bytes count as zero where its inputs include them.
   formula: Text = "",          // The method and the inputs in the layout's own words, for reports.
-} where not inputs.is_empty()
+} where not inputs.is_empty(), not (is_self_zero and method is :mirror(_))
 
 // A total that its field is too small to hold.
 pub data Overflow { name: Text, size: Size, total: i128 }
@@ -60,10 +60,19 @@ pub fn Field.end(self) -> Size {
 
 // Returns the bytes that the field should hold, given the rest of the block.
 pub fn Field.calculate(self, block: [u8]) -> List<u8> fails Overflow {
-  covered = Covered { block, ranges: @inputs, zeroed: if @is_self_zero { @place } else { none } }
+  claim value_in(self, block) == if succeeds { result } else { none }
+
+  @value_of(Covered(block, @inputs, @zeroed()))
+}
+
+fn Field.zeroed(self) -> Span? {
+  if @is_self_zero { @place } else { none }
+}
+
+fn Field.value_of(self, covered: Covered) -> List<u8> fails Overflow {
   match @method {
-    :mirror(false) => copy @source().within(block)
-    :mirror(true) => @source().within(block).map(byte => ~byte)
+    :mirror(false) => copy covered.first_piece()
+    :mirror(true) => covered.first_piece().map(byte => ~byte)
     :total(items, is_signed) => @encode(@exact_total(covered, items, is_signed), items.endian)
     :sum(checksum) => {
       sum = u64.wrap(sums.unsigned_total(covered, checksum.items)) +% checksum.init
@@ -85,6 +94,8 @@ pub fn Field.calculate(self, block: [u8]) -> List<u8> fails Overflow {
 
 // Whether the field's relationship to the rest of the block holds.
 pub fn Field.holds(self, block: [u8]) -> Bool {
+  claim result == is_right(self, block)
+
   // The claims about conflicts rest on this: a mirror holds exactly when its copies agree.
   claim if @method is :mirror(is_inverted) {
     source = @inputs[0].within(block)
@@ -94,6 +105,41 @@ pub fn Field.holds(self, block: [u8]) -> Bool {
 
   expected = @calculate(block) catch _ { return false }  // No bytes can equal that total.
   @place.within(block) == expected[..]
+}
+
+// The bytes that the field should hold, or none for a total that doesn't fit.
+pub spec fn value_in(field: Field, block: [u8]) -> List<u8>? {
+  field.value_if_any(covered_bytes(block, field.inputs, field.zeroed()))
+}
+
+// To a proof, this is also none if the calculation would panic.
+fn Field.value_if_any(self, covered: Covered) -> List<u8>? {
+  @value_of(covered) catch _ { none }
+}
+
+pub spec fn is_right(field: Field, block: [u8]) -> Bool {
+  value_in(field, block) is some(bytes)
+    and block.slice(field.place.start, field.place.end) == bytes[..]
+}
+
+// Whether a block of this size has all of the field's bytes and inputs.
+pub spec fn fits(field: Field, size: Int) -> Bool {
+  field.place.end <= size and every input in field.inputs { input.end <= size }
+}
+
+// Whether two blocks have the same bytes wherever the field reads one.
+pub spec fn have_same_inputs(field: Field, first: [u8], second: [u8]) -> Bool {
+  first.size == second.size and every at in 0..first.size {
+    if is_read(field.inputs, field.zeroed(), at) { first[at] == second[at] }
+  }
+}
+
+// What a field should hold depends on nothing but the bytes that it covers.
+pub proof fn reads_only_inputs(field: Field, first: [u8], second: [u8]) {
+  require fits(field, first.size) and have_same_inputs(field, first, second)
+  claim value_in(field, first) == value_in(field, second)
+
+  covered.ignores_other_bytes(first, second, field.inputs, field.zeroed())
 }
 
 // Returns the total in two's complement.

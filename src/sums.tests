@@ -29,9 +29,9 @@ fn expect_plain_results(block: [u8], cut: Size, items: Items) {
   }
 
   ranges = [Span { start: 0, end: cut }, Span { start: cut, end: block.size }]
-  expect unsigned_total(Covered { block, ranges }, items) == unsigned
-  expect signed_total(Covered { block, ranges }, items) == signed
-  expect exclusive_or(Covered { block, ranges }, items) == combined
+  expect unsigned_total(Covered(block, ranges), items) == unsigned
+  expect signed_total(Covered(block, ranges), items) == signed
+  expect exclusive_or(Covered(block, ranges), items) == combined
 }
 
 test "the vector loops agree with plain ones" (seed: u32, count: u8, items: Items) {
@@ -46,7 +46,7 @@ test "the largest bytes don't overflow a batch" {
 }
 
 fn internet_checksum_of(block: [u8]) -> u16 {
-  internet_checksum(Covered { block, ranges: [Span { start: 0, end: block.size }] })
+  internet_checksum(Covered(block, [Span { start: 0, end: block.size }]))
 }
 
 test internet_checksum_of {
