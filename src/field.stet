@@ -53,6 +53,8 @@ pub spec fn depends(field: Field, other: Field) -> Bool {
 
 // Where the last byte that the field reads or writes ends.
 pub fn Field.end(self) -> Size {
+  claim fits(self, result) and not fits(self, result - 1)
+
   var end = @place.end
   for input in @inputs { end = max(end, input.end) }
   end

@@ -4,7 +4,7 @@
 part proofs/layout
 
 import graph
-import ./field { Field, depends }
+import ./field { Field, depends, fits, is_right }
 
 pub type Layout {
   pub readonly fields: List<Field>,  // In order of address. No two overlap.
@@ -102,14 +102,25 @@ pub fn Layout.new(take fields: List<Field>, block_size: Size? = none) -> Layout
 }
 
 pub fn Layout.misfit(self, size: Size) -> Misfit? {
+  claim (result is none) == (all_fit(self, size) and (@block_size else size) == size)
+
   if @block_size is some(expected) and size != expected { return :wrong_size(expected) }
   furthest = try @fields.max_by(field => field.end())
   if furthest.end() > size { :too_short(furthest.end(), furthest.name) } else { none }
 }
 
+pub spec fn all_fit(layout: Layout, size: Int) -> Bool {
+  every field in layout.fields { fits(field, size) }
+}
+
+// Every relationship holds in this block.
+pub spec fn is_sealed(layout: Layout, block: [u8]) -> Bool {
+  every field in layout.fields { is_right(field, block) }
+}
+
 // Returns the indexes of the fields that don't hold in this block.
 pub fn Layout.broken_fields(self, block: [u8]) -> List<Size> {
-  claim result.is_empty() == every field in @fields { field.holds(block) }
+  claim result.is_empty() == is_sealed(self, block)
 
   @fields_where(field => not field.holds(block))
 }

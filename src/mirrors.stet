@@ -1,5 +1,5 @@
 // Finds the mirrors whose copy can't be overwritten without losing what may be someone's edit.
-import ./field { Field }
+import ./field { Field, is_right }
 import ./layout { Layout }
 import ./span { is_changed }
 
@@ -37,7 +37,7 @@ pub fn refuse_undone_edits(layout: Layout, original: [u8], edited: [u8], repaire
 
 pub fn refuse_any_difference(layout: Layout, edited: [u8]) fails Conflicts {
   claim fails
-    == any field in layout.fields { field.method is :mirror(_) and not field.holds(edited) }
+    == any field in layout.fields { field.method is :mirror(_) and not is_right(field, edited) }
 
   refuse(layout, :unknown, mirror => not mirror.holds(edited))
 }
@@ -51,7 +51,7 @@ pub spec fn were_edited_differently(field: Field, original: [u8], edited: [u8]) 
   field.method is :mirror(_)
     and is_changed(field.place, original, edited)
     and is_changed(field.inputs[0], original, edited)
-    and not field.holds(edited)
+    and not is_right(field, edited)
 }
 
 spec fn is_undone(field: Field, original: [u8], edited: [u8], repaired: [u8]) -> Bool {

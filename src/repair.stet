@@ -1,6 +1,10 @@
 // Recalculates the fields that an edit has reached.
-import ./field { Field, Overflow }
-import ./layout { Layout }
+part proofs/repair
+
+import ./field {
+  Field, Overflow, depends, fits, have_same_inputs, is_right, reads_only_inputs, value_in,
+}
+import ./layout { Layout, all_fit, is_sealed }
 import ./mirrors { were_edited_differently }
 import ./span { is_changed }
 
@@ -13,9 +17,10 @@ pub type History =
 // The indexes of the fields that were wrong before the edit.
 pub data BrokenOriginal { fields: List<Size> }
 
-// Returns the edited block with every field holding. The block has to fit the layout, and any
-// original has to have its size.
+// Returns the edited block with every field holding.
 pub fn repair(layout: Layout, edited: [u8], history: History) -> List<u8> {
+  proved require can_repair(layout, edited, history)
+
   // Every relationship holds.
   claim if succeeds { is_sealed(layout, result) }
 
@@ -37,7 +42,7 @@ pub fn repair(layout: Layout, edited: [u8], history: History) -> List<u8> {
   claim if succeeds and history is :original(before) {
     every field in layout.fields {
       if field.method is :mirror(_) and is_changed(field.place, before, edited) {
-        field.holds(edited) or not is_changed(field.place, edited, result)
+        is_right(field, edited) or not is_changed(field.place, edited, result)
       }
     }
   }
@@ -60,24 +65,32 @@ pub fn repair(layout: Layout, edited: [u8], history: History) -> List<u8> {
     mirrors.refuse_undone_edits(layout, before, edited, repaired)
   }
 
-  // Nothing proves that the order is right, and a wrong block must never be saved.
-  if not layout.fields.all(field => field.holds(repaired)) {
-    panic("a field is wrong after the repair")
-  }
-
   repaired
 }
 
 fn recalculate(layout: Layout, edited: [u8], history: History) -> List<u8> fails Overflow {
+  proved require can_repair(layout, edited, history)
+  proved require if history is :original(before) { is_sealed(layout, before) }
+  claim if succeeds { is_sealed(layout, result) }
   claim if succeeds { differ_only_in_fields(layout, edited, result) }
   claim if is_sealed(layout, edited) { succeeds and result == edited }
 
   var block = copy edited
-  for index in layout.order {
+  for position, index in layout.order {
+    invariant differ_only_in_fields(layout, edited, block)
+    invariant are_right(layout, position, block)
+    invariant if is_sealed(layout, edited) { block == edited }
+
     field = layout.fields[index]
-    if history is :original(before) and not is_affected(field, before, block) { continue }
+    if history is :original(before) and not is_affected(field, before, block) {
+      proof stays_right(field, before, block)
+      continue
+    }
+
     expected = field.calculate(block)
+    spec earlier = block
     block[field.place.start..field.place.end].copy_from(expected)
+    proof write_keeps_the_earlier_right(layout, position, earlier, block)
   }
 
   block
@@ -85,11 +98,14 @@ fn recalculate(layout: Layout, edited: [u8], history: History) -> List<u8> fails
 
 // A field that held in the original still does, unless a byte that it has or covers has changed.
 fn is_affected(field: Field, original: [u8], block: [u8]) -> Bool {
+  claim if not result and original.size == block.size { is_untouched(field, original, block) }
+
   field.place.differs(original, block) or field.inputs.any(input => input.differs(original, block))
 }
 
 // Repairing a repaired block succeeds, and changes nothing.
 pub fn second_run_changes_nothing(layout: Layout, edited: [u8], history: History) -> Bool {
+  proved require can_repair(layout, edited, history)
   claim result
 
   once = repair(layout, edited, history) catch _ { return true }
@@ -97,8 +113,14 @@ pub fn second_run_changes_nothing(layout: Layout, edited: [u8], history: History
   twice == once
 }
 
-spec fn is_sealed(layout: Layout, block: [u8]) -> Bool {
-  every field in layout.fields { field.holds(block) }
+// The block fits the layout, and any original has its size.
+pub spec fn can_repair(layout: Layout, edited: [u8], history: History) -> Bool {
+  all_fit(layout, edited.size) and (history is not :original(before) or before.size == edited.size)
+}
+
+// Two blocks have the same bytes in the field, and wherever it reads.
+spec fn is_untouched(field: Field, first: [u8], second: [u8]) -> Bool {
+  not is_changed(field.place, first, second) and have_same_inputs(field, first, second)
 }
 
 spec fn differ_only_in_fields(layout: Layout, before: [u8], after: [u8]) -> Bool {

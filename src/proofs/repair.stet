@@ -1,0 +1,46 @@
+// Why one pass in the layout's order leaves every field right.
+part of repair
+
+// The first `count` fields in the order are right.
+spec fn are_right(layout: Layout, count: Int, block: [u8]) -> Bool {
+  every position in 0..min(count, layout.order.size) {
+    is_right(layout.fields[layout.order[position]], block)
+  }
+}
+
+proof fn stays_right(field: Field, first: [u8], second: [u8]) {
+  require fits(field, first.size) and is_right(field, first) and is_untouched(field, first, second)
+  claim is_right(field, second)
+
+  reads_only_inputs(field, first, second)
+}
+
+// Two blocks differ in nothing but this field's bytes.
+spec fn differ_only_in(field: Field, first: [u8], second: [u8]) -> Bool {
+  first.size == second.size and every at in 0..first.size {
+    first[at] == second[at] or field.place.start <= at < field.place.end
+  }
+}
+
+// No field so far reads the one that's written, and nor does it read itself.
+proof fn write_keeps_the_earlier_right(layout: Layout, position: Int, first: [u8], second: [u8]) {
+  require 0 <= position < layout.order.size and all_fit(layout, first.size)
+  require are_right(layout, position, first)
+
+  spec written = layout.fields[layout.order[position]]
+
+  require differ_only_in(written, first, second)
+  require value_in(written, first) is some(bytes) and written.place.within(second) == bytes[..]
+
+  claim are_right(layout, position + 1, second)
+
+  prove not depends(written, written)
+  reads_only_inputs(written, first, second)
+  prove is_right(written, second)
+  prove every earlier in 0..position { is_right(layout.fields[layout.order[earlier]], second) } by {
+    field = layout.fields[layout.order[earlier]]
+    prove layout.order[earlier] != layout.order[position]
+    prove not field.place.overlaps(written.place) and not depends(field, written)
+    stays_right(field, first, second)
+  }
+}
