@@ -98,13 +98,6 @@ fn Field.value_of(self, covered: Covered) -> List<u8> fails Overflow {
 pub fn Field.holds(self, block: [u8]) -> Bool {
   claim result == is_right(self, block)
 
-  // The claims about conflicts rest on this: a mirror holds exactly when its copies agree.
-  claim if @method is :mirror(is_inverted) {
-    source = @inputs[0].within(block)
-    result
-      == (@place.within(block) == if is_inverted { source.map(byte => ~byte)[..] } else { source })
-  }
-
   expected = @calculate(block) catch _ { return false }  // No bytes can equal that total.
   @place.within(block) == expected[..]
 }
@@ -122,6 +115,21 @@ fn Field.value_if_any(self, covered: Covered) -> List<u8>? {
 pub spec fn is_right(field: Field, block: [u8]) -> Bool {
   value_in(field, block) is some(bytes)
     and block.slice(field.place.start, field.place.end) == bytes[..]
+}
+
+// Whether a mirror's copy has its source's bytes, or their complements if it's inverted.
+pub spec fn copies_agree(mirror: Field, block: [u8]) -> Bool {
+  source = block.slice(mirror.inputs[0].start, mirror.inputs[0].end) else return false
+  block.slice(mirror.place.start, mirror.place.end)
+    == if mirror.method is :mirror(true) { source.map(byte => ~byte)[..] } else { source }
+}
+
+// A mirror is right exactly when its copies agree.
+pub proof fn mirror_is_right(mirror: Field, block: [u8]) {
+  about copies_agree(mirror, block)
+  claim if mirror.method is :mirror(_) and fits(mirror, block.size) {
+    is_right(mirror, block) == copies_agree(mirror, block)
+  }
 }
 
 // Whether a block of this size has all of the field's bytes and inputs.

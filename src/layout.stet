@@ -121,6 +121,7 @@ pub spec fn is_sealed(layout: Layout, block: [u8]) -> Bool {
 // Returns the indexes of the fields that don't hold in this block.
 pub fn Layout.broken_fields(self, block: [u8]) -> List<Size> {
   claim result.is_empty() == is_sealed(self, block)
+  claim lists(self, result, field => not is_right(field, block))
 
   @fields_where(field => not field.holds(block))
 }
@@ -133,6 +134,14 @@ pub fn Layout.fields_where(self, passes: fn(Field) -> Bool) -> List<Size> {
   }
 
   indexes
+}
+
+// The indexes are those of all the fields that pass a test, and of no others.
+pub spec fn lists(layout: Layout, indexes: [Size], passes: fn(Field) -> Bool) -> Bool {
+  (every index in indexes { index < layout.fields.size and passes(layout.fields[index]) })
+    and every index, field in layout.fields {
+      if passes(field) { indexes.has(index) }
+    }
 }
 
 // Returns the index of the field that has this byte, or else of the next one, if there is one.

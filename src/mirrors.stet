@@ -1,6 +1,6 @@
 // Finds the mirrors whose copy can't be overwritten without losing what may be someone's edit.
-import ./field { Field, is_right }
-import ./layout { Layout }
+import ./field { Field, copies_agree }
+import ./layout { Layout, all_fit, lists }
 import ./span { is_changed }
 
 pub type Reason =
@@ -14,7 +14,12 @@ pub data Conflicts { reason: Reason, fields: List<Size> }
 // Compares whole copies and not single bytes, since two edits of one number may be in different
 // bytes.
 pub fn refuse_different_edits(layout: Layout, original: [u8], edited: [u8]) fails Conflicts {
+  proved require all_fit(layout, edited.size)
   claim fails == any field in layout.fields { were_edited_differently(field, original, edited) }
+  claim if fails found {
+    found.reason is :both_edited
+      and lists(layout, found.fields, field => were_edited_differently(field, original, edited))
+  }
 
   refuse(layout, :both_edited, mirror => {
     mirror.place.differs(original, edited)
@@ -27,6 +32,10 @@ pub fn refuse_different_edits(layout: Layout, original: [u8], edited: [u8]) fail
 pub fn refuse_undone_edits(layout: Layout, original: [u8], edited: [u8], repaired: [u8])
     fails Conflicts {
   claim fails == any field in layout.fields { is_undone(field, original, edited, repaired) }
+  claim if fails found {
+    found.reason is :copy_edited
+      and lists(layout, found.fields, field => is_undone(field, original, edited, repaired))
+  }
 
   refuse(layout, :copy_edited, mirror => {
     mirror.place.differs(original, edited)
@@ -36,8 +45,11 @@ pub fn refuse_undone_edits(layout: Layout, original: [u8], edited: [u8], repaire
 }
 
 pub fn refuse_any_difference(layout: Layout, edited: [u8]) fails Conflicts {
-  claim fails
-    == any field in layout.fields { field.method is :mirror(_) and not is_right(field, edited) }
+  proved require all_fit(layout, edited.size)
+  claim fails == any field in layout.fields { copies_differ(field, edited) }
+  claim if fails found {
+    found.reason is :unknown and lists(layout, found.fields, field => copies_differ(field, edited))
+  }
 
   refuse(layout, :unknown, mirror => not mirror.holds(edited))
 }
@@ -47,14 +59,18 @@ fn refuse(layout: Layout, reason: Reason, is_conflict: fn(Field) -> Bool) fails 
   if not fields.is_empty() { fail Conflicts { reason, fields } }
 }
 
+pub spec fn copies_differ(field: Field, block: [u8]) -> Bool {
+  field.method is :mirror(_) and not copies_agree(field, block)
+}
+
 pub spec fn were_edited_differently(field: Field, original: [u8], edited: [u8]) -> Bool {
   field.method is :mirror(_)
     and is_changed(field.place, original, edited)
     and is_changed(field.inputs[0], original, edited)
-    and not is_right(field, edited)
+    and not copies_agree(field, edited)
 }
 
-spec fn is_undone(field: Field, original: [u8], edited: [u8], repaired: [u8]) -> Bool {
+pub spec fn is_undone(field: Field, original: [u8], edited: [u8], repaired: [u8]) -> Bool {
   field.method is :mirror(_)
     and is_changed(field.place, original, edited)
     and not is_changed(field.inputs[0], original, edited)

@@ -4,8 +4,8 @@ part proofs/repair
 import ./field {
   Field, Overflow, depends, fits, have_same_inputs, is_right, reads_only_inputs, value_in,
 }
-import ./layout { Layout, all_fit, is_sealed }
-import ./mirrors { were_edited_differently }
+import ./layout { Layout, all_fit, is_sealed, lists }
+import ./mirrors { Conflicts, copies_differ, were_edited_differently }
 import ./span { is_changed }
 
 // What's known about the block before the edit.
@@ -38,11 +38,27 @@ pub fn repair(layout: Layout, edited: [u8], history: History) -> List<u8> {
     if any field in layout.fields { were_edited_differently(field, before, edited) } { fails }
   }
 
+  // They're then the ones that are reported, unless the original was wrong to begin with.
+  claim if history is :original(before) and is_sealed(layout, before) {
+    if any field in layout.fields { were_edited_differently(field, before, edited) } {
+      fails Conflicts(found)
+        and found.reason is :both_edited
+        and lists(layout, found.fields, field => were_edited_differently(field, before, edited))
+    }
+  }
+
+  // With no original, any copies that differ stop it and are reported, unless sources are trusted.
+  claim if history is :unknown and any field in layout.fields { copies_differ(field, edited) } {
+    fails Conflicts(found)
+      and found.reason is :unknown
+      and lists(layout, found.fields, field => copies_differ(field, edited))
+  }
+
   // An edit of a copy is never overwritten, unless its source has the same edit.
   claim if succeeds and history is :original(before) {
     every field in layout.fields {
       if field.method is :mirror(_) and is_changed(field.place, before, edited) {
-        is_right(field, edited) or not is_changed(field.place, edited, result)
+        not copies_differ(field, edited) or not is_changed(field.place, edited, result)
       }
     }
   }
