@@ -63,6 +63,7 @@ pub fn Field.end(self) -> Size {
 // Returns the bytes that the field should hold, given the rest of the block.
 pub fn Field.calculate(self, block: [u8]) -> List<u8> fails Overflow {
   claim value_in(self, block) == if succeeds { result } else { none }
+  claim if fails found { @method is :total(_, _) and found.name == @name }
 
   @value_of(Covered(block, @inputs, @zeroed()))
 }

@@ -5,7 +5,7 @@ import ./field {
   Field, Overflow, depends, fits, have_same_inputs, is_right, reads_only_inputs, value_in,
 }
 import ./layout { Layout, all_fit, is_sealed, lists }
-import ./mirrors { Conflicts, copies_differ, were_edited_differently }
+import ./mirrors { Conflicts, copies_differ, is_undone, were_edited_differently }
 import ./span { is_changed }
 
 // What's known about the block before the edit.
@@ -31,6 +31,29 @@ pub fn repair(layout: Layout, edited: [u8], history: History) -> List<u8> {
   claim if is_sealed(layout, edited)
       and (history is not :original(before) or is_sealed(layout, before)) {
     succeeds and result == edited
+  }
+
+  // A fair edit is repaired: if any values of the derived fields seal the block, it gets those.
+  claim every sealed: List<u8> {
+    if is_resealed(layout, edited, sealed) and is_fair(layout, history, edited, sealed) {
+      succeeds and result == sealed
+    }
+  }
+
+  // No other edit is accepted.
+  claim if succeeds { is_fair(layout, history, edited, result) }
+
+  // After an edit of anything but a mirror's copy, only a total that's too large stops the repair.
+  claim if history is :original(before)
+      and is_sealed(layout, before)
+      and every field in layout.fields {
+        field.method is not :mirror(_) or not is_changed(field.place, before, edited)
+      } {
+    succeeds or fails Overflow(_)
+  }
+
+  claim if fails Overflow(found) {
+    any field in layout.fields { field.method is :total(_, _) and field.name == found.name }
   }
 
   // Two copies that were edited differently stop the repair.
@@ -90,14 +113,30 @@ fn recalculate(layout: Layout, edited: [u8], history: History) -> List<u8> fails
   claim if succeeds { is_sealed(layout, result) }
   claim if succeeds { differ_only_in_fields(layout, edited, result) }
   claim if is_sealed(layout, edited) { succeeds and result == edited }
+  claim every sealed: List<u8> {
+    if is_resealed(layout, edited, sealed) { succeeds and result == sealed }
+  }
+
+  claim if fails found {
+    any field in layout.fields { field.method is :total(_, _) and field.name == found.name }
+  }
 
   var block = copy edited
   for position, index in layout.order {
     invariant differ_only_in_fields(layout, edited, block)
     invariant are_right(layout, position, block)
     invariant if is_sealed(layout, edited) { block == edited }
+    invariant every sealed: List<u8> {
+      if is_resealed(layout, edited, sealed) { matches_so_far(layout, position, block, sealed) }
+    }
 
     field = layout.fields[index]
+    prove every sealed: List<u8> {
+      if is_resealed(layout, edited, sealed) { value_in(field, block) == value_in(field, sealed) }
+    } by {
+      has_final_inputs(layout, position, block, sealed)
+    }
+
     if history is :original(before) and not is_affected(field, before, block) {
       proof stays_right(field, before, block)
       continue
@@ -132,6 +171,23 @@ pub fn second_run_changes_nothing(layout: Layout, edited: [u8], history: History
 // The block fits the layout, and any original has its size.
 pub spec fn can_repair(layout: Layout, edited: [u8], history: History) -> Bool {
   all_fit(layout, edited.size) and (history is not :original(before) or before.size == edited.size)
+}
+
+// `sealed` is the edited block with other values in its derived fields, and every one is right.
+spec fn is_resealed(layout: Layout, edited: [u8], sealed: [u8]) -> Bool {
+  differ_only_in_fields(layout, edited, sealed) and is_sealed(layout, sealed)
+}
+
+// Whether the edited block can become the sealed one with no doubt about the layout or a mirror.
+spec fn is_fair(layout: Layout, history: History, edited: [u8], sealed: [u8]) -> Bool {
+  match history {
+    :original(before) => is_sealed(layout, before) and every field in layout.fields {
+      not were_edited_differently(field, before, edited)
+        and not is_undone(field, before, edited, sealed)
+    }
+    :unknown => every field in layout.fields { not copies_differ(field, edited) }
+    :sources_are_right => true
+  }
 }
 
 // Two blocks have the same bytes in the field, and wherever it reads.

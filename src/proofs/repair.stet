@@ -44,3 +44,27 @@ proof fn write_keeps_the_earlier_right(layout: Layout, position: Int, first: [u8
     stays_right(field, first, second)
   }
 }
+
+// The block is the sealed one, apart from the fields that come after the first `count`.
+spec fn matches_so_far(layout: Layout, count: Int, block: [u8], sealed: [u8]) -> Bool {
+  block.size == sealed.size and every at in 0..block.size {
+    block[at] == sealed[at] or any later in max(count, 0)..layout.order.size {
+      layout.fields[layout.order[later]].place.has(at)
+    }
+  }
+}
+
+// The next field reads none of those that are still to come.
+proof fn has_final_inputs(layout: Layout, position: Int, block: [u8], sealed: [u8]) {
+  require 0 <= position < layout.order.size and all_fit(layout, block.size)
+  require matches_so_far(layout, position, block, sealed)
+
+  spec field = layout.fields[layout.order[position]]
+  claim value_in(field, block) == value_in(field, sealed)
+
+  prove every later in position..layout.order.size {
+    not depends(field, layout.fields[layout.order[later]])
+  }
+
+  reads_only_inputs(field, block, sealed)
+}
