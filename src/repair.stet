@@ -27,6 +27,14 @@ pub fn repair(layout: Layout, edited: [u8], history: History) -> List<u8> {
   // Only derived fields are written.
   claim if succeeds { differ_only_in_fields(layout, edited, result) }
 
+  // A field that the edit didn't reach is left alone.
+  claim if succeeds {
+    every position, index in layout.order {
+      is_reached(layout, history, edited, position)
+        or not is_changed(layout.fields[index].place, edited, result)
+    }
+  }
+
   // A sealed block is accepted, and stays as it is.
   claim if is_sealed(layout, edited)
       and (history is not :original(before) or is_sealed(layout, before)) {
@@ -104,6 +112,7 @@ pub fn repair(layout: Layout, edited: [u8], history: History) -> List<u8> {
     mirrors.refuse_undone_edits(layout, before, edited, repaired)
   }
 
+  proof unreached_are_unchanged(layout, history, edited, repaired, layout.order.size)
   repaired
 }
 
@@ -187,6 +196,25 @@ spec fn is_fair(layout: Layout, history: History, edited: [u8], sealed: [u8]) ->
     }
     :unknown => every field in layout.fields { not copies_differ(field, edited) }
     :sources_are_right => true
+  }
+}
+
+// Whether the edit reaches the field at this position in the order. It does if it changed a byte
+// that the field has or reads, or reaches a field that this one covers. With no original, an edit
+// is only known by the fields that it left wrong.
+spec fn is_reached(layout: Layout, history: History, edited: [u8], position: Int) -> Bool {
+  decreases max(position, 0)
+
+  index = layout.order.get(position) else return false
+  field = layout.fields[index]
+  is_edited = match history {
+    :original(before) => not is_untouched(field, before, edited)
+    :unknown | :sources_are_right => not is_right(field, edited)
+  }
+
+  is_edited or any earlier in 0..position {
+    depends(field, layout.fields[layout.order[earlier]])
+      and is_reached(layout, history, edited, earlier)
   }
 }
 

@@ -68,3 +68,45 @@ proof fn has_final_inputs(layout: Layout, position: Int, block: [u8], sealed: [u
 
   reads_only_inputs(field, block, sealed)
 }
+
+// A field that isn't reached was right, and its inputs are as they were, so it has the same value.
+proof fn unreached_are_unchanged(
+  layout: Layout,
+  history: History,
+  edited: [u8],
+  sealed: [u8],
+  count: Int,
+) {
+  require can_repair(layout, edited, history) and is_resealed(layout, edited, sealed)
+  require if history is :original(before) { is_sealed(layout, before) }
+  require 0 <= count <= layout.order.size
+  decreases count
+  claim every position in 0..count {
+    is_reached(layout, history, edited, position)
+      or not is_changed(layout.fields[layout.order[position]].place, edited, sealed)
+  }
+
+  if count > 0 {
+    unreached_are_unchanged(layout, history, edited, sealed, count - 1)
+    field = layout.fields[layout.order[count - 1]]
+    if not is_reached(layout, history, edited, count - 1) {
+      if history is :original(before) { stays_right(field, before, edited) }
+      prove every position in 0..layout.order.size {
+        other = layout.fields[layout.order[position]]
+        if depends(field, other) { not is_changed(other.place, edited, sealed) }
+      }
+
+      prove every other in layout.fields {
+        if depends(field, other) { not is_changed(other.place, edited, sealed) }
+      }
+
+      prove every other in layout.fields {
+        if depends(field, other) {
+          every at in other.place.start..other.place.end { edited[at] == sealed[at] }
+        }
+      }
+
+      reads_only_inputs(field, edited, sealed)
+    }
+  }
+}
