@@ -6,6 +6,11 @@ const chunk_size = 256
 // Returns the first offset from `start` on at which they differ.
 pub fn first_difference(first: [u8], second: [u8], start: Size) -> Size? {
   require first.size == second.size
+  claim if result is some(found) {
+    start <= found < first.size and first[found] != second[found]
+  }
+
+  claim every offset in start..(result else first.size) { first[offset] == second[offset] }
 
   // Comparing whole chunks is much faster than comparing their bytes.
   var at = start
@@ -24,6 +29,13 @@ pub fn first_difference(first: [u8], second: [u8], start: Size) -> Size? {
 // Returns the first run of bytes from `start` on that all differ.
 pub fn next_run(first: [u8], second: [u8], start: Size) -> Span? {
   require first.size == second.size
+  claim every offset in start..(result?.start else first.size) { first[offset] == second[offset] }
+  claim if result is some(run) {
+    start <= run.start
+      and run.end <= first.size
+      and (every offset in run.start..run.end { first[offset] != second[offset] })
+      and (run.end == first.size or first[run.end] == second[run.end])
+  }
 
   run_start = try first_difference(first, second, start)
   var end = run_start + 1

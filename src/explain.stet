@@ -1,9 +1,6 @@
 // Explains a repair: each change that it made and why, or the conflicts that stopped it.
-//
-// The changes are found by comparing the blocks, so the report can't differ from what's saved.
-import ./difference
-import ./field { Field }
-import ./layout { Layout, first_field_from }
+import ./causes { Cause, Comparison }
+import ./layout { Layout, all_fit }
 import ./mirrors { Conflicts, Reason }
 import ./report { differences, heading, hex }
 import ./span { Span, address }
@@ -12,80 +9,40 @@ const max_causes_shown = 3
 
 pub data Explanation { text: Text, changed_count: Size }
 
-// One repair's blocks. `is_rewritten` has an item for each of the fields.
-type Comparison {
-  fields: [Field],
-  is_rewritten: List<Bool>,
-  earliest: [u8],  // The original, or else the edited block.
-  repaired: [u8],
-}
-
 // Lists the changed fields in the order that they were calculated.
 pub fn changes(layout: Layout, original: [u8]?, edited: [u8], repaired: [u8]) -> Explanation {
-  comparison = Comparison {
-    fields: layout.fields,
-    is_rewritten: layout.fields.map(field => field.place.differs(edited, repaired)),
-    earliest: original else edited,
-    repaired,
-  }
+  proved require all_fit(layout, repaired.size) and (original else edited).size == repaired.size
 
+  comparison = Comparison(layout, original else edited, edited, repaired)
+  changed = comparison.changed_fields()
   own_fault = if original is none { "it didn't match its inputs" } else { "it was edited itself" }
   var text = ""
-  for index in layout.order {
-    if not comparison.is_rewritten[index] { continue }
-    field = layout.fields[index]
-    (before, after) = (field.place.within(edited), field.place.within(repaired))
-    text.add(heading(field))
-    text.add(differences(before, after, part => {
-      at = address(field.place.start + part.start)
-      "  {at}: {hex(part.within(before))} -> {hex(part.within(after))}\n"
-    }))
-
-    causes = comparison.causes(index)
-    text.add("  because {if causes.is_empty() { own_fault } else { causes.join(", ") }}\n")
-  }
-
-  Explanation { text, changed_count: comparison.is_rewritten.count(is_rewritten => is_rewritten) }
+  for index in changed { text.add(describe_change(comparison, index, own_fault)) }
+  Explanation { text, changed_count: changed.size }
 }
 
-// Describes the first few changes among the bytes that a field covers.
-fn Comparison.causes(self, index: Size) -> List<Text> {
-  var causes = List<Text>()
-  for input in @fields[index].inputs {
-    var at = input.start
-    while at < input.end {
-      start =
-        difference.first_difference(@earliest[..input.end], @repaired[..input.end], at) else break
-      (end, cause) = @change_at(start, input.end)
-      at = end
-      if @fields[index].place.has(start) or causes.has(cause) { continue }
-      if causes.size == max_causes_shown { return causes + ["and more"] }
-      causes.push(cause)
-    }
-  }
+fn describe_change(comparison: Comparison, index: Size, own_fault: Str) -> Text {
+  proved require index < comparison.layout.fields.size
 
-  causes
+  field = comparison.layout.fields[index]
+  (before, after) = (field.place.within(comparison.edited), field.place.within(comparison.repaired))
+  bytes = differences(before, after, part => {
+    at = address(field.place.start + part.start)
+    "  {at}: {hex(part.within(before))} -> {hex(part.within(after))}\n"
+  })
+
+  found = comparison.causes(index, limit: max_causes_shown + 1)
+  shown = found.first_items(max_causes_shown).map(cause => describe_cause(comparison.layout, cause))
+  more = if found.size > shown.size { ", and more" } else { "" }
+  "{heading(field)}{bytes}  because {if found.is_empty() { own_fault } else { shown.join(", ") }}{more}\n"
 }
 
-// Describes the change that begins at `start`, and returns where it ends. That's a whole field, or
-// a run of other bytes up to `limit`.
-fn Comparison.change_at(self, start: Size, limit: Size) -> (Size, Text) {
-  index = first_field_from(@fields, start)
-  var end = limit
-  if @fields.get(index) is some(field) {
-    if field.place.has(start) {
-      verb = if @is_rewritten[index] { "recalculated" } else { "edited" }
-      return (field.place.end, "{field.name} was {verb}")
-    }
-
-    end = min(end, field.place.start)
+fn describe_cause(layout: Layout, cause: Cause) -> Text {
+  match cause {
+    :edited_bytes(run) => "{if run.size() == 1 { address(run.start) } else { "{run}" }} was edited"
+    :edited_field(index) => "{layout.fields[index].name} was edited"
+    :recalculated_field(index) => "{layout.fields[index].name} was recalculated"
   }
-
-  run = difference.next_run(@earliest[..end], @repaired[..end], start) else {
-    panic("the blocks differ at the start of a change")
-  }
-
-  (run.end, "{if run.size() == 1 { address(start) } else { "{run}" }} was edited")
 }
 
 // Says why the mirrors stopped a repair, shows them, and says what to do next.

@@ -1,0 +1,168 @@
+// Finds which fields a repair changed, and why.
+//
+// The changes are found by comparing the blocks, so a report can't differ from what's saved.
+import ./difference
+import ./field { Field, depends, is_right, reads_only_inputs }
+import ./layout { Layout, all_fit, first_field_from }
+import ./span { Span, is_changed }
+
+// A change among the bytes that a field covers. A number is another field's index.
+pub type Cause = edited_bytes(Span) | edited_field(Size) | recalculated_field(Size)
+
+// One repair's blocks.
+pub type Comparison {
+  pub readonly layout: read Layout,
+  pub readonly earliest: [u8],  // The original, or else the edited block.
+  pub readonly edited: [u8],
+  pub readonly repaired: [u8],
+  is_rewritten: List<Bool>,
+}
+  claim all_fit(@layout, @repaired.size) and @earliest.size == @repaired.size
+  claim @is_rewritten.size == @layout.fields.size
+  claim every index in 0..min(@layout.fields.size, @is_rewritten.size) {
+    @is_rewritten[index] == is_changed(@layout.fields[index].place, @edited, @repaired)
+  }
+
+pub fn Comparison.new(layout: Layout, earliest: [u8], edited: [u8], repaired: [u8]) -> Comparison {
+  proved require all_fit(layout, repaired.size) and earliest.size == repaired.size
+
+  is_rewritten = layout.fields.map(field => field.place.differs(edited, repaired))
+  Comparison { layout, earliest, edited, repaired, is_rewritten }
+}
+
+// Returns the indexes of the fields that the repair changed, in the order of calculation.
+pub fn Comparison.changed_fields(self) -> List<u32> {
+  claim result
+    == @layout.order.filter(index => is_changed(@layout.fields[index].place, @edited, @repaired))
+
+  @layout.order.filter(index => @is_rewritten[index])
+}
+
+// Returns the first few changes among the bytes that a field covers.
+pub fn Comparison.causes(self, index: Size, limit: Size) -> List<Cause> {
+  proved require index < @layout.fields.size and limit > 0
+  spec reader = @layout.fields[index]
+  claim result.size <= limit and result.all_distinct(cause => cause)
+
+  // Each is true.
+  claim every cause in result { @is_cause(reader, cause) }
+
+  // None is missing, unless there's no room for it.
+  claim result.size == limit
+    or every input in reader.inputs { @are_listed(reader, input.start, input.end, result) }
+
+  // If a change has no cause, then the field itself was edited, or was wrong from the start.
+  claim if result.is_empty()
+      and is_changed(reader.place, @edited, @repaired)
+      and is_right(reader, @repaired) {
+    is_changed(reader.place, @earliest, @edited) or not is_right(reader, @earliest)
+  }
+
+  field = @layout.fields[index]
+  var causes = List<Cause>()
+  for number, input in field.inputs {
+    invariant causes.size < limit and causes.all_distinct(cause => cause)
+    invariant every cause in causes { @is_cause(field, cause) }
+    invariant every done in field.inputs[..number] {
+      @are_listed(field, done.start, done.end, causes)
+    }
+
+    var at = input.start
+    while at < input.end {
+      invariant causes.size < limit and causes.all_distinct(cause => cause)
+      invariant every cause in causes { @is_cause(field, cause) }
+      invariant every done in field.inputs[..number] {
+        @are_listed(field, done.start, done.end, causes)
+      }
+
+      invariant at >= input.start and @are_listed(field, input.start, min(at, input.end), causes)
+
+      start =
+        difference.first_difference(@earliest[..input.end], @repaired[..input.end], at) else break
+      cause = @change_at(start, input.end)
+      at = @place_of(cause).end
+      if field.place.has(start) or causes.has(cause) { continue }
+      causes.push(cause)
+      if causes.size == limit { return causes }
+    }
+  }
+
+  proof if causes.is_empty() {
+    prove not depends(field, field)
+    reads_only_inputs(field, @earliest, @repaired)
+  }
+
+  causes
+}
+
+// Returns the change that begins at `start`. That's a whole field, or a run of other bytes up to
+// `limit`.
+fn Comparison.change_at(self, start: Size, limit: Size) -> Cause {
+  proved require start < limit <= @repaired.size and @earliest[start] != @repaired[start]
+  claim @is_true(result) and @has(result, start)
+  claim if result is :edited_bytes(run) { start == run.start and run.end <= limit }
+
+  index = first_field_from(@layout.fields, start)
+  var end = limit
+  if @layout.fields.get(index) is some(field) {
+    if field.place.has(start) {
+      return if @is_rewritten[index] { :recalculated_field(index) } else { :edited_field(index) }
+    }
+
+    end = min(end, field.place.start)
+  }
+
+  :edited_bytes(difference.next_run(@earliest[..end], @repaired[..end], start) else {
+    panic("the blocks differ at the start of a change")
+  })
+}
+
+fn Comparison.place_of(self, cause: Cause) -> Span {
+  match cause {
+    :edited_bytes(run) => run
+    :edited_field(index) | :recalculated_field(index) => @layout.fields[index].place
+  }
+}
+
+// Whether the bytes were changed, and by whom the cause says.
+spec fn Comparison.is_true(self, cause: Cause) -> Bool {
+  match cause {
+    :edited_bytes(run) => run.end <= @repaired.size and every at in run.start..run.end {
+      @earliest[at] != @repaired[at] and every field in @layout.fields { not field.place.has(at) }
+    }
+    :edited_field(index) => @layout.fields.get(index) is some(field)
+      and is_changed(field.place, @earliest, @edited)
+      and not is_changed(field.place, @edited, @repaired)
+    :recalculated_field(index) =>
+      @layout.fields.get(index) is some(field) and is_changed(field.place, @edited, @repaired)
+  }
+}
+
+spec fn Comparison.has(self, cause: Cause, at: Int) -> Bool {
+  match cause {
+    :edited_bytes(run) => run.has(at)
+    :edited_field(index) | :recalculated_field(index) =>
+      @layout.fields.get(index) is some(field) and field.place.has(at)
+  }
+}
+
+// Whether this byte is outside the field, and ends up other than it began.
+spec fn Comparison.differs_outside(self, field: Field, at: Int) -> Bool {
+  @earliest.get(at) != @repaired.get(at) and not field.place.has(at)
+}
+
+// The cause is true, and changed a byte that the field covers.
+pub spec fn Comparison.is_cause(self, field: Field, cause: Cause) -> Bool {
+  @is_true(cause) and any input in field.inputs {
+    any at in input.start..input.end { @has(cause, at) and @differs_outside(field, at) }
+  }
+}
+
+// Each changed byte in a range is the field's own, or is in one of the causes.
+spec fn Comparison.are_listed(self, field: Field, start: Int, end: Int, causes: [Cause]) -> Bool {
+  every at in start..end {
+    if @differs_outside(field, at) {
+      any cause in causes { @has(cause, at) }
+    }
+  }
+}
