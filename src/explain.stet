@@ -3,7 +3,7 @@ import ./causes { Cause, Comparison }
 import ./layout { Layout, all_fit }
 import ./mirrors { Conflicts, Reason }
 import ./report { differences, heading, hex }
-import ./span { Span, address }
+import ./span { Span, address, is_changed }
 
 const max_causes_shown = 3
 
@@ -13,16 +13,34 @@ pub data Explanation { text: Text, changed_count: Size }
 pub fn changes(layout: Layout, original: [u8]?, edited: [u8], repaired: [u8]) -> Explanation {
   proved require all_fit(layout, repaired.size) and (original else edited).size == repaired.size
 
+  // Every changed field is in the report.
+  claim every field in layout.fields {
+    if is_changed(field.place, edited, repaired) and heading(field) returns line {
+      result.text.contains(line)
+    }
+  }
+
+  claim result.changed_count
+    == layout.order.count(index => is_changed(layout.fields[index].place, edited, repaired))
+
   comparison = Comparison(layout, original else edited, edited, repaired)
   changed = comparison.changed_fields()
   own_fault = if original is none { "it didn't match its inputs" } else { "it was edited itself" }
   var text = ""
-  for index in changed { text.add(describe_change(comparison, index, own_fault)) }
+  for position, index in changed {
+    invariant every done in changed[..position] {
+      if heading(layout.fields[done]) returns line { text.contains(line) }
+    }
+
+    text.add(describe_change(comparison, index, own_fault))
+  }
+
   Explanation { text, changed_count: changed.size }
 }
 
 fn describe_change(comparison: Comparison, index: Size, own_fault: Str) -> Text {
   proved require index < comparison.layout.fields.size
+  claim result.starts_with(heading(comparison.layout.fields[index]))
 
   field = comparison.layout.fields[index]
   (before, after) = (field.place.within(comparison.edited), field.place.within(comparison.repaired))
