@@ -3,7 +3,7 @@ import cli
 import io
 import ./explain { Explanation }
 import ./field { Overflow }
-import ./layout { Cycle, Layout, Overlap }
+import ./layout { Cycle, Layout, Overlap, is_sealed }
 import ./mirrors { Conflicts }
 import ./parse { InvalidLine, NoFields }
 import ./repair { BrokenOriginal, History }
@@ -78,6 +78,10 @@ fn print(text: Str) fails Stop {
 }
 
 fn check(layout: Layout, path: Path) -> u8 fails Stop {
+  claim if succeeds {
+    last read_file returned bytes and (result == 0) == is_sealed(layout, bytes)
+  }
+
   block = read_file(path)
   check_size(layout, path, block)
   broken = layout.broken_fields(block)
@@ -87,6 +91,18 @@ fn check(layout: Layout, path: Path) -> u8 fails Stop {
 }
 
 fn Job.run(self, edited: [u8]) -> (List<u8>, Explanation) fails Stop {
+  // The block is the repair's result, and the explanation compares it with the edited one.
+  claim if succeeds {
+    last repair.repair(_, given, _) returned repaired and given == edited and repaired == result.0
+  }
+
+  claim if succeeds {
+    last explain.changes(_, _, before, after) returned explanation
+      and before == edited
+      and after == result.0
+      and explanation == result.1
+  }
+
   check_size(@layout, @path, edited)
   before: [u8]? = if @original is some(original) { original.bytes[..] } else { none }
   if before is some(bytes) and bytes.size != edited.size {
@@ -121,6 +137,11 @@ fn Job.run(self, edited: [u8]) -> (List<u8>, Explanation) fails Stop {
 fn Job.save_in_place(self) -> Explanation fails Stop {
   var explanation: Explanation? = none
   io.update(@path, contents => {
+    // A failure here leaves the file as it was.
+    claim if succeeds {
+      last repair.repair(_, given, _) returned repaired and contents == given and repaired == result
+    }
+
     (repaired, changes) = @run(contents else fail io_stop(:bad_input, io.error(@path, :missing)))
     explanation = changes
     repaired
@@ -147,6 +168,15 @@ fn refuse_to_overwrite(target: Path, input: Path, role: Str) fails Stop {
 fn repair_file(layout_path: Path, path: Path, options: Repair) fails Stop {
   claim if options.dry_run { io.save never called and io.update never called }
   claim never uses files except [files.read, io.save, io.update]
+
+  // A mirror's copies are only judged without an original, or overwritten, if the options say so.
+  claim before repair.repair(_, _, history) {
+    (history is :original(_)) == (options.original is not none)
+      and (history is :sources_are_right) == options.trust_sources
+  }
+
+  // Nothing is saved elsewhere but a repair's result.
+  claim before io.save(_, bytes, _) { last repair.repair returned repaired and repaired == bytes }
 
   layout = read_layout(layout_path)
   target = options.out?.path() else path

@@ -26,4 +26,15 @@ ln edited.bin link.bin
 grep -qF 'Changed fields: 0 of 6.' report
 [ edited.bin -ef link.bin ]
 
+# A report that can't be printed is an error, though the repair has been saved by then.
+if [ -w /dev/full ]; then
+  cp "$original" unreported.bin
+  printf '\171' | dd of=unreported.bin bs=1 seek=24 conv=notrunc 2> /dev/null
+  code=0
+  "$PROGRAM" repair "$layout" unreported.bin --original "$original" > /dev/full 2> report || code=$?
+  [ "$code" = 3 ]
+  grep -qF 'the report was lost' report
+  cmp unreported.bin edited.bin
+fi
+
 "$PROGRAM" --help | grep -q usage
