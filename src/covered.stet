@@ -48,6 +48,17 @@ pub fn Covered.each_piece(self, handle: fn([u8])) {
   }
 }
 
+// The whole stream.
+pub spec fn Covered.bytes(self) -> [u8] { @parts.flat_map(each => bytes_of(each)) }
+
+spec fn bytes_of(each: Part) -> [u8] {
+  if each.zero_count == 0 {
+    each.before
+  } else {
+    each.before + repeated_byte(0, each.zero_count) + each.after
+  }
+}
+
 // What `Covered.new` returns, but with a value for ranges that are outside the block too.
 pub spec fn covered_bytes(block: [u8], ranges: [Span], zeroed: Span?) -> Covered {
   Covered { parts: ranges.map(range => part_in(block, range, zeroed)) }

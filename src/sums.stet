@@ -3,6 +3,8 @@
 // Neither decodes the numbers. They combine the stream's bytes in eight columns, by each byte's
 // position modulo 8, and only then give each column its place value. So one vector loop serves
 // every size and byte order, and a number may be split between two pieces of the stream.
+part proofs/sums
+
 import ./covered { Covered }
 
 const column_count = 8
@@ -66,29 +68,70 @@ pub fn internet_checksum(covered: Covered) -> u16 {
 
 // Adds up each column, counting only the bits of a byte that are in `mask`.
 fn column_sums(covered: Covered, mask: u8) -> [Int; column_count] {
-  var sums = [0; column_count], position: Size = 0
-  covered.each_piece(piece => {
-    for start in 0..piece.size by rows_per_batch * row_size {
-      batch = piece[start..].first_items(rows_per_batch * row_size)
-      for lane, sum in sum_of_rows(batch, mask) { sums[(position + lane) % column_count] += sum }
-    }
+  claim every column in 0..column_count {
+    result[column] == column_sum(covered.bytes(), mask, column, 0)
+  }
 
+  var sums = [0; column_count], position: Size = 0
+  spec var seen: [u8] = []
+  covered.each_piece(piece => {
+    invariant position == seen.size
+    invariant every column in 0..column_count { sums[column] == column_sum(seen, mask, column, 0) }
+
+    add_columns(edit sums, position, piece, mask)
+    proof column_sum_of_join(seen, piece, mask, 0)
+    spec seen = seen + piece
     position += piece.size
   })
 
   sums
 }
 
+// Adds a piece that begins at `position` in its stream.
+fn add_columns(edit sums: [Int; column_count], position: Size, piece: [u8], mask: u8) {
+  claim every column in 0..column_count {
+    sums[column] == (old sums)[column] + column_sum(piece, mask, column, position)
+  }
+
+  for start in 0..piece.size by rows_per_batch * row_size {
+    invariant every column in 0..column_count {
+      sums[column]
+        == (old sums)[column] + column_sum(piece[..min(start, piece.size)], mask, column, position)
+    }
+
+    batch = piece[start..].first_items(rows_per_batch * row_size)
+    spec before = sums
+    for lane, sum in sum_of_rows(batch, mask) {
+      invariant every column in 0..column_count {
+        sums[column]
+          == before[column] + sum_of_lanes(batch, mask, column, position, lane, batch.size)
+      }
+
+      sums[(position + lane) % column_count] += sum
+    }
+
+    proof add_batch(piece, start, batch, mask, position)
+  }
+}
+
 simd fn sum_of_rows(batch: [u8], mask: u8) -> [u16; row_size] {
   require batch.size <= rows_per_batch * row_size
+  claim every lane in 0..row_size { result[lane] == lane_sum(batch, mask, lane, batch.size) }
 
   // The limit on the batch keeps these sums from wrapping, and a guard would slow the loop.
   var lanes = [u16(0); row_size], at: Size = 0
   while at + row_size <= batch.size {
+    invariant at % row_size == 0 and at <= batch.size
+    invariant every lane in 0..row_size {
+      lanes[lane] == lane_sum(batch, mask, lane, at) and lanes[lane] <= 255 * (at / row_size)
+    }
+
+    proof add_row(batch, mask, at, row_size)
     for lane in 0..row_size { lanes[lane] = lanes[lane] +% u16(batch[at + lane] & mask) }
     at += row_size
   }
 
+  proof add_row(batch, mask, at, batch.size - at)
   var sums = lanes
   for lane, byte in batch[at..] { sums[lane] += u16(byte & mask) }
   sums
