@@ -27,25 +27,53 @@ fn Items.shift(self, column: Size) -> Int {
   }
 }
 
+// The number that an item's bytes stand for. A signed one is in two's complement.
+pub spec fn number_in(item: [u8], endian: Endian, is_signed: Bool) -> Int {
+  number = if endian is :big { big_endian(item) } else { little_endian(item) }
+  if is_signed and 2 * number >= pow256(item.size) { number - pow256(item.size) } else { number }
+}
+
+// The total of a stream that's a whole number of items.
+pub spec fn total_of(bytes: [u8], items: Items, is_signed: Bool) -> Int {
+  if bytes.size < items.size { return 0 }
+  start = bytes.size - items.size
+  total_of(bytes[..start], items, is_signed) + number_in(bytes[start..], items.endian, is_signed)
+}
+
 // Adds up unsigned numbers. If the last is incomplete, it's padded with zeros.
 pub fn unsigned_total(covered: Covered, items: Items) -> i128 {
+  spec bytes = covered.bytes()
+  claim result == weighted_columns(bytes, items, :all_bits, column_count)
+  claim if bytes.size % items.size == 0 { result == total_of(bytes, items, false) }
+
   var total = i128(0)
   for column, sum in column_sums(covered, mask: 0xff) {
+    invariant total == weighted_columns(bytes, items, :all_bits, column)
+
     total += i128(sum) * (1 << items.shift(column))
   }
 
+  proof columns_make_totals(bytes, items)
   total
 }
 
 // Adds up two's complement numbers.
 pub fn signed_total(covered: Covered, items: Items) -> i128 {
+  spec bytes = covered.bytes()
+  claim if bytes.size % items.size == 0 { result == total_of(bytes, items, true) }
+
   // The unsigned total adds each sign bit, which should have been subtracted.
   var total = unsigned_total(covered, items)
   for column, sign_bits in column_sums(covered, mask: 0x80) {
+    invariant total
+      == weighted_columns(bytes, items, :all_bits, column_count)
+        - 2 * weighted_columns(bytes, items, :sign_bits, column)
+
     shift = items.shift(column)
     if shift == 8 * (items.size - 1) { total -= 2 * i128(sign_bits) * (1 << shift) }
   }
 
+  proof columns_make_totals(bytes, items)
   total
 }
 

@@ -133,3 +133,134 @@ proof fn add_batch(piece: [u8], start: Int, batch: [u8], mask: u8, position: Int
     lanes_make_columns(batch, mask, column, position, batch.size)
   }
 }
+
+spec type Bits = all_bits | sign_bits
+
+spec fn mask_of(bits: Bits) -> u8 {
+  if bits is :all_bits { 0xff } else { 0x80 }
+}
+
+// The place value of a byte in this column. Only a number's highest byte has its sign.
+spec fn weight(items: Items, bits: Bits, column: Int) -> Int {
+  if not (0 <= column < column_count) { return 0 }
+  shift = items.shift(column)
+  if bits is :sign_bits and shift != 8 * (items.size - 1) { 0 } else { 1 << shift }
+}
+
+spec fn weighted_columns(bytes: [u8], items: Items, bits: Bits, count: Int) -> Int {
+  decreases max(count, 0)
+
+  if count <= 0 { return 0 }
+  weighted_columns(bytes, items, bits, count - 1)
+    + column_sum(bytes, mask_of(bits), count - 1, 0) * weight(items, bits, count - 1)
+}
+
+spec fn weighted_bytes(bytes: [u8], items: Items, bits: Bits, start: Int, count: Int) -> Int {
+  decreases max(count, 0)
+
+  if count <= 0 { return 0 }
+  at = start + count - 1
+  weighted_bytes(bytes, items, bits, start, count - 1)
+    + Int((bytes.get(at) else 0) & mask_of(bits)) * weight(items, bits, at % column_count)
+}
+
+proof fn weigh_last_byte(bytes: [u8], items: Items, bits: Bits, count: Int) {
+  require bytes.size > 0 and 0 <= count <= column_count
+  decreases count
+
+  spec column = (bytes.size - 1) % column_count
+  claim weighted_columns(bytes, items, bits, count)
+    == weighted_columns(bytes[..bytes.size - 1], items, bits, count)
+      + if column < count {
+        Int(bytes[bytes.size - 1] & mask_of(bits)) * weight(items, bits, column)
+      } else {
+        0
+      }
+
+  if count > 0 { weigh_last_byte(bytes, items, bits, count - 1) }
+}
+
+proof fn weigh_last_bytes(bytes: [u8], items: Items, bits: Bits, start: Int, count: Int) {
+  require start >= 0 and count >= 0 and start + count <= bytes.size
+  decreases count
+  claim weighted_columns(bytes[..start + count], items, bits, column_count)
+    == weighted_columns(bytes[..start], items, bits, column_count)
+      + weighted_bytes(bytes, items, bits, start, count)
+
+  if count > 0 {
+    weigh_last_bytes(bytes, items, bits, start, count - 1)
+    weigh_last_byte(bytes[..start + count], items, bits, column_count)
+    prove bytes[..start + count][..start + count - 1] == bytes[..start + count - 1]
+  }
+}
+
+// The weights of an item's first `count` bytes make the number in them.
+proof fn weigh_item(bytes: [u8], items: Items, start: Int, count: Int) {
+  require start >= 0 and start % items.size == 0 and start + items.size <= bytes.size
+  require 0 <= count <= items.size
+  decreases count
+
+  spec part = bytes[start..start + count]
+  spec highest = if items.endian is :big { 0 } else { items.size - 1 }
+  claim weighted_bytes(bytes, items, :all_bits, start, count)
+    == if items.endian is :big {
+      big_endian(part) * pow256(items.size - count)
+    } else {
+      little_endian(part)
+    }
+
+  claim weighted_bytes(bytes, items, :sign_bits, start, count)
+    == if highest < count and bytes[start + highest] >= 128 {
+      128 * pow256(items.size - 1)
+    } else {
+      0
+    }
+
+  if count > 0 {
+    weigh_item(bytes, items, start, count - 1)
+    column = (start + count - 1) % column_count
+    prove items.size is 1 | 2 | 4 | 8
+    prove column % items.size == count - 1 by { cases items.size }
+    place = if items.endian is :big { items.size - count } else { count - 1 }
+    prove items.shift(column) == 8 * place
+    prove 1 << (8 * place) == pow256(place) by { cases place }
+    prove weight(items, :all_bits, column) == pow256(place)
+    prove part == bytes[start..start + count - 1] + [bytes[start + count - 1]]
+    little_endian_push(bytes[start..start + count - 1], bytes[start + count - 1])
+  }
+}
+
+proof fn sign_is_in_highest_byte(item: [u8], endian: Endian) {
+  require item.size > 0
+  claim (2 * number_in(item, endian, false) >= pow256(item.size))
+    == (item[if endian is :big { 0 } else { item.size - 1 }] >= 128)
+
+  if endian is :big {
+    prove item == [item[0]] + item[1..]
+    big_endian_join([item[0]], item[1..])
+  } else {
+    prove item == item[..item.size - 1] + [item[item.size - 1]]
+    little_endian_push(item[..item.size - 1], item[item.size - 1])
+  }
+}
+
+proof fn columns_make_totals(bytes: [u8], items: Items) {
+  decreases bytes.size
+
+  spec unsigned = weighted_columns(bytes, items, :all_bits, column_count)
+  spec signs = weighted_columns(bytes, items, :sign_bits, column_count)
+  claim if bytes.size % items.size == 0 {
+    total_of(bytes, items, false) == unsigned
+      and total_of(bytes, items, true) == unsigned - 2 * signs
+  }
+
+  if bytes.size % items.size == 0 and bytes.size > 0 {
+    start = bytes.size - items.size
+    prove start >= 0 and start % items.size == 0 by { cases items.size }
+    columns_make_totals(bytes[..start], items)
+    weigh_last_bytes(bytes, items, :all_bits, start, items.size)
+    weigh_last_bytes(bytes, items, :sign_bits, start, items.size)
+    weigh_item(bytes, items, start, items.size)
+    sign_is_in_highest_byte(bytes[start..], items.endian)
+  }
+}
