@@ -3,7 +3,7 @@
 // Neither decodes the numbers. They combine the stream's bytes in eight columns, by each byte's
 // position modulo 8, and only then give each column its place value. So one vector loop serves
 // every size and byte order, and a number may be split between two pieces of the stream.
-part proofs/sums
+part proofs/sums, proofs/xors
 
 import ./covered { Covered }
 
@@ -38,6 +38,20 @@ pub spec fn total_of(bytes: [u8], items: Items, is_signed: Bool) -> Int {
   if bytes.size < items.size { return 0 }
   start = bytes.size - items.size
   total_of(bytes[..start], items, is_signed) + number_in(bytes[start..], items.endian, is_signed)
+}
+
+// The exclusive or of a stream that's a whole number of items.
+pub spec fn xor_of(bytes: [u8], items: Items) -> u64 {
+  if bytes.size < items.size { return 0 }
+  start = bytes.size - items.size
+  xor_of(bytes[..start], items) ^ u64.wrap(number_in(bytes[start..], items.endian, false))
+}
+
+// The Internet checksum: the complement of the 16-bit words' one's complement sum.
+pub spec fn internet_of(bytes: [u8]) -> Int {
+  words = if bytes.size % 2 == 0 { bytes } else { bytes + [0] }
+  total = total_of(words, Items { size: 2, endian: :big }, false)
+  0xffff - if total <= 0 { 0 } else { (total - 1) % 0xffff + 1 }
 }
 
 // Adds up unsigned numbers. If the last is incomplete, it's padded with zeros.
@@ -78,19 +92,54 @@ pub fn signed_total(covered: Covered, items: Items) -> i128 {
 }
 
 pub fn exclusive_or(covered: Covered, items: Items) -> u64 {
+  spec bytes = covered.bytes()
+  claim if bytes.size % items.size == 0 { result == xor_of(bytes, items) }
+
   var combined = u64(0), position: Size = 0
+  spec var seen: [u8] = []
   covered.each_piece(piece => {
-    for lane, byte in xor_of_rows(piece) { combined ^= u64(byte) << items.shift(position + lane) }
+    invariant position == seen.size and combined == xor_of_bytes(seen, items, 0)
+
+    combined ^= xor_of_piece(piece, items, position)
+    proof xor_of_join(seen, piece, items)
+    spec seen = seen + piece
     position += piece.size
   })
 
+  prove seen == bytes
+  proof bytes_make_xor(bytes, items)
+  combined
+}
+
+// Combines a piece that begins at `position` in its stream.
+fn xor_of_piece(piece: [u8], items: Items, position: Size) -> u64 {
+  claim result == xor_of_bytes(piece, items, position)
+
+  var combined = u64(0)
+  for lane, byte in xor_of_rows(piece) {
+    invariant combined == xor_of_lanes(piece, items, position, lane, piece.size)
+
+    combined ^= u64(byte) << items.shift(position + lane)
+  }
+
+  proof lanes_make_xor(piece, items, position, piece.size)
   combined
 }
 
 // The Internet checksum of RFC 1071, as a big-endian number.
 pub fn internet_checksum(covered: Covered) -> u16 {
+  claim result == internet_of(covered.bytes())
+
   var total = unsigned_total(covered, Items { size: 2, endian: :big })
-  while total > 0xffff { total = total % 0x1_0000 + total / 0x1_0000 }
+  proof padding_adds_nothing(covered.bytes(), Items { size: 2, endian: :big })
+  spec whole = total
+  while total > 0xffff {
+    invariant total == whole
+      or (total > 0 and whole > 0 and (total - 1) % 0xffff == (whole - 1) % 0xffff)
+
+    total = total % 0x1_0000 + total / 0x1_0000
+  }
+
   ~u16(total)
 }
 
@@ -166,12 +215,19 @@ simd fn sum_of_rows(batch: [u8], mask: u8) -> [u16; row_size] {
 }
 
 simd fn xor_of_rows(piece: [u8]) -> [u8; row_size] {
+  claim every lane in 0..row_size { result[lane] == lane_xor(piece, lane, piece.size) }
+
   var lanes = [u8(0); row_size], at: Size = 0
   while at + row_size <= piece.size {
+    invariant at % row_size == 0 and at <= piece.size
+    invariant every lane in 0..row_size { lanes[lane] == lane_xor(piece, lane, at) }
+
+    proof xor_row(piece, at, row_size)
     for lane in 0..row_size { lanes[lane] ^= piece[at + lane] }
     at += row_size
   }
 
+  proof xor_row(piece, at, piece.size - at)
   var combined = lanes
   for lane, byte in piece[at..] { combined[lane] ^= byte }
   combined

@@ -264,3 +264,13 @@ proof fn columns_make_totals(bytes: [u8], items: Items) {
     sign_is_in_highest_byte(bytes[start..], items.endian)
   }
 }
+
+proof fn padding_adds_nothing(bytes: [u8], items: Items) {
+  claim if (bytes.size + 1) % items.size == 0 {
+    total_of(bytes + [0], items, false) == weighted_columns(bytes, items, :all_bits, column_count)
+  }
+
+  columns_make_totals(bytes + [0], items)
+  weigh_last_byte(bytes + [0], items, :all_bits, column_count)
+  prove (bytes + [0])[..bytes.size] == bytes
+}
