@@ -77,6 +77,23 @@ spec fn part_in(block: [u8], range: Span, zeroed: Span?) -> Part {
   }
 }
 
+// One range's bytes, a byte at a time.
+pub spec fn bytes_read(block: [u8], range: Span, zeroed: Span?) -> [u8] {
+  range_list(range.start, range.end).map(at => {
+    if zeroed is some(hole) and hole.start <= at < hole.end { 0 } else { block.get(at) else 0 }
+  })
+}
+
+pub proof fn has_the_blocks_bytes(block: [u8], ranges: [Span], zeroed: Span?) {
+  require every range in ranges { range.end <= block.size }
+  claim covered_bytes(block, ranges, zeroed).bytes()
+    == ranges.flat_map(range => bytes_read(block, range, zeroed))
+
+  prove every range in ranges {
+    bytes_of(part_in(block, range, zeroed)) == bytes_read(block, range, zeroed)
+  }
+}
+
 // Whether the stream has the block's byte at this offset.
 pub spec fn is_read(ranges: [Span], zeroed: Span?, at: Int) -> Bool {
   (any range in ranges { range.start <= at < range.end })

@@ -1,9 +1,11 @@
 // A derived field: where it is, which bytes it covers, and what it should hold.
+part definitions
+
 import sha256
-import ./covered { Covered, covered_bytes, is_read }
+import ./covered { Covered, bytes_read, covered_bytes, is_read }
 import ./crcs
 import ./span { Span }
-import ./sums { Endian, Items }
+import ./sums { Endian, Items, internet_of, number_in, total_of, xor_of }
 
 // What's done to a sum or an exclusive or before it's stored.
 pub type Finish = plain | invert | negate
@@ -73,6 +75,15 @@ fn Field.zeroed(self) -> Span? {
 }
 
 fn Field.value_of(self, covered: Covered) -> List<u8> fails Overflow {
+  spec bytes = covered.bytes()
+  claim if succeeds { has_defined_number(self, bytes, result) }
+
+  // A total only overflows if its true value doesn't fit.
+  claim if fails found and @method is :total(items, is_signed) and bytes.size % items.size == 0 {
+    found.total == total_of(bytes, items, is_signed)
+      and is_out_of_range(found.total, @place.size(), is_signed)
+  }
+
   match @method {
     :mirror(false) => copy covered.first_piece()
     :mirror(true) => covered.first_piece().map(byte => ~byte)
@@ -155,6 +166,16 @@ pub proof fn reads_only_inputs(field: Field, first: [u8], second: [u8]) {
 
 // Returns the total in two's complement.
 fn Field.exact_total(self, covered: Covered, items: Items, is_signed: Bool) -> u64 fails Overflow {
+  spec bytes = covered.bytes()
+  spec exact = total_of(bytes, items, is_signed)
+  claim if bytes.size % items.size == 0 and @place.size() <= 8 {
+    if is_out_of_range(exact, @place.size(), is_signed) {
+      fails found and found.total == exact
+    } else {
+      succeeds and (result - exact) % pow256(8) == 0
+    }
+  }
+
   total = if is_signed {
     sums.signed_total(covered, items)
   } else {
@@ -172,6 +193,9 @@ fn Field.exact_total(self, covered: Covered, items: Items, is_signed: Bool) -> u
 
 // Returns as many of the number's low bytes as the field has room for.
 fn Field.encode(self, number: u64, endian: Endian) -> List<u8> {
+  claim result.size == @place.size() and result.size <= 8
+  claim number_in(result, endian, false) == number % pow256(result.size)
+
   match endian {
     :little => copy number.le_bytes()[..@place.size()]
     :big => copy number.be_bytes()[8 - @place.size()..]

@@ -2,7 +2,8 @@
 part proofs/repair
 
 import ./field {
-  Field, Overflow, depends, fits, have_same_inputs, is_right, reads_only_inputs, value_in,
+  Field, Overflow, depends, fits, has_defined_number, have_same_inputs, input_bytes, is_right,
+  reads_only_inputs, value_in,
 }
 import ./layout { Layout, all_fit, is_sealed, lists }
 import ./mirrors { Conflicts, copies_differ, is_undone, were_edited_differently }
@@ -23,6 +24,13 @@ pub fn repair(layout: Layout, edited: [u8], history: History) -> List<u8> {
 
   // Every relationship holds.
   claim if succeeds { is_sealed(layout, result) }
+
+  // For a total, a sum, an xor or an Internet checksum, that's by the method's definition.
+  claim if succeeds {
+    every field in layout.fields {
+      has_defined_number(field, input_bytes(field, result), field.place.within(result))
+    }
+  }
 
   // Only derived fields are written.
   claim if succeeds { differ_only_in_fields(layout, edited, result) }
