@@ -61,8 +61,6 @@ pub fn Comparison.causes(self, index: Size, limit: Size) -> List<Cause> {
   field = @layout.fields[index]
   var causes = List<Cause>()
   for number, input in field.inputs {
-    invariant causes.size < limit and causes.all_distinct(cause => cause)
-    invariant every cause in causes { @is_cause(field, cause) }
     invariant every done in field.inputs[..number] {
       @are_listed(field, done.start, done.end, causes)
     }
@@ -70,11 +68,6 @@ pub fn Comparison.causes(self, index: Size, limit: Size) -> List<Cause> {
     var at = input.start
     while at < input.end {
       invariant causes.size < limit and causes.all_distinct(cause => cause)
-      invariant every cause in causes { @is_cause(field, cause) }
-      invariant every done in field.inputs[..number] {
-        @are_listed(field, done.start, done.end, causes)
-      }
-
       invariant at >= input.start and @are_listed(field, input.start, min(at, input.end), causes)
 
       start =
@@ -87,10 +80,7 @@ pub fn Comparison.causes(self, index: Size, limit: Size) -> List<Cause> {
     }
   }
 
-  proof if causes.is_empty() {
-    prove not depends(field, field)
-    reads_only_inputs(field, @earliest, @repaired)
-  }
+  proof if causes.is_empty() { reads_only_inputs(field, @earliest, @repaired) }
 
   causes
 }

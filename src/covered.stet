@@ -88,10 +88,6 @@ pub proof fn has_the_blocks_bytes(block: [u8], ranges: [Span], zeroed: Span?) {
   require every range in ranges { range.end <= block.size }
   claim covered_bytes(block, ranges, zeroed).bytes()
     == ranges.flat_map(range => bytes_read(block, range, zeroed))
-
-  prove every range in ranges {
-    bytes_of(part_in(block, range, zeroed)) == bytes_read(block, range, zeroed)
-  }
 }
 
 // Whether the stream has the block's byte at this offset.
@@ -107,10 +103,6 @@ pub proof fn ignores_other_bytes(first: [u8], second: [u8], ranges: [Span], zero
   }
 
   claim identical(covered_bytes(first, ranges, zeroed), covered_bytes(second, ranges, zeroed))
-
-  prove every range in ranges {
-    identical(part_in(first, range, zeroed), part_in(second, range, zeroed))
-  }
 }
 
 test "the ranges are joined in their order, with the zeroed bytes as zero" {

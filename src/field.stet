@@ -161,6 +161,7 @@ pub proof fn reads_only_inputs(field: Field, first: [u8], second: [u8]) {
   require fits(field, first.size) and have_same_inputs(field, first, second)
   claim value_in(field, first) == value_in(field, second)
 
+  // The calculation is given the same stream, and nothing else of either block.
   covered.ignores_other_bytes(first, second, field.inputs, field.zeroed())
 }
 

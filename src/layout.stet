@@ -84,8 +84,6 @@ pub fn Layout.new(take fields: List<Field>, block_size: Size? = none) -> Layout
 
   fields.sort_by_int(field => field.place.start)
   for index in 1..fields.size {
-    invariant are_apart(fields[..min(index, fields.size)])
-
     if fields[index - 1].place.overlaps(fields[index].place) {
       fail Overlap { first: fields[index - 1], second: fields[index] }
     }
@@ -191,6 +189,8 @@ fn dependency_graph(fields: [Field], leaf_count: Size) -> graph.Graph {
   var edges = graph.Graph.new()
   for node in 0..leaf_count + fields.size {
     invariant edges.node_count == node and edges.first_edge(node) == edges.targets.size
+
+    // A later node's edges don't disturb an earlier one's.
     invariant every done in 0..node { has_edges(fields, leaf_count, done, edges.successors(done)) }
 
     if node >= leaf_count {
@@ -235,9 +235,6 @@ fn add_subtrees(edit edges: graph.Graph, first: Size, end: Size) {
 
   var leaf = first
   while leaf < end {
-    invariant (old edges).targets.is_prefix_of(edges.targets) and leaf >= first
-    invariant every done in first..leaf { leads_to(edges.targets[old edges.targets.size..], done) }
-
     height = min(u64(leaf).trailing_zeros(), u64(end - leaf).bit_width() - 1)
     proof subtree_has_leaves(leaf, height)
     edges.add(leaf >> height)
@@ -251,6 +248,5 @@ fn leaves(nodes: [u32], leaf_count: Size) -> List<u32> {
     node < leaf_count or any index in result { index == node - leaf_count }
   }
 
-  proof filter_is(nodes, node => node >= leaf_count)
   nodes.filter(node => node >= leaf_count).map(node => u32(node - leaf_count))
 }

@@ -140,9 +140,8 @@ fn recalculate(layout: Layout, edited: [u8], history: History) -> List<u8> fails
 
   var block = copy edited
   for position, index in layout.order {
-    invariant differ_only_in_fields(layout, edited, block)
+    // The fields so far are right, and have the only values that could be.
     invariant are_right(layout, position, block)
-    invariant if is_sealed(layout, edited) { block == edited }
     invariant every sealed: List<u8> {
       if is_resealed(layout, edited, sealed) { matches_so_far(layout, position, block, sealed) }
     }

@@ -62,8 +62,6 @@ pub fn unsigned_total(covered: Covered, items: Items) -> i128 {
 
   var total = i128(0)
   for column, sum in column_sums(covered, mask: 0xff) {
-    invariant total == weighted_columns(bytes, items, :all_bits, column)
-
     total += i128(sum) * (1 << items.shift(column))
   }
 
@@ -171,11 +169,6 @@ fn add_columns(edit sums: [Int; column_count], position: Size, piece: [u8], mask
   }
 
   for start in 0..piece.size by rows_per_batch * row_size {
-    invariant every column in 0..column_count {
-      sums[column]
-        == (old sums)[column] + column_sum(piece[..min(start, piece.size)], mask, column, position)
-    }
-
     batch = piece[start..].first_items(rows_per_batch * row_size)
     spec before = sums
     for lane, sum in sum_of_rows(batch, mask) {
@@ -198,7 +191,6 @@ simd fn sum_of_rows(batch: [u8], mask: u8) -> [u16; row_size] {
   // The limit on the batch keeps these sums from wrapping, and a guard would slow the loop.
   var lanes = [u16(0); row_size], at: Size = 0
   while at + row_size <= batch.size {
-    invariant at % row_size == 0 and at <= batch.size
     invariant every lane in 0..row_size {
       lanes[lane] == lane_sum(batch, mask, lane, at) and lanes[lane] <= 255 * (at / row_size)
     }
@@ -219,7 +211,6 @@ simd fn xor_of_rows(piece: [u8]) -> [u8; row_size] {
 
   var lanes = [u8(0); row_size], at: Size = 0
   while at + row_size <= piece.size {
-    invariant at % row_size == 0 and at <= piece.size
     invariant every lane in 0..row_size { lanes[lane] == lane_xor(piece, lane, at) }
 
     proof xor_row(piece, at, row_size)

@@ -31,20 +31,14 @@ proof fn shifted_is_above(node: Int, height: Int) {
   decreases height
   claim is_under(node, node >> height)
 
-  if height > 0 {
-    prove (node / 2) >> (height - 1) == node >> height by { cases height }
-    shifted_is_above(node / 2, height - 1)
-  }
+  if height > 0 { shifted_is_above(node / 2, height - 1) }
 }
 
 proof fn subtree_has_leaves(first: Size, height: Int) {
   require first > 0 and 0 <= height <= u64(first).trailing_zeros()
   claim every leaf in first..first + (1 << height) { is_under(leaf, first >> height) }
 
-  prove height <= 56 and first % (1 << height) == 0
-  prove first >> height > 0 by { cases height }
   prove every leaf in first..first + (1 << height) { is_under(leaf, first >> height) } by {
-    prove leaf >> height == first >> height by { cases height }
     shifted_is_above(leaf, height)
   }
 }
@@ -78,9 +72,6 @@ proof fn comes_before_root(
 
   if node != nodes[position] {
     comes_before_root(fields, leaf_count, needs, nodes, position, node / 2)
-    prove 0 < node / 2 < leaf_count
-    prove has_edges(fields, leaf_count, node / 2, needs.successors(node / 2))
-    prove any target in needs.successors(node / 2) { target == node }
   }
 }
 
@@ -108,9 +99,6 @@ proof fn dependency_comes_first(
   require depends(fields[nodes[position] - leaf_count], fields[other])
   claim any earlier in 0..position { nodes[earlier] == leaf_count + other }
 
-  prove has_edges(fields, leaf_count, nodes[position], needs.successors(nodes[position]))
-  prove leads_to(needs.successors(nodes[position]), leaf_count + other)
-  prove any root in 0..position { is_under(leaf_count + other, nodes[root]) }
   prove every root in 0..position {
     if is_under(leaf_count + other, nodes[root]) {
       any earlier in 0..position { nodes[earlier] == leaf_count + other }
@@ -127,7 +115,6 @@ proof fn leaves_are_in_order(fields: [Field], leaf_count: Size, needs: graph.Gra
   claim nodes.all_distinct(node => node) and has_leaves_in_order(fields, leaf_count, nodes)
 
   pigeonhole(range_list(0, nodes.size), node => u32.wrap(node), nodes)
-  prove nodes.all_distinct(node => node)
   prove every later in 0..nodes.size {
     every position in 0..=later {
       if nodes[position] >= leaf_count and nodes[later] >= leaf_count {
@@ -146,10 +133,7 @@ proof fn order_rules_out_cycle(fields: [Field], order: [u32], ring: [Field]) {
   require is_order(fields, order) and are_among(ring, fields)
   claim not is_cycle(ring)
 
-  if is_cycle(ring) {
-    none_is_before(fields, order, ring, order.size)
-    prove any position in 0..order.size { identical(fields[order[position]], ring[0]) }
-  }
+  if is_cycle(ring) { none_is_before(fields, order, ring, order.size) }
 }
 
 proof fn none_is_before(fields: [Field], order: [u32], ring: [Field], count: Int) {
@@ -165,7 +149,6 @@ proof fn none_is_before(fields: [Field], order: [u32], ring: [Field], count: Int
     prove every index in 0..ring.size { not identical(fields[order[count - 1]], ring[index]) } by {
       next = if index + 1 < ring.size { index + 1 } else { 0 }
       prove depends(ring[index], ring[next])
-      prove any position in 0..order.size { identical(fields[order[position]], ring[next]) }
     }
   }
 }

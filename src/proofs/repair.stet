@@ -34,13 +34,9 @@ proof fn write_keeps_the_earlier_right(layout: Layout, position: Int, first: [u8
 
   claim are_right(layout, position + 1, second)
 
-  prove not depends(written, written)
   reads_only_inputs(written, first, second)
-  prove is_right(written, second)
   prove every earlier in 0..position { is_right(layout.fields[layout.order[earlier]], second) } by {
     field = layout.fields[layout.order[earlier]]
-    prove layout.order[earlier] != layout.order[position]
-    prove not field.place.overlaps(written.place) and not depends(field, written)
     stays_right(field, first, second)
   }
 }
@@ -61,10 +57,6 @@ proof fn has_final_inputs(layout: Layout, position: Int, block: [u8], sealed: [u
 
   spec field = layout.fields[layout.order[position]]
   claim value_in(field, block) == value_in(field, sealed)
-
-  prove every later in position..layout.order.size {
-    not depends(field, layout.fields[layout.order[later]])
-  }
 
   reads_only_inputs(field, block, sealed)
 }

@@ -18,7 +18,6 @@ proof fn column_sum_of_join(first: [u8], second: [u8], mask: u8, position: Int) 
 
   if second.size > 0 {
     column_sum_of_join(first, second[..second.size - 1], mask, position)
-    prove (first + second)[..first.size + second.size - 1] == first + second[..second.size - 1]
   }
 }
 
@@ -102,17 +101,6 @@ proof fn lanes_make_columns(bytes: [u8], mask: u8, column: Int, position: Int, c
   }
 }
 
-proof fn only_the_column_matters(bytes: [u8], mask: u8, column: Int, position: Int, skipped: Int) {
-  require position >= 0 and skipped >= 0 and skipped % column_count == 0
-  decreases bytes.size
-  claim column_sum(bytes, mask, column, position + skipped)
-    == column_sum(bytes, mask, column, position)
-
-  if bytes.size > 0 {
-    only_the_column_matters(bytes[..bytes.size - 1], mask, column, position, skipped)
-  }
-}
-
 proof fn add_batch(piece: [u8], start: Int, batch: [u8], mask: u8, position: Int) {
   require position >= 0 and start >= 0 and start % column_count == 0
   require piece.slice(start, start + batch.size) == batch
@@ -129,7 +117,6 @@ proof fn add_batch(piece: [u8], start: Int, batch: [u8], mask: u8, position: Int
     column_sum(batch, mask, column, position + start)
       == sum_of_lanes(batch, mask, column, position, row_size, batch.size)
   } by {
-    only_the_column_matters(batch, mask, column, position, start)
     lanes_make_columns(batch, mask, column, position, batch.size)
   }
 }
@@ -190,7 +177,6 @@ proof fn weigh_last_bytes(bytes: [u8], items: Items, bits: Bits, start: Int, cou
   if count > 0 {
     weigh_last_bytes(bytes, items, bits, start, count - 1)
     weigh_last_byte(bytes[..start + count], items, bits, column_count)
-    prove bytes[..start + count][..start + count - 1] == bytes[..start + count - 1]
   }
 }
 
@@ -220,10 +206,10 @@ proof fn weigh_item(bytes: [u8], items: Items, start: Int, count: Int) {
     weigh_item(bytes, items, start, count - 1)
     column = (start + count - 1) % column_count
     prove items.size is 1 | 2 | 4 | 8
-    prove column % items.size == count - 1 by { cases items.size }
+    prove column % items.size == count - 1
     place = if items.endian is :big { items.size - count } else { count - 1 }
     prove items.shift(column) == 8 * place
-    prove 1 << (8 * place) == pow256(place) by { cases place }
+    prove 1 << (8 * place) == pow256(place)
     prove weight(items, :all_bits, column) == pow256(place)
     prove part == bytes[start..start + count - 1] + [bytes[start + count - 1]]
     little_endian_push(bytes[start..start + count - 1], bytes[start + count - 1])
@@ -234,14 +220,6 @@ proof fn sign_is_in_highest_byte(item: [u8], endian: Endian) {
   require item.size > 0
   claim (2 * number_in(item, endian, false) >= pow256(item.size))
     == (item[if endian is :big { 0 } else { item.size - 1 }] >= 128)
-
-  if endian is :big {
-    prove item == [item[0]] + item[1..]
-    big_endian_join([item[0]], item[1..])
-  } else {
-    prove item == item[..item.size - 1] + [item[item.size - 1]]
-    little_endian_push(item[..item.size - 1], item[item.size - 1])
-  }
 }
 
 proof fn columns_make_totals(bytes: [u8], items: Items) {
@@ -256,7 +234,6 @@ proof fn columns_make_totals(bytes: [u8], items: Items) {
 
   if bytes.size % items.size == 0 and bytes.size > 0 {
     start = bytes.size - items.size
-    prove start >= 0 and start % items.size == 0 by { cases items.size }
     columns_make_totals(bytes[..start], items)
     weigh_last_bytes(bytes, items, :all_bits, start, items.size)
     weigh_last_bytes(bytes, items, :sign_bits, start, items.size)
@@ -272,5 +249,4 @@ proof fn padding_adds_nothing(bytes: [u8], items: Items) {
 
   columns_make_totals(bytes + [0], items)
   weigh_last_byte(bytes + [0], items, :all_bits, column_count)
-  prove (bytes + [0])[..bytes.size] == bytes
 }

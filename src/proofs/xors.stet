@@ -39,7 +39,6 @@ proof fn xor_of_join(first: [u8], second: [u8], items: Items) {
       xor_of_bytes(second[..second.size - 1], items, first.size),
       placed(second[second.size - 1], items, first.size + second.size - 1),
     )
-    prove (first + second)[..first.size + second.size - 1] == first + second[..second.size - 1]
   }
 }
 
@@ -116,8 +115,6 @@ proof fn lanes_make_xor(bytes: [u8], items: Items, position: Int, count: Int) {
   if count > 0 {
     lanes_make_xor(bytes, items, position, count - 1)
     xor_one_more_byte(bytes, items, position, row_size, count - 1)
-  } else {
-    prove every lanes in 0..=row_size { xor_of_lanes(bytes, items, position, lanes, 0) == 0 }
   }
 }
 
@@ -140,13 +137,9 @@ proof fn xor_item(bytes: [u8], items: Items, start: Int, count: Int) {
     column = (start + count - 1) % column_count
     byte = bytes[start + count - 1]
     before = xor_of_bytes(bytes[start..start + count - 1], items, start)
-    prove items.size is 1 | 2 | 4 | 8
-    prove column % items.size == count - 1 by { cases items.size }
     place = if items.endian is :big { items.size - count } else { count - 1 }
-    prove items.shift(column) == 8 * place
-    prove 1 << (8 * place) == pow256(place) by { cases place }
+    prove 1 << (8 * place) == pow256(place)
     prove weight(items, :all_bits, column) == pow256(place)
-    prove bytes[start..start + count][..count - 1] == bytes[start..start + count - 1]
     prove number == before ^ (u64(byte) <<% (8 * place))
     xor_into_gap(before, byte, place)
   }
@@ -158,11 +151,10 @@ proof fn xor_into_gap(word: u64, byte: u8, place: Int) {
   spec moved = u64(byte) <<% (8 * place)
   spec joined = word ^ moved
   claim joined == word + byte * pow256(place)
-  claim if word < pow256(place) { joined < pow256(place + 1) } by { cases place }
-  claim if word % pow256(place + 1) == 0 { joined % pow256(place) == 0 } by { cases place }
+  claim if word < pow256(place) { joined < pow256(place + 1) }
+  claim if word % pow256(place + 1) == 0 { joined % pow256(place) == 0 }
 
   prove moved == byte * pow256(place) by { cases place }
-  prove word & moved == 0 by { cases place }
   xor_is_sum(word, moved)
 }
 
@@ -177,9 +169,7 @@ proof fn bytes_make_xor(bytes: [u8], items: Items) {
 
   if bytes.size % items.size == 0 and bytes.size > 0 {
     start = bytes.size - items.size
-    prove start >= 0 and start % items.size == 0 by { cases items.size }
     bytes_make_xor(bytes[..start], items)
-    prove bytes == bytes[..start] + bytes[start..]
     xor_of_join(bytes[..start], bytes[start..], items)
     xor_item(bytes, items, start, items.size)
     weigh_item(bytes, items, start, items.size)
