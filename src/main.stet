@@ -9,6 +9,9 @@ import ./parse { InvalidLine, NoFields }
 import ./repair { BrokenOriginal, History }
 import ./report
 
+// Only a repair writes a file, and only by way of the two functions that save its result.
+claim never uses files except [files.read, Job.save_in_place, Job.save_as]
+
 // Repairs the mirrors, totals and checksums in a binary block that was edited by hand.
 type Command =
   | repair(layout: cli.File, block: cli.File, Repair)  // recalculate the fields that are wrong

@@ -93,6 +93,21 @@ pub fn repair(layout: Layout, edited: [u8], history: History) -> List<u8> {
       and lists(layout, found.fields, field => copies_differ(field, edited))
   }
 
+  // Whenever mirrors stop it, those reported are just the ones that have the fault it names.
+  claim if fails Conflicts(found) {
+    not found.fields.is_empty() and match (history, found.reason) {
+      (:original(before), :both_edited) =>
+        lists(layout, found.fields, field => were_edited_differently(field, before, edited))
+      (:original(before), :copy_edited) => every sealed: List<u8> {
+        if is_resealed(layout, edited, sealed) {
+          lists(layout, found.fields, field => is_undone(field, before, edited, sealed))
+        }
+      }
+      (:unknown, :unknown) => lists(layout, found.fields, field => copies_differ(field, edited))
+      else => false
+    }
+  }
+
   // An edit of a copy is never overwritten, unless its source has the same edit.
   claim if succeeds and history is :original(before) {
     every field in layout.fields {
