@@ -32,27 +32,39 @@ pub fn changes(layout: Layout, original: [u8]?, edited: [u8], repaired: [u8]) ->
       if heading(layout.fields[done]) returns line { text.contains(line) }
     }
 
-    text.add(describe_change(comparison, index, own_fault))
+    add_change(edit text, comparison, index, own_fault)
   }
 
   Explanation { text, changed_count: changed.size }
 }
 
-fn describe_change(comparison: Comparison, index: Size, own_fault: Str) -> Text {
+fn add_change(edit text: Text, comparison: Comparison, index: Size, own_fault: Str) {
   proved require index < comparison.layout.fields.size
-  claim result.starts_with(heading(comparison.layout.fields[index]))
+  claim text.starts_with(old text) and text.contains(heading(comparison.layout.fields[index]))
 
   field = comparison.layout.fields[index]
   (before, after) = (field.place.within(comparison.edited), field.place.within(comparison.repaired))
-  bytes = differences(before, after, part => {
+  text.add(heading(field))
+  text.add(differences(before, after, part => {
     at = address(field.place.start + part.start)
     "  {at}: {hex(part.within(before))} -> {hex(part.within(after))}\n"
-  })
+  }))
 
   found = comparison.causes(index, limit: max_causes_shown + 1)
-  shown = found.first_items(max_causes_shown).map(cause => describe_cause(comparison.layout, cause))
-  more = if found.size > shown.size { ", and more" } else { "" }
-  "{heading(field)}{bytes}  because {if found.is_empty() { own_fault } else { shown.join(", ") }}{more}\n"
+  text.add("  because ")
+  if found.is_empty() { text.add(own_fault) }
+  for position, cause in found {
+    if position > 0 { text.add(", ") }
+    text.add(
+      if position < max_causes_shown {
+        describe_cause(comparison.layout, cause)
+      } else {
+        "and more"
+      }
+    )
+  }
+
+  text.push('\n')
 }
 
 fn describe_cause(layout: Layout, cause: Cause) -> Text {
