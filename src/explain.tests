@@ -60,3 +60,22 @@ test "a conflict in a long mirror shows just the bytes that disagree" {
 
     """
 }
+
+// Returns the refusal to repair a block of zeros, which is sealed, after this edit.
+fn refused(layout_text: Str, edited: [u8]) -> Text {
+  layout = parse_layout(layout_text)
+  original = List.filled(edited.size, u8(0))
+  _ = repair.repair(layout, edited, :original(original)) catch Conflicts(found) {
+    return refusal(layout, found, original, edited)
+  }
+
+  panic("the edit has a conflict")
+}
+
+test "a clash is shown even after many edits of the source alone" {
+  var edited = List.filled(128, u8(0))
+  for at in each(List.filled_by(8, run => 2 * run), List.filled_by(40, at => at)) { edited[at] = 1 }
+  (edited[40], edited[64 + 40]) = (5, 6)
+  expect refused("backup at 64+64 = mirror of 0+64", edited)
+    .contains("  source 0x28: 05 (was 00)\n  copy   0x68: 06 (was 00)\n")
+}
