@@ -1,3 +1,4 @@
+import random
 import ./parse { parse_layout }
 import ./repair
 
@@ -78,4 +79,35 @@ test "a clash is shown even after many edits of the source alone" {
   (edited[40], edited[64 + 40]) = (5, 6)
   expect refused("backup at 64+64 = mirror of 0+64", edited)
     .contains("  source 0x28: 05 (was 00)\n  copy   0x68: 06 (was 00)\n")
+}
+
+// Reads a refusal back, and returns each byte that it shows, by its address.
+fn bytes_shown(text: Str) -> Map<Int, u8> {
+  var shown = Map<Int, u8>()
+  for line in text.lines() {
+    ["source" | "copy", start, ..] = line.words().list() else continue
+    first = start.trim_chars(":").trim_prefix("0x").parse_digits(16) else panic("it's an address")
+    for offset, word in line.words().list()[2..] {
+      shown[Int(first) + offset] = u8(word.parse_digits(16) else break)
+    }
+  }
+
+  shown
+}
+
+test "however many edits one copy has, they don't hide the other's, or a clash" (seed: u32) {
+  var rng = random.new(seed), edited = List.filled(400, u8(0))
+  for _ in 0..rng.below(40) {
+    start = 200 * rng.below(2) + rng.below(150)
+    edited[start..start + 1 + rng.below(if rng.below(8) == 0 { 50 } else { 2 })].fill(1)
+  }
+
+  edited[200 + rng.below(200)] = 2
+  shown = bytes_shown(refused("backup at 200+200 = mirror of 0+200", edited))
+  expect shown.all((at, byte) => edited[at] == byte)
+
+  disagreeing = List.filled_by(200, at => at).filter(at => edited[at] != edited[200 + at])
+  for _, alike in disagreeing.group_by(at => (edited[at] != 0, edited[200 + at] != 0)) {
+    expect alike.any(at => shown.has(at) and shown.has(200 + at))
+  }
 }
