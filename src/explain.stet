@@ -1,8 +1,9 @@
 // Explains a repair: each change that it made and why, or the conflicts that stopped it.
 import ./causes { Cause, Comparison }
+import ./field { Field }
 import ./layout { Layout, all_fit }
 import ./mirrors { Conflicts, Reason }
-import ./report { differences, heading, hex }
+import ./report { differences, heading, hex, max_whole_size }
 import ./span { Span, address, is_changed }
 
 const max_causes_shown = 3
@@ -94,18 +95,53 @@ table advice(reason: Reason) -> Str {
 
 // Shows both copies of each mirror where they disagree, and what they were before.
 fn conflicts(layout: Layout, found: Conflicts, original: [u8]?, edited: [u8]) -> Text {
-  var text = ""
-  for index in found.fields {
-    mirror = layout.fields[index]
-    expected = mirror.calculate(edited) catch _ { panic("only a total can overflow") }
-    text.add(heading(mirror))
-    text.add(differences(mirror.place.within(edited), expected, part => {
-      source = describe_part(mirror.source(), part, original, edited)
-      "  source {source}\n  copy   {describe_part(mirror.place, part, original, edited)}\n"
-    }))
+  found.fields.map(index => conflict(layout.fields[index], original, edited)).join("")
+}
+
+fn conflict(mirror: Field, original: [u8]?, edited: [u8]) -> Text {
+  expected = mirror.calculate(edited) catch _ { panic("only a total can overflow") }
+  var text = heading(mirror)
+  if original is some(before) and mirror.place.size() > max_whole_size {
+    // Each kind of edit gets its own list, so that many of one kind can't crowd out another.
+    for kind in EditKind.all {
+      of_kind = expected_where(kind, mirror, expected, before, edited)
+      text.add(disagreements(mirror, of_kind, original, edited))
+    }
+  } else {
+    text.add(disagreements(mirror, expected, original, edited))
   }
 
   text
+}
+
+// Where a byte of a mirror was edited.
+table EditKind | is_in_source: Bool | is_in_copy: Bool {
+  both         | true               | true
+  only_copy    | false              | true
+  only_source  | true               | false
+}
+
+// Returns the mirror's copy, with the expected bytes just where there's this kind of edit.
+fn expected_where(
+  kind: EditKind,
+  mirror: Field,
+  expected: [u8],
+  original: [u8],
+  edited: [u8],
+) -> List<u8> {
+  List.filled_by(expected.size, offset => {
+    (source_at, copy_at) = (mirror.source().start + offset, mirror.place.start + offset)
+    is_of_kind = (original[source_at] != edited[source_at]) == kind.is_in_source
+      and (original[copy_at] != edited[copy_at]) == kind.is_in_copy
+    if is_of_kind { expected[offset] } else { edited[copy_at] }
+  })
+}
+
+fn disagreements(mirror: Field, expected: [u8], original: [u8]?, edited: [u8]) -> Text {
+  differences(mirror.place.within(edited), expected, part => {
+    source = describe_part(mirror.source(), part, original, edited)
+    "  source {source}\n  copy   {describe_part(mirror.place, part, original, edited)}\n"
+  })
 }
 
 fn describe_part(whole: Span, part: Span, original: [u8]?, edited: [u8]) -> Text {

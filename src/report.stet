@@ -5,7 +5,7 @@ import ./layout { Cycle, Layout, Misfit, Overlap }
 import ./span { Span, address }
 
 // A field of up to this many bytes is shown whole, and a longer one only where it differs.
-const max_whole_size = 8
+pub const max_whole_size = 8
 const max_runs_shown = 8
 const max_bytes_shown = 32
 

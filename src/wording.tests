@@ -19,10 +19,18 @@ fn runs(offsets: [Int]) -> List<(Int, Int)> {
   found
 }
 
+fn differing_offsets(first: [u8], second: [u8]) -> List<Int> {
+  List.filled_by(first.size, at => at).filter(at => first[at] != second[at])
+}
+
 // Describes a short field whole, and a long one by its first eight runs of differing bytes.
 fn parts(first: [u8], second: [u8], describe: fn(Int, Int) -> Text) -> Text {
   if first.size <= 8 { return describe(0, first.size) }
-  differing = runs(List.filled_by(first.size, at => at).filter(at => first[at] != second[at]))
+  first_runs(differing_offsets(first, second), describe)
+}
+
+fn first_runs(offsets: [Int], describe: fn(Int, Int) -> Text) -> Text {
+  differing = runs(offsets)
   shown = differing.first_items(8)
   rest = differing[shown.size..].sum(((start, end)) => end - start)
   more = if rest == 0 { "" } else { "  and {rest} more byte{if rest == 1 { "" } else { "s" }}\n" }
@@ -73,12 +81,29 @@ pub fn change(rules: [Rule], rule: Rule, original: [u8]?, edited: [u8], repaired
   "{heading(rule)}{bytes}  because {reason}\n"
 }
 
-// Shows both copies of a mirror.
+// Shows both copies of a mirror. A long one has the bytes that were edited in both, then those in
+// just the copy, and then those in just the source.
 pub fn conflict(mirror: Rule, original: [u8]?, edited: [u8]) -> Text {
-  heading(mirror) + parts(mirror.own(edited), mirror.expected(edited), (start, end) => {
-    source = one_copy(mirror.inputs[0].0 + start, end - start, original, edited)
-    "  source {source}\n  copy   {one_copy(mirror.start + start, end - start, original, edited)}\n"
-  })
+  if mirror.size <= 8 {
+    return heading(mirror) + both_copies(mirror, 0, mirror.size, original, edited)
+  }
+
+  differing = differing_offsets(mirror.own(edited), mirror.expected(edited))
+  before = original else edited
+  in_source = differing_offsets(mirror.covered(before), mirror.covered(edited))
+  in_copy = differing_offsets(mirror.own(before), mirror.own(edited))
+  var text = heading(mirror)
+  for kind in [(true, true), (false, true), (true, false), (false, false)] {
+    offsets = differing.filter(at => (in_source.has(at), in_copy.has(at)) == kind)
+    text.add(first_runs(offsets, (start, end) => both_copies(mirror, start, end, original, edited)))
+  }
+
+  text
+}
+
+fn both_copies(mirror: Rule, start: Int, end: Int, original: [u8]?, edited: [u8]) -> Text {
+  source = one_copy(mirror.inputs[0].0 + start, end - start, original, edited)
+  "  source {source}\n  copy   {one_copy(mirror.start + start, end - start, original, edited)}\n"
 }
 
 fn one_copy(at: Int, size: Int, original: [u8]?, edited: [u8]) -> Text {
