@@ -111,3 +111,9 @@ test "however many edits one copy has, they don't hide the other's, or a clash" 
     expect alike.any(at => shown.has(at) and shown.has(200 + at))
   }
 }
+
+test "a conflict also shows another edited copy that its advice would overwrite" {
+  expect refused("x at 1+1 = mirror of 0+1\ny at 3+1 = mirror of 2+1", [1, 2, 0, 7]).contains(
+    "y at 0x03..0x04 = mirror of 2+1\n  source 0x02: 00 (not edited)\n  copy   0x03: 07 (was 00)\n"
+  )
+}
