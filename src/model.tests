@@ -123,6 +123,35 @@ fn compare_refusal(mirrors: [Rule], layout: Layout, history: History, edited: [u
   panic("the same repair stopped before")
 }
 
+// If a refusal advises trusting the sources, expects it to show each edited copy that this would
+// overwrite, unless the source has the same edit. Returns how many there are.
+fn check_advice(
+  rules: [Rule],
+  layout: Layout,
+  history: History,
+  before: [u8],
+  edited: [u8],
+) -> Int {
+  _ = repair.repair(layout, edited, history) catch e {
+    Conflicts(found) = e else return 0
+    text = explain.refusal(layout, found, original_of(history), edited)
+    if not text.contains("--trust-sources") { return 0 }
+
+    trusted = settled(rules, edited)
+    lost = rules.filter(rule => {
+      rule.kind is :mirror
+        and not rule.holds(edited)
+        and rule.own(edited) != rule.own(before)
+        and rule.own(edited) != rule.own(trusted)
+    })
+
+    expect lost.all(rule => text.contains(wording.conflict(rule, original_of(history), edited)))
+    return lost.size
+  }
+
+  0
+}
+
 // Expects each changed field's bytes and causes, after those of the fields that it covers, and
 // nothing else. Returns the explanation.
 fn compare_explanation(rules: [Rule], layout: Layout, original: [u8]?, edited: [u8]) -> Text {
@@ -171,6 +200,7 @@ fn compare_with_model(seed: Int) -> List<Text> {
     expect outcome == model_outcome(rules, history, edited)
     expect repair.second_run_changes_nothing(layout, edited, history)
     reached.push("{outcome}".cut('(').0)
+    if check_advice(rules, layout, history, original, edited) > 1 { reached.push("several lost") }
 
     match outcome {
       :repaired(repaired) => {
@@ -198,7 +228,8 @@ test "a repair agrees with the model on a fixed set of layouts, which reach ever
     for case in compare_with_model(seed) { counts.increment(case) }
   }
 
-  // There are six outcomes, and each kind but a mirror is written with and without self=zero.
-  expect counts.size == 6 + 2 * Kind.all.size - 1 + phrases.size
+  // There are six outcomes, and advice that would lose several edits. Each kind but a mirror is
+  // written with and without self=zero.
+  expect counts.size == 6 + 1 + 2 * Kind.all.size - 1 + phrases.size
   expect counts.all((_, count) => count >= 5)
 }
