@@ -78,7 +78,17 @@ fn describe_cause(layout: Layout, cause: Cause) -> Text {
 
 // Says why the mirrors stopped a repair, shows them, and says what to do next.
 pub fn refusal(layout: Layout, found: Conflicts, original: [u8]?, edited: [u8]) -> Text {
-  "{problem(found.reason)}:\n{conflicts(layout, found, original, edited)}{advice(found.reason)}"
+  var text = "{problem(found.reason)}:\n{conflicts(layout, found.fields, original, edited)}"
+  if found.reason is :both_edited and original is some(before) {
+    // The advice may overwrite these too.
+    others = mirrors.edited_only_in_copy(layout, before, edited)
+    if not others.is_empty() {
+      text.add("These copies were edited too, but their sources weren't:\n")
+      text.add(conflicts(layout, others, original, edited))
+    }
+  }
+
+  text + advice(found.reason)
 }
 
 table problem(reason: Reason) -> Str {
@@ -94,8 +104,8 @@ table advice(reason: Reason) -> Str {
 }
 
 // Shows both copies of each mirror where they disagree, and what they were before.
-fn conflicts(layout: Layout, found: Conflicts, original: [u8]?, edited: [u8]) -> Text {
-  found.fields.map(index => conflict(layout.fields[index], original, edited)).join("")
+fn conflicts(layout: Layout, indexes: [Size], original: [u8]?, edited: [u8]) -> Text {
+  indexes.map(index => conflict(layout.fields[index], original, edited)).join("")
 }
 
 fn conflict(mirror: Field, original: [u8]?, edited: [u8]) -> Text {

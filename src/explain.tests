@@ -52,7 +52,7 @@ test "a conflict in a long mirror shows just the bytes that disagree" {
   original = concat([List.filled(16, u8(0)), List.filled(16, u8(0xff))])
   var edited = copy original
   (edited[1], edited[17], edited[20]) = (1, 2, 3)
-  expect conflicts(layout, Conflicts { reason: :both_edited, fields: [0] }, original, edited) == """
+  expect conflicts(layout, [0], original, edited) == """
     backup at 0x10..0x20 = mirror of 0+16
       source 0x01: 01 (was 00)
       copy   0x11: 02 (was ff)

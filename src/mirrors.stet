@@ -38,9 +38,7 @@ pub fn refuse_undone_edits(layout: Layout, original: [u8], edited: [u8], repaire
   }
 
   refuse(layout, :copy_edited, mirror => {
-    mirror.place.differs(original, edited)
-      and not mirror.source().differs(original, edited)
-      and mirror.place.differs(edited, repaired)
+    is_only_copy_edited(mirror, original, edited) and mirror.place.differs(edited, repaired)
   })
 }
 
@@ -52,6 +50,15 @@ pub fn refuse_any_difference(layout: Layout, edited: [u8]) fails Conflicts {
   }
 
   refuse(layout, :unknown, mirror => not mirror.holds(edited))
+}
+
+// Returns the indexes of the mirrors whose copy was edited, but whose source wasn't.
+pub fn edited_only_in_copy(layout: Layout, original: [u8], edited: [u8]) -> List<Size> {
+  layout.fields_where(field => field.is_mirror() and is_only_copy_edited(field, original, edited))
+}
+
+fn is_only_copy_edited(mirror: Field, original: [u8], edited: [u8]) -> Bool {
+  mirror.place.differs(original, edited) and not mirror.source().differs(original, edited)
 }
 
 fn refuse(layout: Layout, reason: Reason, is_conflict: fn(Field) -> Bool) fails Conflicts {

@@ -110,13 +110,32 @@ fn compare_check(rules: [Rule], layout: Layout, block: [u8]) {
     == wrong.map(rule => wording.fault(rule, block)).join("")
 }
 
-// Expects both copies of each mirror that stopped the repair, between the first line and the last.
-fn compare_refusal(mirrors: [Rule], layout: Layout, history: History, edited: [u8]) {
+// Expects both copies of each mirror that stopped the repair, and then of any other whose copy was
+// edited, between the first line and the last.
+fn compare_refusal(
+  rules: [Rule],
+  stopping: [Size],
+  layout: Layout,
+  history: History,
+  edited: [u8],
+) {
   original = original_of(history)
+  others = addresses(rules, rule => {
+    rule.kind is :mirror
+      and not stopping.has(rule.start)
+      and rule.own(edited) != rule.own(original else edited)
+      and not rule.holds(edited)
+  })
+
   _ = repair.repair(layout, edited, history) catch Conflicts(found) {
+    var expected = wording.conflicts(rules_at(rules, stopping), original, edited)
+    if found.reason is :both_edited and not others.is_empty() {
+      expected.add("These copies were edited too, but their sources weren't:\n")
+      expected.add(wording.conflicts(rules_at(rules, others), original, edited))
+    }
+
     lines = explain.refusal(layout, found, original, edited).lines()
-    expect lines[1..lines.size - 1].join("\n") + "\n"
-      == mirrors.map(mirror => wording.conflict(mirror, original, edited)).join("")
+    expect lines[1..lines.size - 1].join("\n") + "\n" == expected
     return
   }
 
@@ -211,7 +230,7 @@ fn compare_with_model(seed: Int) -> List<Text> {
         }
       }
       :both_edited(found) | :copy_edited(found) | :copies_differ(found) => {
-        compare_refusal(rules_at(rules, found), layout, history, edited)
+        compare_refusal(rules, found, layout, history, edited)
       }
       :broken_original(_) | :overflow => {}
     }

@@ -81,6 +81,10 @@ pub fn change(rules: [Rule], rule: Rule, original: [u8]?, edited: [u8], repaired
   "{heading(rule)}{bytes}  because {reason}\n"
 }
 
+pub fn conflicts(mirrors: [Rule], original: [u8]?, edited: [u8]) -> Text {
+  mirrors.map(mirror => conflict(mirror, original, edited)).join("")
+}
+
 // Shows both copies of a mirror. A long one has the bytes that were edited in both, then those in
 // just the copy, and then those in just the source.
 pub fn conflict(mirror: Rule, original: [u8]?, edited: [u8]) -> Text {
