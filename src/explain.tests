@@ -37,6 +37,16 @@ test "a field that was corrected by hand is a cause, and not a change" {
     """
 }
 
+test "a field isn't blamed for being recalculated in bytes that aren't covered" {
+  layout = parse_layout("""
+    inner at 1+1 = sum of 0+1
+    backup at 2+2 = mirror of 0+2
+    parity at 4+1 = xor of 2+1
+    """)
+  expect changes(layout, [0, 0, 0, 0, 0], [5, 0, 5, 0, 0], [5, 5, 5, 5, 5]).text
+    .ends_with("parity at 0x04..0x05 = xor of 2+1\n  0x04: 00 -> 05\n  because backup was edited\n")
+}
+
 test "only the first few causes are listed" {
   expect explained([(5, 1), (7, 1), (9, 1), (11, 1)])
     .ends_with("because 0x05 was edited, 0x07 was edited, 0x09 was edited, and more\n")
