@@ -72,7 +72,7 @@ pub fn Comparison.causes(self, index: Size, limit: Size) -> List<Cause> {
 
       start =
         difference.first_difference(@earliest[..input.end], @repaired[..input.end], at) else break
-      cause = @change_at(start, input.end)
+      cause = @change_at(start, input)
       at = @place_of(cause).end
       if field.place.has(start) or causes.has(cause) { continue }
       causes.push(cause)
@@ -85,15 +85,16 @@ pub fn Comparison.causes(self, index: Size, limit: Size) -> List<Cause> {
   causes
 }
 
-// Returns the change that begins at `start`. That's a whole field, or a run of other bytes up to
-// `limit`.
-fn Comparison.change_at(self, start: Size, limit: Size) -> Cause {
-  proved require start < limit <= @repaired.size and @earliest[start] != @repaired[start]
-  claim @is_true(result) and @has(result, start)
-  claim if result is :edited_bytes(run) { start == run.start and run.end <= limit }
+// Returns the change that begins at `start`. That's a whole field, or a run of other bytes in
+// `input`.
+fn Comparison.change_at(self, start: Size, input: Span) -> Cause {
+  proved require input.has(start) and input.end <= @repaired.size
+  proved require @earliest[start] != @repaired[start]
+  claim @is_true(result, input) and @has(result, start)
+  claim if result is :edited_bytes(run) { start == run.start and run.end <= input.end }
 
   index = first_field_from(@layout.fields, start)
-  var end = limit
+  var end = input.end
   if @layout.fields.get(index) is some(field) {
     if field.place.has(start) {
       return if @is_rewritten[index] { :recalculated_field(index) } else { :edited_field(index) }
@@ -114,17 +115,21 @@ fn Comparison.place_of(self, cause: Cause) -> Span {
   }
 }
 
-// Whether the bytes were changed, and by whom the cause says.
-spec fn Comparison.is_true(self, cause: Cause) -> Bool {
+// Whether the bytes were changed, and by whom the cause says. Of a field, only those in `input`
+// count.
+spec fn Comparison.is_true(self, cause: Cause, input: Span) -> Bool {
+  is_rewritten = any at in input.start..input.end {
+    @has(cause, at) and @edited.get(at) != @repaired.get(at)
+  }
+
   match cause {
     :edited_bytes(run) => run.end <= @repaired.size and every at in run.start..run.end {
       @earliest[at] != @repaired[at] and every field in @layout.fields { not field.place.has(at) }
     }
-    :edited_field(index) => @layout.fields.get(index) is some(field)
-      and is_changed(field.place, @earliest, @edited)
-      and not is_changed(field.place, @edited, @repaired)
-    :recalculated_field(index) =>
-      @layout.fields.get(index) is some(field) and is_changed(field.place, @edited, @repaired)
+    :edited_field(_) => not is_rewritten and any at in input.start..input.end {
+      @has(cause, at) and @earliest.get(at) != @edited.get(at)
+    }
+    :recalculated_field(_) => is_rewritten
   }
 }
 
@@ -143,8 +148,9 @@ spec fn Comparison.differs_outside(self, field: Field, at: Int) -> Bool {
 
 // The cause is true, and changed a byte that the field covers.
 pub spec fn Comparison.is_cause(self, field: Field, cause: Cause) -> Bool {
-  @is_true(cause) and any input in field.inputs {
-    any at in input.start..input.end { @has(cause, at) and @differs_outside(field, at) }
+  any input in field.inputs {
+    @is_true(cause, input)
+      and any at in input.start..input.end { @has(cause, at) and @differs_outside(field, at) }
   }
 }
 
