@@ -15,19 +15,13 @@ pub type Comparison {
   pub readonly earliest: [u8],  // The original, or else the edited block.
   pub readonly edited: [u8],
   pub readonly repaired: [u8],
-  is_rewritten: List<Bool>,
 }
-  claim all_fit(@layout, @repaired.size) and @earliest.size == @repaired.size
-  claim @is_rewritten.size == @layout.fields.size
-  claim every index in 0..min(@layout.fields.size, @is_rewritten.size) {
-    @is_rewritten[index] == is_changed(@layout.fields[index].place, @edited, @repaired)
-  }
+  claim all_fit(@layout, @repaired.size) and @earliest.size == @edited.size == @repaired.size
 
 pub fn Comparison.new(layout: Layout, earliest: [u8], edited: [u8], repaired: [u8]) -> Comparison {
-  proved require all_fit(layout, repaired.size) and earliest.size == repaired.size
+  proved require all_fit(layout, repaired.size) and earliest.size == edited.size == repaired.size
 
-  is_rewritten = layout.fields.map(field => field.place.differs(edited, repaired))
-  Comparison { layout, earliest, edited, repaired, is_rewritten }
+  Comparison { layout, earliest, edited, repaired }
 }
 
 // Returns the indexes of the fields that the repair changed, in the order of calculation.
@@ -35,7 +29,7 @@ pub fn Comparison.changed_fields(self) -> List<u32> {
   claim result
     == @layout.order.filter(index => is_changed(@layout.fields[index].place, @edited, @repaired))
 
-  @layout.order.filter(index => @is_rewritten[index])
+  @layout.order.filter(index => @layout.fields[index].place.differs(@edited, @repaired))
 }
 
 // Returns the first few changes among the bytes that a field covers.
@@ -97,7 +91,16 @@ fn Comparison.change_at(self, start: Size, input: Span) -> Cause {
   var end = input.end
   if @layout.fields.get(index) is some(field) {
     if field.place.has(start) {
-      return if @is_rewritten[index] { :recalculated_field(index) } else { :edited_field(index) }
+      covered = Span {
+        start: max(field.place.start, input.start),
+        end: min(field.place.end, input.end),
+      }
+
+      return if covered.differs(@edited, @repaired) {
+        :recalculated_field(index)
+      } else {
+        :edited_field(index)
+      }
     }
 
     end = min(end, field.place.start)

@@ -12,7 +12,8 @@ pub data Explanation { text: Text, changed_count: Size }
 
 // Lists the changed fields in the order that they were calculated.
 pub fn changes(layout: Layout, original: [u8]?, edited: [u8], repaired: [u8]) -> Explanation {
-  proved require all_fit(layout, repaired.size) and (original else edited).size == repaired.size
+  proved require all_fit(layout, repaired.size)
+  proved require (original else edited).size == edited.size == repaired.size
 
   // Every changed field is in the report.
   claim every field in layout.fields {

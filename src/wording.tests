@@ -47,7 +47,8 @@ fn causes(rules: [Rule], rule: Rule, earliest: [u8], edited: [u8], repaired: [u8
     edits = runs(changed.filter(at => not rules.any(other => other.has(at))))
     for at in changed {
       if rules.first_where(each => each.has(at)) is some(other) {
-        verb = if other.own(edited) == other.own(repaired) { "edited" } else { "recalculated" }
+        rewritten = differing_offsets(edited, repaired).filter(byte => start <= byte < end)
+        verb = if rewritten.any(byte => other.has(byte)) { "recalculated" } else { "edited" }
         found.push_unique("{other.name()} was {verb}")
       } else if edits.first_where(run => run.0 == at) is some((_, to)) {
         found.push_unique(
