@@ -248,3 +248,14 @@ test "two commands at once act as if one ran after the other" with scenarios {
     check_concurrent("repair layout block --original original", second)
   })
 }
+
+test "a repair that's saved over a block doesn't lose another that's saved there" with scenarios {
+  with_tool(() => {
+    write_file("block", more_hours())
+    write_file("other", edited([(0x1a, 0)]))
+    check_concurrent(
+      "repair layout block --trust-sources {each("-o block", "")}",
+      "repair layout other --trust-sources -o block",
+    )
+  })
+}

@@ -25,6 +25,8 @@ ln edited.bin link.bin
 "$PROGRAM" repair "$layout" edited.bin --original "$original" > report
 grep -qF 'Changed fields: 0 of 6.' report
 [ edited.bin -ef link.bin ]
+"$PROGRAM" repair "$layout" edited.bin --original "$original" -o edited.bin > report
+[ edited.bin -ef link.bin ]
 
 # A report that can't be printed is an error, though the repair has been saved by then.
 if [ -w /dev/full ]; then
