@@ -28,6 +28,12 @@ grep -qF 'Changed fields: 0 of 6.' report
 "$PROGRAM" repair "$layout" edited.bin --original "$original" -o edited.bin > report
 [ edited.bin -ef link.bin ]
 
+# The block can't be sent where the report goes, since the two would run together.
+code=0
+"$PROGRAM" repair "$layout" edited.bin -o /dev/stdout > piped.bin 2> report || code=$?
+[ "$code" = 3 ]
+[ ! -s piped.bin ]
+
 # A report that can't be printed is an error, though the repair has been saved by then.
 if [ -w /dev/full ]; then
   cp "$original" unreported.bin
