@@ -170,7 +170,9 @@ fn refuse_to_overwrite(target: Path, input: Path, role: Str) fails Stop {
 
 fn repair_file(layout_path: Path, path: Path, options: Repair) fails Stop {
   claim if options.dry_run { io.save never called and io.update never called }
-  claim never uses files except [files.read, io.save, io.update]
+
+  // Every write takes its turn, and replaces a whole regular file.
+  claim never uses files except [files.read, io.update]
 
   // A mirror's copies are only judged without an original, or overwritten, if the options say so.
   claim before repair.repair(_, _, history) {
