@@ -25,6 +25,7 @@
 - A name starts with a letter or `_`, may also have digits, `-` and `.`, and can't be `with`.
 - Without a `size` line, a block may be longer than its layout. The original has to be as long as the block.
 - The result is never saved over the layout or the original.
-- A repair in place replaces the file, so other hard links keep the edited bytes. If nothing changes, the file isn't replaced.
+- A repair replaces the file that it saves to, so other hard links keep the old bytes. If nothing changes, the file isn't replaced.
+- The result is only saved to a regular file, and never to a pipe or a device such as /dev/stdout.
 - The report is printed after the result is saved. If it's lost, or the run is killed between the two, the whole repair stays saved.
 - A report shows up to three causes of a change. For a field of over 8 bytes, it shows up to eight runs of differing bytes, and 32 bytes of each. Given an original, a conflict has that much room three times: for the bytes that were edited in both copies, in just the copy, and in just the source.

@@ -9,8 +9,8 @@ import ./parse { InvalidLine, NoFields }
 import ./repair { BrokenOriginal, History }
 import ./report
 
-// Only a repair writes a file, and only by way of the two functions that save its result.
-claim never uses files except [files.read, Job.save_in_place, Job.save_as]
+// Only a repair writes a file, and only by way of the function that saves its result.
+claim never uses files except [files.read, Job.save]
 
 // Repairs the mirrors, totals and checksums in a binary block that was edited by hand.
 type Command =
@@ -21,7 +21,7 @@ type Command =
 data Repair {
   original: cli.File?,  // the block before it was edited, to tell which copy of a mirror changed
   trust_sources: Bool,  // with no original, overwrite each mirror's copy from its source
-  out: cli.File?,       // save the result here, and leave BLOCK as it is
+  out: cli.File?,       // save the result here, rather than over BLOCK
   dry_run: Bool,        // explain the changes, but save nothing
 } where original is none or not trust_sources, "--trust-sources can't be used with --original"
 
@@ -136,29 +136,37 @@ fn Job.run(self, edited: [u8]) -> (List<u8>, Explanation) fails Stop {
   (repaired, explanation)
 }
 
-// Other runs on the same file wait their turn, and a block that needs no change isn't replaced.
-fn Job.save_in_place(self) -> Explanation fails Stop {
+// Repairs the block, and saves it as `out`, or else in place. Other runs that save to the same file
+// wait their turn, and a file that needs no change isn't replaced.
+fn Job.save(self, out: Path?) -> Explanation fails Stop {
   var explanation: Explanation? = none
-  io.update(@path, contents => {
+  io.update(out else @path, contents => {
     // A failure here leaves the file as it was.
     claim if succeeds {
-      last repair.repair(_, given, _) returned repaired and contents == given and repaired == result
+      last repair.repair(_, given, _) returned repaired
+        and repaired == result
+        and if out is none {
+          contents == given
+        } else {
+          last read_file returned bytes and bytes == given
+        }
     }
 
-    (repaired, changes) = @run(contents else fail io_stop(:bad_input, io.error(@path, :missing)))
+    // The block is read during the turn, since `out` may be another name for it.
+    (repaired, changes) = if out is none {
+      @run(contents else fail io_stop(:bad_input, io.error(@path, :missing)))
+    } else {
+      @run(read_file(@path))
+    }
+
     explanation = changes
     repaired
   }) catch io.Error(e) {
-    fail io_stop(if e.reason is :missing | :is_folder { :bad_input } else { :not_written }, e)
+    is_bad_block = out is none and e.reason is :missing | :is_folder
+    fail io_stop(if is_bad_block { :bad_input } else { :not_written }, e)
   }
 
   explanation else panic("an update that succeeds has made its change")
-}
-
-fn Job.save_as(self, out: Path) -> Explanation fails Stop {
-  (repaired, explanation) = @run(read_file(@path))
-  io.save(out, repaired) catch e { fail io_stop(:not_written, e) }
-  explanation
 }
 
 fn refuse_to_overwrite(target: Path, input: Path, role: Str) fails Stop {
@@ -169,7 +177,7 @@ fn refuse_to_overwrite(target: Path, input: Path, role: Str) fails Stop {
 }
 
 fn repair_file(layout_path: Path, path: Path, options: Repair) fails Stop {
-  claim if options.dry_run { io.save never called and io.update never called }
+  claim if options.dry_run { io.update never called }
 
   // Every write takes its turn, and replaces a whole regular file.
   claim never uses files except [files.read, io.update]
@@ -179,9 +187,6 @@ fn repair_file(layout_path: Path, path: Path, options: Repair) fails Stop {
     (history is :original(_)) == (options.original is not none)
       and (history is :sources_are_right) == options.trust_sources
   }
-
-  // Nothing is saved elsewhere but a repair's result.
-  claim before io.save(_, bytes, _) { last repair.repair returned repaired and repaired == bytes }
 
   layout = read_layout(layout_path)
   target = options.out?.path() else path
@@ -196,10 +201,8 @@ fn repair_file(layout_path: Path, path: Path, options: Repair) fails Stop {
   job = Job { layout, path, original, trusts_sources: options.trust_sources }
   explanation = if options.dry_run {
     job.run(read_file(path)).1
-  } else if options.out is some(out) {
-    job.save_as(out.path())
   } else {
-    job.save_in_place()
+    job.save(options.out?.path())
   }
 
   label = if options.dry_run { "Fields that would change" } else { "Changed fields" }
