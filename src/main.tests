@@ -1,6 +1,8 @@
 // These tests run the real main on a simulated machine.
+import file_details
 import server/scenarios {
-  CommandResult, check_all_or_nothing, check_concurrent, read_file_bytes, run_command, write_file,
+  CommandResult, check_all_or_nothing, check_concurrent, main_host, read_file_bytes, run_command,
+  write_file,
 }
 
 const drive_layout: Str = embed "../examples/drive.layout"
@@ -257,5 +259,17 @@ test "a repair that's saved over a block doesn't lose another that's saved there
       "repair layout block --trust-sources {each("-o block", "")}",
       "repair layout other --trust-sources -o block",
     )
+  })
+}
+
+fn write_unreadable_block() {
+  write_file("secret", more_hours())
+  main_host().run_function(() => file_details.chmod("secret", 0) catch e { panic("{e}") })
+}
+
+test "a repair in place calls a block that can't be read a bad input" with scenarios {
+  with_tool(() => {
+    write_unreadable_block()
+    expect run_command("repair layout secret") == stopped(2, "secret: access is denied")
   })
 }
