@@ -273,3 +273,19 @@ test "a repair in place calls a block that can't be read a bad input" with scena
     expect run_command("repair layout secret") == stopped(2, "secret: access is denied")
   })
 }
+
+test "every command blames a bad block alike, and doesn't blame a good one" with scenarios {
+  with_tool(() => {
+    write_unreadable_block()
+    write_file("folder/block", more_hours())
+    block = each("secret", "missing", "missing/block", "folder", ".", "original/block")
+    checked = run_command("check layout {block}")
+    expect checked.exit_code == 2
+    options = each("", "-n", "-o out")
+    expect run_command("repair layout {block} {options}") == checked
+
+    main_host().edit_disk(disk => { disk.free_bytes = 0 })
+    expect run_command("repair layout folder/block --trust-sources {options}").exit_code
+      == if options == "-n" { 0 } else { 3 }
+  })
+}
