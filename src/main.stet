@@ -68,6 +68,12 @@ fn read_file(path: Path) -> List<u8> fails Stop {
   io.read(path) catch e { fail io_stop(:bad_input, e) }
 }
 
+// Passes a pipe or a device unread, since it may never end.
+fn check_readable(path: Path) fails Stop {
+  stat = io.stat(path) catch e { fail io_stop(:bad_input, e) }
+  if stat?.kind is none | some(:file | :folder) { _ = read_file(path) }
+}
+
 fn check_size(layout: Layout, path: Path, block: [u8]) fails Stop {
   if layout.misfit(block.size) is some(reason) {
     fail stop(:bad_input, path, report.misfit(reason, block.size))
@@ -162,8 +168,9 @@ fn Job.save(self, out: Path?) -> Explanation fails Stop {
     explanation = changes
     repaired
   }) catch io.Error(e) {
-    is_bad_block = out is none and e.reason is :missing | :is_folder
-    fail io_stop(if is_bad_block { :bad_input } else { :not_written }, e)
+    // An update in place reads the block too, and its failure doesn't say which step went wrong.
+    if out is none { check_readable(@path) }
+    fail io_stop(:not_written, e)
   }
 
   explanation else panic("an update that succeeds has made its change")
