@@ -41,7 +41,7 @@ if [ -w /dev/full ]; then
   code=0
   "$PROGRAM" repair "$layout" unreported.bin --original "$original" > /dev/full 2> report || code=$?
   [ "$code" = 3 ]
-  grep -qF 'the report was lost' report
+  grep -qF 'the result was saved, but the report was lost' report
   cmp unreported.bin edited.bin
 fi
 
