@@ -34,15 +34,25 @@ code=0
 [ "$code" = 3 ]
 [ ! -s piped.bin ]
 
-# A report that can't be printed is an error, though the repair has been saved by then.
+# A report that can't be printed is an error, whose message says whether the repair was saved.
 if [ -w /dev/full ]; then
-  cp "$original" unreported.bin
-  printf '\171' | dd of=unreported.bin bs=1 seek=24 conv=notrunc 2> /dev/null
-  code=0
-  "$PROGRAM" repair "$layout" unreported.bin --original "$original" > /dev/full 2> report || code=$?
-  [ "$code" = 3 ]
-  grep -qF 'the result was saved, but the report was lost' report
-  cmp unreported.bin edited.bin
+  for options in "" "-o unreported.bin" "-n" "-n -o unreported.bin"; do
+    cp "$original" unreported.bin
+    printf '\171' | dd of=unreported.bin bs=1 seek=24 conv=notrunc 2> /dev/null
+    code=0
+    "$PROGRAM" repair "$layout" unreported.bin --original "$original" $options > /dev/full 2> report || code=$?
+    [ "$code" = 3 ]
+    case $options in
+      -n*)
+        grep -q '^reseal: the report was lost' report
+        [ "$(cmp -l unreported.bin "$original" | wc -l)" -eq 1 ]
+        ;;
+      *)
+        grep -q '^reseal: the result was saved, but the report was lost' report
+        cmp unreported.bin edited.bin
+        ;;
+    esac
+  done
 fi
 
 "$PROGRAM" --help | grep -q usage
