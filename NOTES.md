@@ -4,13 +4,14 @@
 - **How is it known which copy of a mirror was edited?** One block can't say, so a repair takes the block from before the edit as `--original`. Without it, two copies that disagree stop the repair, unless `--trust-sources` says that the sources are right.
 - **What if only the backup copy was edited?** Its source isn't a derived field, so it can't be written, and overwriting the copy would undo the edit. The repair stops and reports both.
 - **What if the original already breaks the layout?** Then the layout is probably wrong, and would put wrong checksums in the block. The repair stops and lists the fields.
+- **Should a repair be kept if its report can't be printed?** The report is printed after the result is saved. If it's lost, as with `| head`, the repair stays saved, the message says so and the exit code is 3. A kill between the two loses it too, and a second run can't bring it back. Printing first would explain every change, but a report could then describe a repair that wasn't saved.
 
 ## Rules that must always hold
 1. After a successful repair, every relationship in my layout holds.
 2. Only derived fields are ever written. My own edits to other bytes stay as I made them.
 3. A second run changes nothing.
 4. If I edited both copies of a mirrored value differently, the repair stops and shows me both.
-5. A repair that stops, or is cut short, leaves my file as it was.
+5. A repair that stops leaves my file as it was. One that's cut short leaves it as it was, or wholly repaired.
 6. A circular dependency is shown to me, and a layout without one is never called circular.
 7. Every change is explained, and a field that my edit didn't reach is left alone.
 
@@ -27,5 +28,4 @@
 - The result is never saved over the layout or the original.
 - A repair replaces the file that it saves to, so other hard links keep the old bytes. If nothing changes, the file isn't replaced.
 - The result is only saved to a regular file, and never to a pipe or a device such as /dev/stdout.
-- The report is printed after the result is saved. If it's lost, or the run is killed between the two, the whole repair stays saved.
 - A report shows up to three causes of a change. For a field of over 8 bytes, it shows up to eight runs of differing bytes, and 32 bytes of each. Given an original, a conflict has that much room three times: for the bytes that were edited in both copies, in just the copy, and in just the source.

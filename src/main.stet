@@ -213,7 +213,11 @@ fn repair_file(layout_path: Path, path: Path, options: Repair) fails Stop {
   }
 
   label = if options.dry_run { "Fields that would change" } else { "Changed fields" }
-  print("{explanation.text}{label}: {explanation.changed_count} of {job.layout.fields.size}.\n")
+  summary = "{label}: {explanation.changed_count} of {job.layout.fields.size}.\n"
+  print(explanation.text + summary) catch e {
+    if options.dry_run { fail e }
+    fail Stop { ..e, message: "the result was saved, but {e.message}" }
+  }
 }
 
 fn run(command: Command) -> u8 fails Stop {
