@@ -37,3 +37,10 @@ test complaint {
   "a at 0+1 = mirror of a with self=zero" => "1: mirror has no option 'self'"
   "a at 0+1 = mirror of 1+2"              => "1: a mirror of 0x01..0x03 needs a field of 2 bytes, but this one has 1"
 }
+
+test "a comment doesn't swallow the lines after a lone carriage return" {
+  expect parse_layout("a at 0+1 = sum of 1+1 # one\rb at 2+1 = sum of 3+1\r") fails InvalidLine {
+    line_number: 1,
+    ..,
+  }
+}
