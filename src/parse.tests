@@ -44,3 +44,26 @@ test "a comment doesn't swallow the lines after a lone carriage return" {
     ..,
   }
 }
+
+// All that Unicode takes for the end of a line.
+const line_breaks: List<Text> = [
+  "\n",
+  "\r\n",
+  "\r",
+  "\u{b}",
+  "\u{c}",
+  "\u{85}",
+  "\u{2028}",
+  "\u{2029}",
+]
+
+test "whatever ends its lines, a layout has all of its fields or is refused" {
+  line_break = line_breaks[each(0..line_breaks.size)]
+  comment = each("", " # 20 °C", "{line_break}#")
+  text = "a at 0+1 = sum of 1+1{comment}{line_break}b at 2+1 = sum of 3+1{each("", "\n")}"
+  if line_break.ends_with("\n") {
+    expect parse_layout(text).fields.size == 2
+  } else {
+    expect parse_layout(text) fails InvalidLine { line_number: 1, .. }
+  }
+}
