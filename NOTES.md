@@ -23,6 +23,7 @@
 - A cycle is refused even if the edit doesn't reach it. If there are several, one is shown.
 - Each input of a total, a sum or an xor has to be a whole number of items. A byte that's in two inputs counts twice.
 - A decimal number can't start with 0, since it's probably hex that was copied from a dump.
+- A layout is UTF-8, and its lines end with LF or CR LF. Any other line break is refused, even in a comment.
 - A name starts with a letter or `_`, may also have digits, `-` and `.`, and can't be `with`.
 - Without a `size` line, a block may be longer than its layout. The original has to be as long as the block.
 - The result is never saved over the layout or the original.

@@ -41,10 +41,19 @@ pub fn parse_layout(text: Str) -> Layout {
 // Passes on each line's words, and adds the line's number to any mistake in them.
 fn each_line(text: Str, handle: fn([Str]) fails Mistake) fails InvalidLine {
   for index, line in text.lines() {
-    handle(line.cut('#').0.split_in(separators).filter(word => not word.is_empty())) catch e {
+    handle(words_of(line)) catch e {
       fail InvalidLine { line_number: index + 1, message: e.message }
     }
   }
+}
+
+fn words_of(line: Str) -> List<Str> fails Mistake {
+  // An editor may show what follows one of these as a new line, though a comment would hide it.
+  if line.chars.any(char => char is '\r' | '\u{b}' | '\u{c}' | '\u{85}' | '\u{2028}' | '\u{2029}') {
+    fail mistake("it has a line break that isn't LF or CR LF")
+  }
+
+  line.cut('#').0.split_in(separators).filter(word => not word.is_empty())
 }
 
 fn Declarations.add(edit self, line: [Str]) fails Mistake {
