@@ -79,7 +79,29 @@ def onion(depth):
     repair(f"{depth} nested checks", layout, original, original[:-4] + b"new!", expected, depth)
 
 
+def sectors(count, options):
+    """Each sector's CRC has the options for its number. Returns the processor time of the repair."""
+    layout, original = [], bytearray()
+    for number in range(count):
+        init, xorout = options(number)
+        at, data = len(original), number.to_bytes(6, "little")
+        layout.append(f"s{number} at {at + 6}+2 = crc of {at}+6 with poly=0x1021 init={init} xorout={xorout}")
+        original += data + (binascii.crc_hqx(data, init) ^ xorout).to_bytes(2, "little")
+
+    start = os.times()
+    repair(f"{count} sectors", layout, original, original[:-1] + bytes([original[-1] ^ 1]), original, 1)
+    end = os.times()
+    return end.children_user + end.children_system - start.children_user - start.children_system
+
+
+def seeded_sectors(count):
+    """A CRC that's seeded with its sector's number costs about as much as one that isn't."""
+    plain = sectors(count, lambda number: (0, 0))
+    assert sectors(count, lambda number: (number, 0)) < 5 * plain + 0.5
+
+
 scale = int(sys.argv[1]) if len(sys.argv) > 1 else 1
 flash_image(64 * scale)
 chain(200_000 * scale)
 onion(20_000)
+seeded_sectors(60_000)
