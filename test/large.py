@@ -95,9 +95,10 @@ def sectors(count, options):
 
 
 def seeded_sectors(count):
-    """A CRC that's seeded with its sector's number costs about as much as one that isn't."""
+    """A CRC costs about the same whether or not its start or finish varies with its sector."""
     plain = sectors(count, lambda number: (0, 0))
-    assert sectors(count, lambda number: (number, 0)) < 5 * plain + 0.5
+    for has_init, has_xorout in [(1, 0), (0, 1), (1, 1)]:
+        assert sectors(count, lambda number: (has_init * number, has_xorout * number)) < 5 * plain + 0.5
 
 
 scale = int(sys.argv[1]) if len(sys.argv) > 1 else 1
