@@ -38,19 +38,31 @@ pub fn preset(word: Str) -> Model? {
   }
 }
 
+// The part of a model that its lookup tables are made from.
+data Divisor { width: Width, poly: u32, is_reflected: Bool }
+
 type Tables = low_bit_first(crc.Crc) | high_bit_first(crc.HighCrc)
 
-// A model and its lookup tables. Those take kilobytes, so copies share them.
+fn Divisor.tables(self) -> Tables {
+  if @is_reflected {
+    :low_bit_first(crc.Crc.of(reflect(@poly, @width)))
+  } else {
+    :high_bit_first(crc.HighCrc.of(@poly, 8 * @width))
+  }
+}
+
+// A model and its lookup tables.
 pub type Calculator { pub readonly model: Model, tables: Frozen<Tables> }
 
-pub fn Calculator.new(model: Model) -> Calculator {
-  tables: Tables = if model.is_reflected {
-    :low_bit_first(crc.Crc.of(reflect(model.poly, model.width)))
-  } else {
-    :high_bit_first(crc.HighCrc.of(model.poly, 8 * model.width))
-  }
+// Tables take kilobytes, so the calculators that have the same divisor share them.
+pub type Calculators { tables: Map<Divisor, Frozen<Tables>> }
 
-  Calculator { model, tables: Frozen.of(tables) }
+pub fn Calculators.new() -> Calculators { Calculators { tables: Map() } }
+
+pub fn Calculators.for_model(edit self, model: Model) -> Calculator {
+  divisor = Divisor { width: model.width, poly: model.poly, is_reflected: model.is_reflected }
+  tables = @tables.get_or_insert_by(divisor, () => Frozen.of(divisor.tables()))
+  Calculator { model, tables }
 }
 
 pub fn Calculator.checksum(self, covered: Covered) -> u32 {

@@ -4,7 +4,7 @@ import ./span { Span }
 // A catalog's check value is the CRC of these nine digits.
 fn check_value(word: Str) -> u32? {
   covered = Covered("123456789", [Span { start: 0, end: 9 }])
-  Calculator(try preset(word)).checksum(covered)
+  Calculators().for_model(try preset(word)).checksum(covered)
 }
 
 test check_value {
@@ -63,5 +63,5 @@ test "any model agrees with division a bit at a time" (
   block = List.filled_by(2 + rng.below(400), _ => u8(rng.below(256)))
   cut = 1 + rng.below(block.size - 1)
   ranges = [Span { start: 0, end: cut }, Span { start: cut, end: block.size }]
-  expect Calculator(model).checksum(Covered(block, ranges)) == plain_crc(model, block)
+  expect Calculators().for_model(model).checksum(Covered(block, ranges)) == plain_crc(model, block)
 }

@@ -41,7 +41,7 @@ test "a sum wraps, and starts and finishes as it's told to" {
 }
 
 test "the standard checks have their published values" {
-  crc32 = crcs.Calculator(crcs.preset("crc32") else panic("it's a preset"))
+  crc32 = crcs.Calculators().for_model(crcs.preset("crc32") else panic("it's a preset"))
   expect calculated(:crc(crc32, :little), 4, "123456789") == "2639f4cb"
   expect calculated(:crc(crc32, :big), 4, "123456789") == "cbf43926"
   expect calculated(:internet, 2, [0x00, 0x01, 0xf2, 0x03, 0xf4, 0xf5, 0xf6, 0xf7]) == "220d"

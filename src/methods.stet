@@ -88,10 +88,10 @@ pub fn Options.check_all_read(self, method_word: Str) fails Mistake {
   for key, _ in @unread { fail mistake("{method_word} has no option '{key}'") }
 }
 
-// What all the fields of a layout share: the byte order, and one calculator for each kind of CRC.
-pub type Reader { endian: Endian, calculators: Map<crcs.Model, crcs.Calculator> = Map() }
+// What all the fields of a layout share: the byte order, and the tables of their CRCs.
+pub type Reader { endian: Endian, calculators: crcs.Calculators }
 
-pub fn Reader.new(endian: Endian) -> Reader { Reader { endian } }
+pub fn Reader.new(endian: Endian) -> Reader { Reader { endian, calculators: crcs.Calculators() } }
 
 // Reads the method of a field that has `size` bytes.
 pub fn Reader.method(edit self, word: Str, size: Size, edit options: Options) -> Method
@@ -132,8 +132,7 @@ pub fn Reader.method(edit self, word: Str, size: Size, edit options: Options) ->
 }
 
 fn Reader.crc(edit self, model: crcs.Model, edit options: Options) -> Method fails Mistake {
-  calculator = @calculators.get_or_insert_by(model, () => crcs.Calculator(model))
-  :crc(calculator, options.endian(@endian))
+  :crc(@calculators.for_model(model), options.endian(@endian))
 }
 
 fn method_list() -> Text {
