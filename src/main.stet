@@ -112,6 +112,15 @@ fn Job.run(self, edited: [u8]) -> (List<u8>, Explanation) fails Stop {
       and explanation == result.1
   }
 
+  // Any original that either of them is given is the job's.
+  claim before repair.repair(_, _, history) {
+    if history is :original(given) { @original is some(original) and given == original.bytes[..] }
+  }
+
+  claim before explain.changes(_, given, _, _) {
+    if @original is some(original) { given == original.bytes[..] } else { given is none }
+  }
+
   check_size(@layout, @path, edited)
   before: [u8]? = if @original is some(original) { original.bytes[..] } else { none }
   if before is some(bytes) and bytes.size != edited.size {
@@ -186,6 +195,11 @@ fn refuse_to_overwrite(target: Path, input: Path, role: Str) fails Stop {
 fn repair_file(layout_path: Path, path: Path, options: Repair) fails Stop {
   claim if options.dry_run { io.update never called }
 
+  // Any other run that succeeds has saved, just once, and where it was told to.
+  claim if succeeds and not options.dry_run { io.update returned _ }
+  claim io.update.calls.size <= 1
+  claim before io.update(saved) { saved == (options.out?.path() else path) }
+
   // Every write takes its turn, and replaces a whole regular file.
   claim never uses files except [files.read, io.update]
 
@@ -193,6 +207,13 @@ fn repair_file(layout_path: Path, path: Path, options: Repair) fails Stop {
   claim before repair.repair(_, _, history) {
     (history is :original(_)) == (options.original is not none)
       and (history is :sources_are_right) == options.trust_sources
+  }
+
+  // The original is what was read from the file that the options name.
+  claim before repair.repair(_, _, history) {
+    if history is :original(given) and options.original is some(file) {
+      any read_file(name) returned bytes { name == file.path() and given == bytes[..] }
+    }
   }
 
   layout = read_layout(layout_path)
