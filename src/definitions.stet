@@ -3,7 +3,8 @@ part of field
 
 // The bytes of each input in turn, with the field's own as zero if it reads them so.
 pub spec fn input_bytes(field: Field, block: [u8]) -> [u8] {
-  field.inputs.flat_map(input => bytes_read(block, input, field.zeroed()))
+  own: Span? = if field.is_self_zero { field.place } else { none }
+  field.inputs.flat_map(input => bytes_read(block, input, own))
 }
 
 // Whether a field's own bytes have the number that its method defines for these inputs. It says
