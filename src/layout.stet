@@ -5,11 +5,13 @@ part proofs/layout
 
 import graph
 import ./field { Field, depends, fits, is_right }
+import ./tables { Table }
 
 pub type Layout {
   pub readonly fields: List<Field>,  // In order of address. No two overlap.
   pub readonly order: List<u32>,     // Indexes of all the fields, each after those it depends on.
   pub readonly block_size: Size?,    // The block's exact size, if the layout gives one.
+  pub readonly tables: List<Table>,  // Their derived parts are among the fields.
 }
   claim are_apart(@fields)
   claim is_order(@fields, @order)
@@ -55,11 +57,16 @@ spec fn are_among(some_fields: [Field], fields: [Field]) -> Bool {
 // Why a block can't have this layout.
 pub type Misfit = wrong_size(expected: Size) | too_short(needed: Size, name: Text)
 
-pub fn Layout.new(take fields: List<Field>, block_size: Size? = none) -> Layout
-    fails Overlap | Cycle {
+pub fn Layout.new(
+  take fields: List<Field>,
+  block_size: Size? = none,
+  take tables: List<Table> = [],
+) -> Layout fails Overlap | Cycle {
   // No field is lost, changed or made up.
   claim if succeeds {
-    is_permutation(result.fields, old fields) and result.block_size == block_size
+    is_permutation(result.fields, old fields)
+      and result.block_size == block_size
+      and result.tables == old tables
   }
 
   // A cycle or an overlap that's reported is among these fields, and is a real one.
@@ -96,19 +103,24 @@ pub fn Layout.new(take fields: List<Field>, block_size: Size? = none) -> Layout
     order_rules_out_cycle(fields, order, ring)
   }
 
-  Layout { fields, order, block_size }
+  Layout { fields, order, block_size, tables }
 }
 
 pub fn Layout.misfit(self, size: Size) -> Misfit? {
   claim (result is none) == (all_fit(self, size) and (@block_size else size) == size)
 
   if @block_size is some(expected) and size != expected { return :wrong_size(expected) }
+  if @tables.first_where(each => each.extent().end > size) is some(cut) {
+    return :too_short(cut.extent().end, cut.name)
+  }
+
   furthest = try @fields.max_by(field => field.end())
   if furthest.end() > size { :too_short(furthest.end(), furthest.name) } else { none }
 }
 
 pub spec fn all_fit(layout: Layout, size: Int) -> Bool {
-  every field in layout.fields { fits(field, size) }
+  (every field in layout.fields { fits(field, size) })
+    and every each in layout.tables { each.first.end + (each.count - 1) * each.stride <= size }
 }
 
 // Every relationship holds in this block.

@@ -25,7 +25,7 @@ fn Options.flag(edit self, key: Str) -> Bool fails Mistake {
   true
 }
 
-fn Options.value(edit self, key: Str) -> Text? fails Mistake {
+pub fn Options.value(edit self, key: Str) -> Text? fails Mistake {
   value = try @unread.swap_remove(key)
   if value is none {
     fail mistake("the option '{key}' needs a value, as in {key}=VALUE")
@@ -84,8 +84,8 @@ pub fn Options.is_self_zero(edit self) -> Bool fails Mistake {
   true
 }
 
-pub fn Options.check_all_read(self, method_word: Str) fails Mistake {
-  for key, _ in @unread { fail mistake("{method_word} has no option '{key}'") }
+pub fn Options.check_all_read(self, owner: Str) fails Mistake {
+  for key, _ in @unread { fail mistake("{owner} has no option '{key}'") }
 }
 
 // What all the fields of a layout share: the byte order, and the tables of their CRCs.

@@ -4,13 +4,16 @@
 //     endian big|little
 //     NAME at RANGE
 //     NAME at RANGE = METHOD of INPUT, ... [with OPTION ...]
+//     NAME at RANGE times COUNT [with OPTION ...]
 //
-// An input is a range or a name, and # begins a comment.
+// An input is a range, a name or some of a table's records, and # begins a comment.
 import ./field { Field }
 import ./layout { Layout }
 import ./methods
+import ./names { Names }
 import ./span { Span }
 import ./sums { Endian }
+import ./tables { Count, Table, max_count }
 import ./words { Mistake, mistake }
 
 const separators = ascii_set(" \t,")
@@ -21,7 +24,7 @@ pub data InvalidLine { line_number: Int, message: Text }
 pub data NoFields {}
 
 // What the first pass over the lines finds, which a formula on any line may need.
-type Declarations { places: Map<Text, Span> = Map(), size: Size? = none, endian: Endian? = none }
+type Declarations { names: Names = Names(), size: Size? = none, endian: Endian? = none }
 
 pub fn parse_layout(text: Str) -> Layout {
   var declared = Declarations {}
@@ -35,7 +38,7 @@ pub fn parse_layout(text: Str) -> Layout {
   })
 
   if fields.is_empty() { fail NoFields {} }
-  Layout(fields, declared.size)
+  Layout(fields, declared.size, declared.names.tables.values())
 }
 
 // Passes on each line's words, and adds the line's number to any mistake in them.
@@ -67,13 +70,33 @@ fn Declarations.add(edit self, line: [Str]) fails Mistake {
       if @endian is not none { fail mistake("the byte order is given twice") }
       @endian = words.endian(word)
     }
-    [name, "at", range] | [name, "at", range, "=", ..] => {
-      if not words.is_name(name) or name == "with" { fail mistake("'{name}' can't be a name") }
-      if @places.has(name) { fail mistake("the name '{name}' is given twice") }
-      @places[name] = words.range(range)
-    }
+    [name, "at", range] | [name, "at", range, "=", ..] => @names.add(name, range)
+    [name, "at", range, "times", count] | [name, "at", range, "times", count, "with", ..] =>
+      @names.add_table(read_table(name, range, count, line[min(6, line.size)..]))
+    [_, "at", _, "times", ..] => fail mistake("expected NAME at RANGE times COUNT")
     else => fail mistake("expected NAME at RANGE, or NAME at RANGE = METHOD of RANGE")
   }
+}
+
+fn read_table(name: Str, range: Str, count_word: Str, option_words: [Str]) -> Table fails Mistake {
+  first = words.range(range)
+  count = Count.of(words.number(count_word))
+    else fail mistake("a table has 1 to {max_count.with_commas()} records, not {count_word}")
+
+  var options = methods.Options(option_words)
+  stride = if options.value("stride") is some(word) { words.offset(word) } else { first.size() }
+  options.check_all_read("a table")
+  if stride < first.size() {
+    fail mistake(
+      "the stride is {stride}, but a record has {first.size().with_noun("byte", "bytes")}"
+    )
+  }
+
+  if Size.of(i128(stride) * (count - 1) + first.end) is none {
+    fail mistake("the table is too large")
+  }
+
+  Table { name, first, count, stride }
 }
 
 // Reads the words after a field's equals sign.
@@ -85,9 +108,9 @@ fn Declarations.read_field(self, name: Str, formula: [Str], edit reader: methods
 
   input_words = formula[2..options_start]
   var inputs = List<Span>()
-  for word in input_words { inputs.push(@resolve(word)) }
+  for word in input_words { @names.add_input(word, edit inputs) }
 
-  place = @resolve(name)
+  place = @names.place(name)
   var options = methods.Options(formula[min(options_start + 1, formula.size)..])
   method = reader.method(method_word, place.size(), edit options)
   is_self_zero = method is not :mirror(_) and options.is_self_zero()
@@ -102,9 +125,4 @@ fn Declarations.read_field(self, name: Str, formula: [Str], edit reader: methods
     is_self_zero,
     formula: "{method_word} of {input_words.join(", ")}",
   }
-}
-
-fn Declarations.resolve(self, word: Str) -> Span fails Mistake {
-  if not words.is_name(word) { return words.range(word) }
-  @places.get(word) else fail mistake("nothing is named '{word}'")
 }

@@ -67,3 +67,40 @@ test "whatever ends its lines, a layout has all of its fields or is refused" {
     expect parse_layout(text) fails InvalidLine { line_number: 1, .. }
   }
 }
+
+// Returns the inputs of a sum over the table's records.
+fn inputs_of(input: Str) -> Text {
+  layout = parse_layout("all at 0+1 = sum of {input}\nslot at 8+4 times 3 with stride=6")
+  layout.fields[0].inputs.map(range => "{range}").join(" ")
+}
+
+test inputs_of {
+  "slot"              => "0x08..0x18"
+  "slot[0] slot[0x2]" => "0x08..0x0c 0x14..0x18"
+  "slot[*], 1+1"      => "0x08..0x0c 0x0e..0x12 0x14..0x18 0x01..0x02"
+}
+
+fn table_complaint(line: Str) -> Text { complaint("slot at 8+3 times 2\n{line}") }
+
+test table_complaint {
+  "t at 0+1 times"                                   => "2: expected NAME at RANGE times COUNT"
+  "t at 0+1 times 2 = sum of 4+1"                    => "2: expected NAME at RANGE times COUNT"
+  "t at 0+1 times 0"                                 => "2: a table has 1 to 1,000,000 records, not 0"
+  "t at 0+1 times 1000001"                           => "2: a table has 1 to 1,000,000 records, not 1000001"
+  "t at 0+4 times 1 with stride=3"                   => "2: the stride is 3, but a record has 4 bytes"
+  "t at 0+4 times 2 with invert"                     => "2: a table has no option 'invert'"
+  "t at 0+4 times 1000 with stride=0xffffffffffffff" => "2: the table is too large"
+  "slot at 0+1"                                      => "2: the name 'slot' is given twice"
+  "slot at 0+1 times 2"                              => "2: the name 'slot' is given twice"
+  "a at 0+1 = sum of slot[2]"                        => "2: slot has no record 2: its last is 1"
+  "a at 0+1 = sum of slot[-1]"                       => "2: '-1' isn't a number"
+  "a at 0+1 = sum of a[0]"                           => "2: no table is named 'a'"
+  "a at 0+6 = mirror of slot[*]"                     => "2: a mirror copies just one range"
+  "a at 0+2 = sum of slot[*] with item=2"            => "2: 0x08..0x0b isn't a whole number of 2-byte items"
+}
+
+test "a block has to hold a table's last record, even if no field covers it" {
+  layout = parse_layout("a at 0+1 = sum of 1+1\nslot at 2+3 times 1000000 with stride=4")
+  expect layout.misfit(4_000_000) == :too_short(4_000_001, "slot")
+  expect layout.misfit(4_000_001) is none
+}

@@ -1,0 +1,34 @@
+// Tables: records of one size, whose starts are the same distance apart.
+import ./span { Span }
+
+pub const max_count = 1_000_000
+
+pub type Count = Int where 1 <= it <= max_count
+
+pub data Table {
+  name: Text,
+  first: Span,  // The record whose number is 0.
+  count: Count,
+  stride: Size,  // The distance from one record's start to the next one's.
+} where stride >= first.end - first.start
+
+// Returns where a record has these bytes, which are counted from its start.
+pub fn Table.part(self, number: Size, range: Span) -> Span {
+  start = @first.start + number * @stride
+  Span { start: start + range.start, end: start + range.end }
+}
+
+// All of a record's bytes, counted from its start.
+pub fn Table.whole(self) -> Span { Span { start: 0, end: @first.size() } }
+
+pub fn Table.record(self, number: Size) -> Span { @part(number, @whole()) }
+
+// From the first record's start to the last one's end.
+pub fn Table.extent(self) -> Span { Span { start: @first.start, end: @record(@count - 1).end } }
+
+test "a table has the gaps between its records, but none after the last" {
+  slots = Table { name: "slot", first: Span { start: 8, end: 12 }, count: 3, stride: 6 }
+  expect slots.record(0) == slots.first and slots.record(2) == Span { start: 20, end: 24 }
+  expect slots.part(1, Span { start: 1, end: 3 }) == Span { start: 15, end: 17 }
+  expect slots.extent() == Span { start: 8, end: 24 }
+}
