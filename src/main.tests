@@ -289,3 +289,82 @@ test "every command blames a bad block alike, and doesn't blame a good one" with
       == if options == "-n" { 0 } else { 3 }
   })
 }
+
+test "each record's derived part is a field, which is shown by the block's addresses"
+    with scenarios {
+  with_tool(() => {
+    write_file(
+      "layout",
+      """
+        index at 0x30+4 = crc32 of slot[*].crc, slot[2]
+        slot[].crc at 6+2 = crc16-modbus of 0..4, slot[].count, serial
+        slot[].count at 4+2
+        slot at 0x08+8 times 3 with stride=12
+        serial at 0+8
+        """,
+    )
+    expect run_command("order layout") == CommandResult {
+      stdout: """
+        slot[0].crc at 0x0e..0x10 = crc16-modbus of 0x08..0x0c, slot[0].count, serial
+        slot[1].crc at 0x1a..0x1c = crc16-modbus of 0x14..0x18, slot[1].count, serial
+        slot[2].crc at 0x26..0x28 = crc16-modbus of 0x20..0x24, slot[2].count, serial
+        index at 0x30..0x34 = crc32 of slot[*].crc, slot[2]
+
+        """,
+    }
+  })
+}
+
+test "a range outside its record, or a block that ends inside a table, is refused" with scenarios {
+  with_tool(() => {
+    write_file("x", "slot at 0+4 times 2 with stride=8\nslot[].check at 3+1 = sum of 0..3, 4..6\n")
+    expect run_command("order x")
+      == stopped(2, "x: line 2: 0x04..0x06 isn't inside a record of slot, which is 0x00..0x04")
+
+    write_file("layout", "slot at 0+4 times 2\nslot[].check at 0+1 = sum of 1+1")
+    expect_refusal("1234567", "", 2, "block: it has 7 bytes, but slot needs 8")
+    expect run_command("check layout block")
+      == stopped(2, "block: it has 7 bytes, but slot needs 8")
+  })
+}
+
+test "one table backs up another, record by record" with scenarios {
+  with_tool(() => {
+    write_file(
+      "layout",
+      """
+        slot at 0+4 times 3 with stride=5
+        slot[].count at 2+1
+        slot[].check at 3+1 = xor of 0..3
+        spare at 15+4 times 3
+        spare[].copy at 0+4 = mirror of slot[]
+        all at 27+1 = xor of slot[*].count
+        """,
+    )
+    write_file("old", "ab12|cd25|ef47|ab12cd25ef477")
+    write_file("block", "ab12|cd85|ef47|ab12cd25ef477")
+    expect run_command("repair layout block --original old -n") == CommandResult {
+      stdout: """
+        slot[1].check at 0x08..0x09 = xor of 0x05..0x08
+          0x08: 35 -> 3f
+          because 0x07 was edited
+        spare[1].copy at 0x13..0x17 = mirror of slot[1]
+          0x13: 63 64 32 35 -> 63 64 38 3f
+          because 0x07 was edited, slot[1].check was recalculated
+        all at 0x1b..0x1c = xor of slot[*].count
+          0x1b: 37 -> 3d
+          because 0x07 was edited
+        Fields that would change: 3 of 7.
+
+        """,
+    }
+
+    expect_refusal("ab12|cd85|ef47|ab12cd95ef477", "--original old", 1, """
+      block: both copies of a mirror were edited differently:
+      spare[1].copy at 0x13..0x17 = mirror of slot[1]
+        source 0x05: 63 64 38 35 (was 63 64 32 35)
+        copy   0x13: 63 64 39 35 (was 63 64 32 35)
+      Make them agree, or keep the sources with --trust-sources in place of --original.
+      """)
+  })
+}

@@ -6,13 +6,53 @@ import ./words { Mistake, mistake }
 pub type Names {
   places: Map<Text, Span>,  // A table's place is its extent.
   pub readonly tables: Map<Text, Table>,
+  pub readonly parts: Map<Text, Span>,  // By TABLE[].PART, and counted from a record's start.
 }
 
-pub fn Names.new() -> Names { Names { places: Map(), tables: Map() } }
+// The same bytes of each of a table's records, counted from its start.
+pub data Column { records: Table, range: Span }
+
+pub fn Column.at(self, number: Size) -> Span { @records.part(number, @range) }
+
+// An input on a part's line.
+pub type PartInput =
+  | own_range(Column)
+  | current(word: Text, Column)  // Its word has [].
+  | fixed(word: Text, Span)      // It's the same for every record.
+
+pub fn PartInput.at(self, number: Size) -> Span {
+  match self {
+    :own_range(column) | :current(_, column) => column.at(number)
+    :fixed(_, range) => range
+  }
+}
+
+// How a record's reports show it.
+pub fn PartInput.text(self, number: Size) -> Text {
+  match self {
+    :own_range(column) => "{column.at(number)}"
+    :current(word, _) => numbered(word, number)
+    :fixed(word, _) => word
+  }
+}
+
+// Fills in a word's [].
+pub fn numbered(word: Str, number: Size) -> Text { word.replace("[]", "[{number}]") }
+
+pub fn is_part(name: Str) -> Bool { name.has('[') }
+
+pub fn Names.new() -> Names { Names { places: Map(), tables: Map(), parts: Map() } }
 
 pub fn Names.add(edit self, name: Str, range: Str) fails Mistake {
-  @check_new(name)
-  @places[name] = words.range(range)
+  if name.cut_text("[].") is (table_name, some(part))
+      and is_allowed(table_name)
+      and is_allowed(part) {
+    if @parts.has(name) { fail mistake("the name '{name}' is given twice") }
+    @parts[name] = words.range(range)
+  } else {
+    @check_new(name)
+    @places[name] = words.range(range)
+  }
 }
 
 pub fn Names.add_table(edit self, take records: Table) fails Mistake {
@@ -21,28 +61,73 @@ pub fn Names.add_table(edit self, take records: Table) fails Mistake {
   @tables[records.name] = records
 }
 
+fn is_allowed(name: Str) -> Bool { words.is_name(name) and name != "with" }
+
 fn Names.check_new(self, name: Str) fails Mistake {
-  if not words.is_name(name) or name == "with" { fail mistake("'{name}' can't be a name") }
+  if not is_allowed(name) { fail mistake("'{name}' can't be a name") }
   if @places.has(name) { fail mistake("the name '{name}' is given twice") }
 }
 
+// Returns the bytes of an ordinary name, or of a whole table.
 pub fn Names.place(self, name: Str) -> Span fails Mistake {
   @places.get(name) else fail mistake("nothing is named '{name}'")
 }
 
-// Adds the ranges that an input stands for.
+// Reads TABLE[...] or TABLE[...].PART, whichever records it selects.
+pub fn Names.column(self, word: Str) -> Column fails Mistake {
+  (name, _, part) = split_reference(word)
+  records = @tables.get(name) else fail mistake("no table is named '{name}'")
+  if part is not some(part_name) { return Column { records, range: records.whole() } }
+
+  range = @parts.get("{name}[].{part_name}") else fail mistake("{name} has no part '{part_name}'")
+  column_of(records, range)
+}
+
+// Adds the ranges that an input stands for, on any line but a part's.
 pub fn Names.add_input(self, word: Str, edit inputs: List<Span>) fails Mistake {
   if words.is_name(word) { return inputs.push(@place(word)) }
   if not word.has('[') { return inputs.push(words.range(word)) }
 
-  (name, some(index)) = word.cut('[') else panic("it has a bracket")
-  records = @tables.get(name) else fail mistake("no table is named '{name}'")
-  selector = index.strip_suffix("]") else fail mistake("expected NAME[NUMBER], not '{word}'")
-  if selector == "*" {
-    for number in 0..records.count { inputs.push(records.record(number)) }
-  } else {
-    inputs.push(records.record(record_number(records, selector)))
+  column = @column(word)
+  match split_reference(word).1 {
+    "" => fail mistake("{word} can only be used on a part's line")
+    "*" => for number in 0..column.records.count { inputs.push(column.at(number)) }
+    number => inputs.push(column.at(record_number(column.records, number)))
   }
+}
+
+// Reads an input on the line for one of this table's parts.
+pub fn Names.part_input(self, word: Str, own: Table) -> PartInput fails Mistake {
+  if words.is_name(word) { return :fixed(word, @place(word)) }
+  if not word.has('[') { return :own_range(column_of(own, words.range(word))) }
+
+  column = @column(word)
+  match split_reference(word).1 {
+    "" if column.records.count == own.count => :current(word, column)
+    "" => fail mistake(
+      "{word} needs a count of {own.count}, but its table has {column.records.count}"
+    )
+    "*" => fail mistake("{word} can't be used on a part's line")
+    number => :fixed(word, column.at(record_number(column.records, number)))
+  }
+}
+
+// Returns the table's name, what's between the brackets, and any part's name.
+fn split_reference(word: Str) -> (Str, Str, Str?) fails Mistake {
+  if word.cut('[') is (name, some(rest)) and rest.cut(']') is (selector, some(suffix)) {
+    part = suffix.strip_prefix(".")
+    if suffix.is_empty() or part is not none { return (name, selector, part) }
+  }
+
+  fail mistake("expected TABLE[NUMBER] or TABLE[NUMBER].PART, not '{word}'")
+}
+
+fn column_of(records: Table, range: Span) -> Column fails Mistake {
+  if range.end > records.first.size() {
+    fail mistake("{range} isn't inside a record of {records.name}, which is {records.whole()}")
+  }
+
+  Column { records, range }
 }
 
 fn record_number(records: Table, word: Str) -> Size fails Mistake {

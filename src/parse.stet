@@ -6,11 +6,12 @@
 //     NAME at RANGE = METHOD of INPUT, ... [with OPTION ...]
 //     NAME at RANGE times COUNT [with OPTION ...]
 //
-// An input is a range, a name or some of a table's records, and # begins a comment.
-import ./field { Field }
+// A part of every record is declared like a field, by the name TABLE[].PART. An input is a range, a
+// name, or records or their parts, as in TABLE[3].PART. # begins a comment.
+import ./field { Field, Method }
 import ./layout { Layout }
 import ./methods
-import ./names { Names }
+import ./names { Names, PartInput }
 import ./span { Span }
 import ./sums { Endian }
 import ./tables { Count, Table, max_count }
@@ -30,10 +31,21 @@ pub fn parse_layout(text: Str) -> Layout {
   var declared = Declarations {}
   each_line(text, line => declared.add(line))
 
+  // Each part is checked on its own line, before a line that uses it could be blamed.
+  if not declared.names.parts.is_empty() {
+    each_line(text, line => {
+      if line is [name, "at", ..] and names.is_part(name) { _ = declared.names.column(name) }
+    })
+  }
+
   var reader = methods.Reader(declared.endian else :little), fields = List<Field>()
   each_line(text, line => {
-    if line is [name, "at", _, "=", ..] {
-      fields.push(declared.read_field(name, line[4..], edit reader))
+    [name, "at", _, "=", ..] = line else return
+    formula = Formula(line[4..])
+    if names.is_part(name) {
+      fields.append(read_part(declared.names, name, formula, edit reader))
+    } else {
+      fields.push(read_field(declared.names, name, formula, edit reader))
     }
   })
 
@@ -99,30 +111,74 @@ fn read_table(name: Str, range: Str, count_word: Str, option_words: [Str]) -> Ta
   Table { name, first, count, stride }
 }
 
-// Reads the words after a field's equals sign.
-fn Declarations.read_field(self, name: Str, formula: [Str], edit reader: methods.Reader) -> Field
-    fails Mistake {
-  options_start = formula.find("with") else formula.size
-  [method_word, "of", _, ..] =
-    formula[..options_start] else fail mistake("expected METHOD of RANGE after the =")
+// The words after a field's equals sign.
+data Formula { method: Str, inputs: [Str], options: [Str] }
 
-  input_words = formula[2..options_start]
-  var inputs = List<Span>()
-  for word in input_words { @names.add_input(word, edit inputs) }
+fn Formula.new(line: [Str]) -> Formula fails Mistake {
+  options_start = line.find("with") else line.size
+  [method, "of", _, ..] =
+    line[..options_start] else fail mistake("expected METHOD of RANGE after the =")
 
-  place = @names.place(name)
-  var options = methods.Options(formula[min(options_start + 1, formula.size)..])
-  method = reader.method(method_word, place.size(), edit options)
+  Formula {
+    method,
+    inputs: line[2..options_start],
+    options: line[min(options_start + 1, line.size)..],
+  }
+}
+
+// Returns the method of a field with these bytes and inputs, and whether it reads itself as zero.
+fn Formula.read_method(
+  self,
+  place: Span,
+  inputs: [Span],
+  edit reader: methods.Reader,
+) -> (Method, Bool) fails Mistake {
+  var options = methods.Options(@options)
+  method = reader.method(@method, place.size(), edit options)
   is_self_zero = method is not :mirror(_) and options.is_self_zero()
-  options.check_all_read(method_word)
+  options.check_all_read(@method)
   methods.check_inputs(method, place.size(), inputs)
+  (method, is_self_zero)
+}
 
+fn read_field(declared: Names, name: Str, formula: Formula, edit reader: methods.Reader) -> Field
+    fails Mistake {
+  var inputs = List<Span>()
+  for word in formula.inputs { declared.add_input(word, edit inputs) }
+
+  place = declared.place(name)
+  (method, is_self_zero) = formula.read_method(place, inputs, edit reader)
   Field {
     name,
     place,
     method,
     inputs,
     is_self_zero,
-    formula: "{method_word} of {input_words.join(", ")}",
+    formula: "{formula.method} of {formula.inputs.join(", ")}",
   }
+}
+
+// Returns a derived part's field in each record.
+fn read_part(
+  declared: Names,
+  name: Str,
+  formula: Formula,
+  edit reader: methods.Reader,
+) -> List<Field> fails Mistake {
+  part = declared.column(name)
+  var inputs = List<PartInput>()
+  for word in formula.inputs { inputs.push(declared.part_input(word, part.records)) }
+
+  // The sizes are the same in every record, so a method that suits the first suits them all.
+  (method, is_self_zero) =
+    formula.read_method(part.at(0), inputs.map(input => input.at(0)), edit reader)
+
+  List.filled_by(part.records.count, number => Field {
+    name: names.numbered(name, number),
+    place: part.at(number),
+    method,
+    inputs: inputs.map(input => input.at(number)),
+    is_self_zero,
+    formula: "{formula.method} of {inputs.map(input => input.text(number)).join(", ")}",
+  })
 }

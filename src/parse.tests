@@ -70,14 +70,16 @@ test "whatever ends its lines, a layout has all of its fields or is refused" {
 
 // Returns the inputs of a sum over the table's records.
 fn inputs_of(input: Str) -> Text {
-  layout = parse_layout("all at 0+1 = sum of {input}\nslot at 8+4 times 3 with stride=6")
+  layout =
+    parse_layout("all at 0+1 = sum of {input}\nslot at 8+4 times 3 with stride=6\nslot[].b at 1+2")
   layout.fields[0].inputs.map(range => "{range}").join(" ")
 }
 
 test inputs_of {
-  "slot"              => "0x08..0x18"
-  "slot[0] slot[0x2]" => "0x08..0x0c 0x14..0x18"
-  "slot[*], 1+1"      => "0x08..0x0c 0x0e..0x12 0x14..0x18 0x01..0x02"
+  "slot"                => "0x08..0x18"
+  "slot[0] slot[0x2]"   => "0x08..0x0c 0x14..0x18"
+  "slot[*], 1+1"        => "0x08..0x0c 0x0e..0x12 0x14..0x18 0x01..0x02"
+  "slot[*].b slot[1].b" => "0x09..0x0b 0x0f..0x11 0x15..0x17 0x0f..0x11"
 }
 
 fn table_complaint(line: Str) -> Text { complaint("slot at 8+3 times 2\n{line}") }
@@ -97,10 +99,39 @@ test table_complaint {
   "a at 0+1 = sum of a[0]"                           => "2: no table is named 'a'"
   "a at 0+6 = mirror of slot[*]"                     => "2: a mirror copies just one range"
   "a at 0+2 = sum of slot[*] with item=2"            => "2: 0x08..0x0b isn't a whole number of 2-byte items"
+  "a at 0+1 = sum of slot[1"                         => "2: expected TABLE[NUMBER] or TABLE[NUMBER].PART, not 'slot[1'"
+  "a at 0+1 = sum of slot[1]b"                       => "2: expected TABLE[NUMBER] or TABLE[NUMBER].PART, not 'slot[1]b'"
+  "a at 0+1 = sum of slot[1].b"                      => "2: slot has no part 'b'"
+  "a at 0+1 = sum of slot[]"                         => "2: slot[] can only be used on a part's line"
+  "slot[].a at 0+1 = sum of slot[*]"                 => "2: slot[*] can't be used on a part's line"
+  "slot[].a at 0+1 = sum of slot[2]"                 => "2: slot has no record 2: its last is 1"
+  "slot[].a at 0+1 = sum of b\nslot[].b at 1+1"      => "2: nothing is named 'b'"
+  "slot[].a at 0+1 = sum of t[]\nt at 0+1 times 3"   => "2: t[] needs a count of 2, but its table has 3"
+  "slot[].a at 0+1 = sum of 1..4"                    => "2: 0x01..0x04 isn't inside a record of slot, which is 0x00..0x03"
+  "a at 0+1 = sum of slot[0].b\nslot[].b at 3+1"     => "3: 0x03..0x04 isn't inside a record of slot, which is 0x00..0x03"
+  "slot[].a at 0+1\nslot[].a at 1+1"                 => "3: the name 'slot[].a' is given twice"
+  "slot[].a at 0+1 times 2"                          => "2: 'slot[].a' can't be a name"
+  "slot[0].a at 0+1"                                 => "2: 'slot[0].a' can't be a name"
+  "slot[] at 0+1"                                    => "2: 'slot[]' can't be a name"
+  "slot[].1 at 0+1"                                  => "2: 'slot[].1' can't be a name"
+  "a at 0+1\na[].b at 0+1"                           => "3: no table is named 'a'"
 }
 
 test "a block has to hold a table's last record, even if no field covers it" {
   layout = parse_layout("a at 0+1 = sum of 1+1\nslot at 2+3 times 1000000 with stride=4")
   expect layout.misfit(4_000_000) == :too_short(4_000_001, "slot")
   expect layout.misfit(4_000_001) is none
+}
+
+test "an ordinary name keeps its meaning on a part's line, even if it looks like a part" {
+  layout = parse_layout("""
+    t[].a at 0+1 = sum of b, t.b, t[].b, t[0].b, times
+    t[].b at 1+1
+    t at 8+2 times 2
+    b at 0+1
+    t.b at 1+1
+    times at 2+1
+    """)
+  expect layout.fields[1].formula == "sum of b, t.b, t[1].b, t[0].b, times"
+  expect layout.fields[1].inputs.map(input => input.start) == [0, 1, 11, 9, 2]
 }
