@@ -1,9 +1,10 @@
 // Compares repairs of random layouts with a model that shares no code with them. The model knows
 // nothing about order: it recalculates every field until none changes.
 import random
+import ./drafts { random_draft }
 import ./explain
 import ./field { Overflow }
-import ./layout { Layout }
+import ./layout { Cycle, Layout, Overlap }
 import ./mirrors { Conflicts }
 import ./parse { parse_layout }
 import ./repair { BrokenOriginal, History }
@@ -199,10 +200,22 @@ const phrases: List<Text> = [
 
 // Returns the names of the cases that this seed reached.
 fn compare_with_model(seed: Int) -> List<Text> {
-  var rng = random.new(seed), reached = List<Text>()
+  var rng = random.new(seed)
   rules = random_rules(edit rng)
   layout = parse_layout(layout_text(rules, is_usually_big: coin(edit rng)))
+  (original, edited) = random_blocks(edit rng, rules)
+  compare_repairs(rules, layout, original, edited)
+}
 
+fn compare_tables_with_model(seed: Int) -> List<Text> {
+  var rng = random.new(seed)
+  draft = random_draft(edit rng)
+  (original, edited) = random_blocks(edit rng, draft.rules)
+  compare_repairs(draft.rules, parse_layout(draft.text()), original, edited)
+}
+
+// Returns an original, which is nearly always sealed, and an edit of it.
+fn random_blocks(edit rng: random.Rng, rules: [Rule]) -> (List<u8>, List<u8>) {
   var original = settled(rules, List.filled_by(block_size, _ => random_byte(edit rng)))
   if rng.below(16) == 0 { random_edit(edit rng, rules, edit original) }
   var edited = copy original
@@ -213,6 +226,11 @@ fn compare_with_model(seed: Int) -> List<Text> {
     for at in rng.below(block_size)..block_size by 2 { edited[at] = ~edited[at] }
   }
 
+  (original, edited)
+}
+
+fn compare_repairs(rules: [Rule], layout: Layout, original: [u8], edited: [u8]) -> List<Text> {
+  var reached = List<Text>()
   compare_check(rules, layout, edited)
   for history in [History.original(original), :unknown, :sources_are_right] {
     outcome = real_outcome(rules, layout, history, edited)
@@ -251,4 +269,34 @@ test "a repair agrees with the model on a fixed set of layouts, which reach ever
   // written with and without self=zero.
   expect counts.size == 6 + 1 + 2 * Kind.all.size - 1 + phrases.size
   expect counts.all((_, count) => count >= 5)
+}
+
+test "a repair of tables agrees with the model" (seed: u32) { _ = compare_tables_with_model(seed) }
+
+// Returns the places of the fields in their order, or in their cycle. Which overlap is shown
+// depends on the order of the lines, so those are left out.
+fn arrangement(text: Str) -> (Str, List<Text>) {
+  layout = parse_layout(text) catch e {
+    match e {
+      Cycle(cycle) => return ("cycle", cycle.fields.map(field => "{field.place}"))
+      Overlap(_) => return ("overlap", [])
+      else => panic("{e}")
+    }
+  }
+
+  ("order", layout.order.map(index => "{layout.fields[index].place}"))
+}
+
+test "tables have the same order, cycles and overlaps as their fields written out by hand" {
+  var counts = Map<Text, Int>()
+  for seed in 0..500 {
+    var rng = random.new(seed)
+    draft = random_draft(edit rng, wild_count: 2)
+
+    found = arrangement(draft.text())
+    expect found == arrangement(layout_text(draft.rules, is_usually_big: false))
+    counts.increment(found.0)
+  }
+
+  expect counts.size == 3 and counts.all((_, count) => count >= 20)
 }

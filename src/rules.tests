@@ -23,9 +23,11 @@ pub data Rule {
   init: i128,
   poly: i128,
   xorout: i128,
+  shown_name: Text? = none,  // How reports show it, if it wasn't written out by hand.
+  shown_formula: Text? = none,
 }
 
-pub fn Rule.name(self) -> Text { "f{@start}" }
+pub fn Rule.name(self) -> Text { @shown_name else "f{@start}" }
 
 pub fn Rule.has(self, at: Int) -> Bool { @start <= at < @start + @size }
 
@@ -138,7 +140,9 @@ pub fn Rule.holds(self, block: [u8]) -> Bool {
   @own(block) == @expected(block)[..] and @overflow(block) is none
 }
 
-pub fn Rule.formula(self) -> Text {
+pub fn Rule.formula(self) -> Text { @shown_formula else @plain_formula() }
+
+fn Rule.plain_formula(self) -> Text {
   "{@kind.name} of {@inputs.map(((start, end)) => "{start}..{end}").join(", ")}"
 }
 
@@ -146,7 +150,7 @@ fn word_if(is_set: Bool, word: Str) -> Str {
   if is_set { word } else { "" }
 }
 
-fn Rule.line(self, is_usually_big: Bool) -> Text {
+pub fn Rule.options(self, is_usually_big: Bool) -> Text {
   endian = word_if(@is_big != is_usually_big, if @is_big { "endian=big" } else { "endian=little" })
   finish = if @is_inverted { "invert" } else { word_if(@is_negated, "negate") }
   options: Text = match @kind {
@@ -158,12 +162,18 @@ fn Rule.line(self, is_usually_big: Bool) -> Text {
     :internet | :sha256 => ""
   }
 
-  self_zero = word_if(@is_self_zero, "self=zero")
-  "{@name()} at {@start}+{@size} = {@formula()} with {options} {self_zero}"
+  "{options} {word_if(@is_self_zero, "self=zero")}"
 }
 
+// Writes each rule out by hand.
 pub fn layout_text(rules: [Rule], is_usually_big: Bool) -> Text {
-  rules.map(rule => rule.line(is_usually_big)).join("\n") + word_if(is_usually_big, "\nendian big")
+  lines = List.filled_by(rules.size, index => {
+    rule = rules[index]
+    name: Text = if rule.shown_name is none { rule.name() } else { "g{index}" }
+    "{name} at {rule.start}+{rule.size} = {rule.plain_formula()} with {rule.options(is_usually_big)}"
+  })
+
+  lines.join("\n") + word_if(is_usually_big, "\nendian big")
 }
 
 pub fn coin(edit rng: random.Rng) -> Bool { rng.below(2) == 0 }
@@ -179,7 +189,7 @@ fn random_number(edit rng: random.Rng, size: Size) -> i128 {
   decode(List.filled_by(min(size, 8), _ => random_byte(edit rng)), is_big: false)
 }
 
-fn random_rule(edit rng: random.Rng) -> Rule {
+pub fn random_rule(edit rng: random.Rng) -> Rule {
   kind = Kind.all[rng.below(Kind.all.size)]
   item = if kind is :total | :sum | :xor { 1 << rng.below(4) } else { 1 }
   size = match kind {
