@@ -5,7 +5,8 @@ part proofs/layout
 
 import graph
 import ./field { Field, depends, fits, is_right }
-import ./tables { Table }
+import ./span { Span }
+import ./tables { Table, meets_empty_record, record_end }
 
 pub type Layout {
   pub readonly fields: List<Field>,  // In order of address. No two overlap.
@@ -120,27 +121,53 @@ pub fn Layout.misfit(self, size: Size) -> Misfit? {
 
 pub spec fn all_fit(layout: Layout, size: Int) -> Bool {
   (every field in layout.fields { fits(field, size) })
-    and every each in layout.tables { each.first.end + (each.count - 1) * each.stride <= size }
+    and every each in layout.tables { record_end(each, each.count - 1) <= size }
 }
 
-// Every relationship holds in this block.
+// A field is in use unless it's in one of the block's empty records.
+pub spec fn is_in_use(layout: Layout, field: Field, block: [u8]) -> Bool {
+  every each in layout.tables { not meets_empty_record(each, each.count, field.place, block) }
+}
+
+// Returns whether each field is in use. A record is read just once, however many fields it has.
+pub fn Layout.usage(self, block: [u8]) -> List<Bool> {
+  claim result.size == @fields.size
+  claim every index, field in @fields { result[index] == is_in_use(self, field, block) }
+
+  var usage = List.filled(@fields.size, true)
+  for each in @tables {
+    if each.blank is none { continue }
+    for number in 0..each.count {
+      if not each.is_empty(number, block) { continue }
+      (first, end) = fields_in(@fields, each.record(number))
+      for index in first..end { usage[index] = false }
+    }
+  }
+
+  usage
+}
+
+// Every relationship holds in this block, apart from those of its empty records.
 pub spec fn is_sealed(layout: Layout, block: [u8]) -> Bool {
-  every field in layout.fields { is_right(field, block) }
+  every field in layout.fields {
+    if is_in_use(layout, field, block) { is_right(field, block) }
+  }
 }
 
-// Returns the indexes of the fields that don't hold in this block.
+// Returns the indexes of the fields that are in use in this block, but don't hold.
 pub fn Layout.broken_fields(self, block: [u8]) -> List<Size> {
   claim result.is_empty() == is_sealed(self, block)
-  claim lists(self, result, field => not is_right(field, block))
+  claim lists(self, result, field => is_in_use(self, field, block) and not is_right(field, block))
 
-  @fields_where(field => not field.holds(block))
+  @used_fields_where(block, field => not field.holds(block))
 }
 
-// Returns the indexes of the fields that pass a test.
-pub fn Layout.fields_where(self, passes: fn(Field) -> Bool) -> List<Size> {
+// Returns the indexes of the fields that are in use in this block, and pass a test.
+pub fn Layout.used_fields_where(self, block: [u8], passes: fn(Field) -> Bool) -> List<Size> {
+  usage = @usage(block)
   var indexes = List<Size>()
   for index, field in @fields {
-    if passes(field) { indexes.push(index) }
+    if usage[index] and passes(field) { indexes.push(index) }
   }
 
   indexes
@@ -157,6 +184,14 @@ pub spec fn lists(layout: Layout, indexes: [Size], passes: fn(Field) -> Bool) ->
 // Returns the index of the field that has this byte, or else of the next one, if there is one.
 pub fn first_field_from(fields: [Field], offset: Size) -> Size {
   fields.partition_point(field => field.place.end <= offset)
+}
+
+// Returns the range of the indexes of the fields that have any of these bytes.
+fn fields_in(fields: [Field], range: Span) -> (Size, Size) {
+  (
+    first_field_from(fields, range.start),
+    fields.partition_point(field => field.place.start < range.end),
+  )
 }
 
 // A field may cover thousands of others, so an edge for each could take quadratic memory. But the
@@ -228,8 +263,7 @@ fn add_dependencies(edit edges: graph.Graph, fields: [Field], leaf_count: Size, 
   }
 
   for input in fields[index].inputs {
-    first = first_field_from(fields, input.start)
-    end = fields.partition_point(field => field.place.start < input.end)
+    (first, end) = fields_in(fields, input)
     if fields[index].is_self_zero and first <= index < end {
       add_subtrees(edit edges, leaf_count + first, leaf_count + index)
       add_subtrees(edit edges, leaf_count + index + 1, leaf_count + end)

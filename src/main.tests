@@ -368,3 +368,42 @@ test "one table backs up another, record by record" with scenarios {
       """)
   })
 }
+
+test "check passes an empty record, whatever the gap after it has" with scenarios {
+  with_tool(() => {
+    write_file(
+      "layout",
+      """
+        slot at 0+4 times 4 with blank=0x2e stride=5
+        slot[].check at 3+1 = xor of 0..3 with init=1
+        """,
+    )
+    write_file("block", "ab13|....|...x|....|")
+    expected = """
+      slot[2].check at 0x0d..0x0e = xor of 0x0a..0x0d
+        0x0d: has 78, but its inputs give 2f
+      Wrong fields: 1 of 4.
+
+      """
+    expect run_command("check layout block") == CommandResult { exit_code: 1, stdout: expected }
+  })
+}
+
+test "an empty record's fields still count for a cycle" with scenarios {
+  with_tool(() => {
+    write_file(
+      "layout",
+      """
+        head at 0+1 = sum of slot[1]
+        slot at 1+4 times 3 with blank=0x2e
+        slot[].check at 3+1 = sum of 0..3, head
+        """,
+    )
+    write_file("block", "x............")
+    expect run_command("check layout block") == stopped(2, """
+      layout: circular dependency:
+        head covers 0x05..0x09, which overlaps slot[1].check at 0x08..0x09
+        slot[1].check covers 0x00..0x01, which overlaps head at 0x00..0x01
+      """)
+  })
+}

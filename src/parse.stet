@@ -97,6 +97,7 @@ fn read_table(name: Str, range: Str, count_word: Str, option_words: [Str]) -> Ta
 
   var options = methods.Options(option_words)
   stride = if options.value("stride") is some(word) { words.offset(word) } else { first.size() }
+  blank: u8? = if options.value("blank") is some(word) { words.byte(word) } else { none }
   options.check_all_read("a table")
   if stride < first.size() {
     fail mistake(
@@ -108,7 +109,7 @@ fn read_table(name: Str, range: Str, count_word: Str, option_words: [Str]) -> Ta
     fail mistake("the table is too large")
   }
 
-  Table { name, first, count, stride }
+  Table { name, first, count, stride, blank }
 }
 
 // The words after a field's equals sign.

@@ -90,6 +90,7 @@ test table_complaint {
   "t at 0+1 times 0"                                 => "2: a table has 1 to 1,000,000 records, not 0"
   "t at 0+1 times 1000001"                           => "2: a table has 1 to 1,000,000 records, not 1000001"
   "t at 0+4 times 1 with stride=3"                   => "2: the stride is 3, but a record has 4 bytes"
+  "t at 0+4 times 2 with blank=256"                  => "2: '256' doesn't fit in a byte"
   "t at 0+4 times 2 with invert"                     => "2: a table has no option 'invert'"
   "t at 0+4 times 1000 with stride=0xffffffffffffff" => "2: the table is too large"
   "slot at 0+1"                                      => "2: the name 'slot' is given twice"

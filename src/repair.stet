@@ -5,9 +5,10 @@ import ./field {
   Field, Overflow, depends, fits, has_defined_number, have_same_inputs, input_bytes, is_right,
   reads_only_inputs, value_in,
 }
-import ./layout { Layout, all_fit, is_sealed, lists }
+import ./layout { Layout, all_fit, is_in_use, is_sealed, lists }
 import ./mirrors { Conflicts, copies_differ, is_undone, were_edited_differently }
 import ./span { is_changed }
+import ./tables { is_empty_record, record_end, record_start }
 
 // What's known about the block before the edit.
 pub type History =
@@ -18,17 +19,35 @@ pub type History =
 // The indexes of the fields that were wrong before the edit.
 pub data BrokenOriginal { fields: List<Size> }
 
-// Returns the edited block with every field holding.
+// Returns the edited block with every field holding, apart from those of its empty records.
 pub fn repair(layout: Layout, edited: [u8], history: History) -> List<u8> {
   proved require can_repair(layout, edited, history)
 
   // Every relationship holds.
   claim if succeeds { is_sealed(layout, result) }
 
+  // No field is skipped, unless the edit left its record empty.
+  claim if succeeds { are_used_fields_right(layout, edited, result) }
+
+  // No byte of a record that was left empty is written.
+  claim if succeeds {
+    every each in layout.tables {
+      every number in 0..each.count {
+        if is_empty_record(each, number, edited) {
+          every at in record_start(each, number)..record_end(each, number) {
+            result.get(at) == edited.get(at)
+          }
+        }
+      }
+    }
+  }
+
   // For a total, a sum, an xor or an Internet checksum, that's by the method's definition.
   claim if succeeds {
     every field in layout.fields {
-      has_defined_number(field, input_bytes(field, result), field.place.within(result))
+      if is_in_use(layout, field, edited) {
+        has_defined_number(field, input_bytes(field, result), field.place.within(result))
+      }
     }
   }
 
@@ -74,36 +93,44 @@ pub fn repair(layout: Layout, edited: [u8], history: History) -> List<u8> {
 
   // Two copies that were edited differently stop the repair.
   claim if history is :original(before) {
-    if any field in layout.fields { were_edited_differently(field, before, edited) } { fails }
+    if any field in layout.fields { were_edited_differently(layout, field, before, edited) } {
+      fails
+    }
   }
 
   // They're then the ones that are reported, unless the original was wrong to begin with.
   claim if history is :original(before) and is_sealed(layout, before) {
-    if any field in layout.fields { were_edited_differently(field, before, edited) } {
+    if any field in layout.fields { were_edited_differently(layout, field, before, edited) } {
       fails Conflicts(found)
         and found.reason is :both_edited
-        and lists(layout, found.fields, field => were_edited_differently(field, before, edited))
+        and lists(
+          layout,
+          found.fields,
+          field => were_edited_differently(layout, field, before, edited),
+        )
     }
   }
 
   // With no original, any copies that differ stop it and are reported, unless sources are trusted.
-  claim if history is :unknown and any field in layout.fields { copies_differ(field, edited) } {
+  claim if history is :unknown
+      and any field in layout.fields { copies_differ(layout, field, edited) } {
     fails Conflicts(found)
       and found.reason is :unknown
-      and lists(layout, found.fields, field => copies_differ(field, edited))
+      and lists(layout, found.fields, field => copies_differ(layout, field, edited))
   }
 
   // Whenever mirrors stop it, those reported are just the ones that have the fault it names.
   claim if fails Conflicts(found) {
     not found.fields.is_empty() and match (history, found.reason) {
       (:original(before), :both_edited) =>
-        lists(layout, found.fields, field => were_edited_differently(field, before, edited))
+        lists(layout, found.fields, field => were_edited_differently(layout, field, before, edited))
       (:original(before), :copy_edited) => every sealed: List<u8> {
         if is_resealed(layout, edited, sealed) {
-          lists(layout, found.fields, field => is_undone(field, before, edited, sealed))
+          lists(layout, found.fields, field => is_undone(layout, field, before, edited, sealed))
         }
       }
-      (:unknown, :unknown) => lists(layout, found.fields, field => copies_differ(field, edited))
+      (:unknown, :unknown) =>
+        lists(layout, found.fields, field => copies_differ(layout, field, edited))
       else => false
     }
   }
@@ -112,7 +139,7 @@ pub fn repair(layout: Layout, edited: [u8], history: History) -> List<u8> {
   claim if succeeds and history is :original(before) {
     every field in layout.fields {
       if field.method is :mirror(_) and is_changed(field.place, before, edited) {
-        not copies_differ(field, edited) or not is_changed(field.place, edited, result)
+        not copies_differ(layout, field, edited) or not is_changed(field.place, edited, result)
       }
     }
   }
@@ -142,8 +169,7 @@ pub fn repair(layout: Layout, edited: [u8], history: History) -> List<u8> {
 fn recalculate(layout: Layout, edited: [u8], history: History) -> List<u8> fails Overflow {
   proved require can_repair(layout, edited, history)
   proved require if history is :original(before) { is_sealed(layout, before) }
-  claim if succeeds { is_sealed(layout, result) }
-  claim if succeeds { differ_only_in_fields(layout, edited, result) }
+  claim if succeeds { is_resealed(layout, edited, result) }
   claim if is_sealed(layout, edited) { succeeds and result == edited }
   claim every sealed: List<u8> {
     if is_resealed(layout, edited, sealed) { succeeds and result == sealed }
@@ -153,14 +179,18 @@ fn recalculate(layout: Layout, edited: [u8], history: History) -> List<u8> fails
     any field in layout.fields { field.method is :total(_, _) and field.name == found.name }
   }
 
+  // The records are judged as they were given, since one may pass for empty while it's rewritten.
+  usage = layout.usage(edited)
+  earlier_usage = if history is :original(before) { layout.usage(before) } else { List<Bool>() }
   var block = copy edited
   for position, index in layout.order {
     // The fields so far are right, and have the only values that could be.
-    invariant are_right(layout, position, block)
+    invariant are_right(layout, edited, position, block)
     invariant every sealed: List<u8> {
       if is_resealed(layout, edited, sealed) { matches_so_far(layout, position, block, sealed) }
     }
 
+    if not usage[index] { continue }
     field = layout.fields[index]
     prove every sealed: List<u8> {
       if is_resealed(layout, edited, sealed) { value_in(field, block) == value_in(field, sealed) }
@@ -168,7 +198,9 @@ fn recalculate(layout: Layout, edited: [u8], history: History) -> List<u8> fails
       has_final_inputs(layout, position, block, sealed)
     }
 
-    if history is :original(before) and not is_affected(field, before, block) {
+    if history is :original(before)
+        and earlier_usage[index]
+        and not is_affected(field, before, block) {
       proof stays_right(field, before, block)
       continue
     }
@@ -176,7 +208,7 @@ fn recalculate(layout: Layout, edited: [u8], history: History) -> List<u8> fails
     expected = field.calculate(block)
     spec earlier = block
     block[field.place.start..field.place.end].copy_from(expected)
-    proof write_keeps_the_earlier_right(layout, position, earlier, block)
+    proof write_keeps_the_earlier_right(layout, edited, position, earlier, block)
   }
 
   block
@@ -204,33 +236,43 @@ pub spec fn can_repair(layout: Layout, edited: [u8], history: History) -> Bool {
   all_fit(layout, edited.size) and (history is not :original(before) or before.size == edited.size)
 }
 
-// `sealed` is the edited block with other values in its derived fields, and every one is right.
+// Each field that's in use in the edited block is right in the other.
+spec fn are_used_fields_right(layout: Layout, edited: [u8], block: [u8]) -> Bool {
+  every field in layout.fields {
+    if is_in_use(layout, field, edited) { is_right(field, block) }
+  }
+}
+
+// `sealed` is the edited block with other values in the fields that it uses, and every one is
+// right.
 spec fn is_resealed(layout: Layout, edited: [u8], sealed: [u8]) -> Bool {
-  differ_only_in_fields(layout, edited, sealed) and is_sealed(layout, sealed)
+  differ_only_in_fields(layout, edited, sealed) and are_used_fields_right(layout, edited, sealed)
 }
 
 // Whether the edited block can become the sealed one with no doubt about the layout or a mirror.
 spec fn is_fair(layout: Layout, history: History, edited: [u8], sealed: [u8]) -> Bool {
   match history {
     :original(before) => is_sealed(layout, before) and every field in layout.fields {
-      not were_edited_differently(field, before, edited)
-        and not is_undone(field, before, edited, sealed)
+      not were_edited_differently(layout, field, before, edited)
+        and not is_undone(layout, field, before, edited, sealed)
     }
-    :unknown => every field in layout.fields { not copies_differ(field, edited) }
+    :unknown => every field in layout.fields { not copies_differ(layout, field, edited) }
     :sources_are_right => true
   }
 }
 
 // Whether the edit reaches the field at this position in the order. It does if it changed a byte
-// that the field has or reads, or reaches a field that this one covers. With no original, an edit
-// is only known by the fields that it left wrong.
+// that the field has or reads, filled its empty record, or reaches a field that this one covers.
+// With no original, an edit is only known by the fields that it left wrong.
 spec fn is_reached(layout: Layout, history: History, edited: [u8], position: Int) -> Bool {
   decreases max(position, 0)
 
   index = layout.order.get(position) else return false
   field = layout.fields[index]
+  if not is_in_use(layout, field, edited) { return false }
   is_edited = match history {
-    :original(before) => not is_untouched(field, before, edited)
+    :original(before) =>
+      not is_untouched(field, before, edited) or not is_in_use(layout, field, before)
     :unknown | :sources_are_right => not is_right(field, edited)
   }
 
@@ -245,9 +287,11 @@ spec fn is_untouched(field: Field, first: [u8], second: [u8]) -> Bool {
   not is_changed(field.place, first, second) and have_same_inputs(field, first, second)
 }
 
+// Only the bytes of fields that were in use before are different after.
 spec fn differ_only_in_fields(layout: Layout, before: [u8], after: [u8]) -> Bool {
   before.size == after.size and every at in 0..before.size {
-    before[at] == after[at]
-      or any field in layout.fields { field.place.start <= at < field.place.end }
+    before[at] == after[at] or any field in layout.fields {
+      field.place.start <= at < field.place.end and is_in_use(layout, field, before)
+    }
   }
 }

@@ -100,3 +100,45 @@ test "with no original, copies that differ are only overwritten if their sources
   expect repaired_banks(edited, :sources_are_right) == resealed_banks
   expect repaired_banks([5, 2, 3, 5, 2, 3, ~5, ~2, ~3], :unknown) == resealed_banks
 }
+
+// Two records that each have a value, its inverted copy and a total, and then a backup of each.
+const slots = """
+  slot at 0+3 times 2 with blank=0xff
+  slot[].copy at 1+1 = mirror of 0+1 with invert
+  slot[].total at 2+1 = total of 0..2
+  spare at 6+3 times 2
+  spare[].copy at 0+3 = mirror of slot[]
+  """
+
+const full: List<u8> = [1, 0xfe, 0xff]
+const erased: List<u8> = [0xff, 0xff, 0xff]
+
+test "an erased record isn't written, can't overflow or conflict, and is backed up as it is" {
+  original = full + full + full + full
+  history = each(History.original(original), History.sources_are_right)
+  expect repair(parse_layout(slots), full + erased + full + full, history)
+    == full + erased + full + erased
+
+  sealed_slots = full + erased + full + erased
+  expect repair(parse_layout(slots), sealed_slots, :unknown) == sealed_slots
+}
+
+test "a record that's added gets the fields whose inputs are still blank" {
+  layout = parse_layout("t at 0+3 times 1 with blank=0\nt[].a at 2+1 = sum of 1+1 with init=7")
+  expect repair(layout, [5, 0, 0], :original([0, 0, 0])) == [5, 0, 7]
+}
+
+test "a record that passes for empty halfway through its repair gets all of its fields" {
+  layout = parse_layout("""
+    t at 0+3 times 1 with blank=0
+    t[].a at 1+1 = sum of 0+1
+    t[].b at 2+1 = sum of 1+1 with init=7
+    """)
+  expect repair(layout, [0, 9, 0], :unknown) == [0, 0, 7]
+}
+
+test "a record that its repair leaves blank is empty from then on" {
+  layout = parse_layout("t at 0+2 times 1 with blank=0\nt[].a at 1+1 = sum of 0+1")
+  expect repair(layout, [0, 5], :original([5, 5])) == [0, 0]
+  expect repair(layout, [0, 0], :original([5, 5])) == [0, 0]
+}

@@ -9,7 +9,8 @@ pub data Table {
   name: Text,
   first: Span,  // The record whose number is 0.
   count: Count,
-  stride: Size,  // The distance from one record's start to the next one's.
+  stride: Size,       // The distance from one record's start to the next one's.
+  blank: u8? = none,  // A record is empty if all of its bytes are this.
 } where stride >= first.end - first.start
 
 // Returns where a record has these bytes, which are counted from its start.
@@ -25,6 +26,36 @@ pub fn Table.record(self, number: Size) -> Span { @part(number, @whole()) }
 
 // From the first record's start to the last one's end.
 pub fn Table.extent(self) -> Span { Span { start: @first.start, end: @record(@count - 1).end } }
+
+pub fn Table.is_empty(self, number: Size, block: [u8]) -> Bool {
+  claim result == is_empty_record(self, number, block)
+
+  @blank is some(blank) and @record(number).within(block).all(byte => byte == blank)
+}
+
+pub spec fn record_start(records: Table, number: Int) -> Int {
+  records.first.start + number * records.stride
+}
+
+pub spec fn record_end(records: Table, number: Int) -> Int {
+  records.first.end + number * records.stride
+}
+
+pub spec fn is_empty_record(records: Table, number: Int, block: [u8]) -> Bool {
+  records.blank is some(blank)
+    and every at in record_start(records, number)..record_end(records, number) {
+      block.get(at) == blank
+    }
+}
+
+// Whether any of these bytes are in an empty one of the table's first `count` records.
+pub spec fn meets_empty_record(records: Table, count: Int, place: Span, block: [u8]) -> Bool {
+  any number in 0..count {
+    is_empty_record(records, number, block)
+      and record_start(records, number) < place.end
+      and place.start < record_end(records, number)
+  }
+}
 
 test "a table has the gaps between its records, but none after the last" {
   slots = Table { name: "slot", first: Span { start: 8, end: 12 }, count: 3, stride: 6 }

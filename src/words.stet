@@ -31,6 +31,10 @@ pub fn offset(word: Str) -> Size fails Mistake {
   Size.of(number(word)) else fail mistake("'{word}' is too large")
 }
 
+pub fn byte(word: Str) -> u8 fails Mistake {
+  u8.of(number(word)) else fail mistake("'{word}' doesn't fit in a byte")
+}
+
 // Reads START..END or START+SIZE.
 pub fn range(word: Str) -> Span fails Mistake {
   (start, end) = if word.cut_text("..") is (first, some(last)) {

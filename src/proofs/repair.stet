@@ -1,10 +1,11 @@
 // Why one pass in the layout's order leaves every field right.
 part of repair
 
-// The first `count` fields in the order are right.
-spec fn are_right(layout: Layout, count: Int, block: [u8]) -> Bool {
+// The first `count` fields in the order are right, if the edited block uses them.
+spec fn are_right(layout: Layout, edited: [u8], count: Int, block: [u8]) -> Bool {
   every position in 0..min(count, layout.order.size) {
-    is_right(layout.fields[layout.order[position]], block)
+    field = layout.fields[layout.order[position]]
+    if is_in_use(layout, field, edited) { is_right(field, block) }
   }
 }
 
@@ -23,21 +24,30 @@ spec fn differ_only_in(field: Field, first: [u8], second: [u8]) -> Bool {
 }
 
 // No field so far reads the one that's written, and nor does it read itself.
-proof fn write_keeps_the_earlier_right(layout: Layout, position: Int, first: [u8], second: [u8]) {
+proof fn write_keeps_the_earlier_right(
+  layout: Layout,
+  edited: [u8],
+  position: Int,
+  first: [u8],
+  second: [u8],
+) {
   require 0 <= position < layout.order.size and all_fit(layout, first.size)
-  require are_right(layout, position, first)
+  require are_right(layout, edited, position, first)
 
   spec written = layout.fields[layout.order[position]]
 
   require differ_only_in(written, first, second)
   require value_in(written, first) is some(bytes) and written.place.within(second) == bytes[..]
 
-  claim are_right(layout, position + 1, second)
+  claim are_right(layout, edited, position + 1, second)
 
   reads_only_inputs(written, first, second)
-  prove every earlier in 0..position { is_right(layout.fields[layout.order[earlier]], second) } by {
-    field = layout.fields[layout.order[earlier]]
-    stays_right(field, first, second)
+  prove every earlier in 0..position {
+    if is_in_use(layout, layout.fields[layout.order[earlier]], edited) {
+      is_right(layout.fields[layout.order[earlier]], second)
+    }
+  } by {
+    stays_right(layout.fields[layout.order[earlier]], first, second)
   }
 }
 
@@ -81,7 +91,7 @@ proof fn unreached_are_unchanged(
   if count > 0 {
     unreached_are_unchanged(layout, history, edited, sealed, count - 1)
     field = layout.fields[layout.order[count - 1]]
-    if not is_reached(layout, history, edited, count - 1) {
+    if is_in_use(layout, field, edited) and not is_reached(layout, history, edited, count - 1) {
       if history is :original(before) { stays_right(field, before, edited) }
       prove every position in 0..layout.order.size {
         other = layout.fields[layout.order[position]]
