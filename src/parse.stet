@@ -8,6 +8,7 @@
 //
 // A part of every record is declared like a field, by the name TABLE[].PART. An input is a range, a
 // name, or records or their parts, as in TABLE[3].PART. # begins a comment.
+import ./blanks
 import ./field { Field, Method }
 import ./layout { Layout }
 import ./methods
@@ -29,17 +30,18 @@ type Declarations { names: Names = Names(), size: Size? = none, endian: Endian? 
 
 pub fn parse_layout(text: Str) -> Layout {
   var declared = Declarations {}
-  each_line(text, line => declared.add(line))
+  each_line(text, (_, line) => declared.add(line))
 
   // Each part is checked on its own line, before a line that uses it could be blamed.
   if not declared.names.parts.is_empty() {
-    each_line(text, line => {
+    each_line(text, (_, line) => {
       if line is [name, "at", ..] and names.is_part(name) { _ = declared.names.column(name) }
     })
   }
 
   var reader = methods.Reader(declared.endian else :little), fields = List<Field>()
-  each_line(text, line => {
+  var line_numbers = List<Int>()  // Where each field was declared.
+  each_line(text, (line_number, line) => {
     [name, "at", _, "=", ..] = line else return
     formula = Formula(line[4..])
     if names.is_part(name) {
@@ -47,16 +49,23 @@ pub fn parse_layout(text: Str) -> Layout {
     } else {
       fields.push(read_field(declared.names, name, formula, edit reader))
     }
+
+    line_numbers.grow_to(fields.size, line_number)
   })
 
   if fields.is_empty() { fail NoFields {} }
-  Layout(fields, declared.size, declared.names.tables.values())
+  all_tables = declared.names.tables.values()
+  if blanks.first_intrusion(fields, all_tables) is some(found) {
+    fail InvalidLine { line_number: line_numbers[found.index], message: found.message }
+  }
+
+  Layout(fields, declared.size, all_tables)
 }
 
-// Passes on each line's words, and adds the line's number to any mistake in them.
-fn each_line(text: Str, handle: fn([Str]) fails Mistake) fails InvalidLine {
+// Passes on each line's number and words, and adds that number to any mistake in them.
+fn each_line(text: Str, handle: fn(Int, [Str]) fails Mistake) fails InvalidLine {
   for index, line in text.lines() {
-    handle(words_of(line)) catch e {
+    handle(index + 1, words_of(line)) catch e {
       fail InvalidLine { line_number: index + 1, message: e.message }
     }
   }
@@ -174,7 +183,7 @@ fn read_part(
   (method, is_self_zero) =
     formula.read_method(part.at(0), inputs.map(input => input.at(0)), edit reader)
 
-  List.filled_by(part.records.count, number => Field {
+  fields = List.filled_by(part.records.count, number => Field {
     name: names.numbered(name, number),
     place: part.at(number),
     method,
@@ -182,4 +191,7 @@ fn read_part(
     is_self_zero,
     formula: "{formula.method} of {inputs.map(input => input.text(number)).join(", ")}",
   })
+
+  for number, field in fields { blanks.check_mirror(part.records, number, field) }
+  fields
 }

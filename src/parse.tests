@@ -136,3 +136,25 @@ test "an ordinary name keeps its meaning on a part's line, even if it looks like
   expect layout.fields[1].formula == "sum of b, t.b, t[1].b, t[0].b, times"
   expect layout.fields[1].inputs.map(input => input.start) == [0, 1, 11, 9, 2]
 }
+
+// The records are 8..12 and 16..20.
+fn blank_complaint(line: Str) -> Text {
+  complaint("slot at 8+4 times 2 with stride=8 blank=0xff\n{line}\nslot[].a at 3+1 = sum of 0..3")
+}
+
+test blank_complaint {
+  "slot[].b at 0+1 = mirror of 1+1"                              => ""
+  "slot[].b at 0+1 = mirror of t[]\nt at 9+1 times 2 with stride=8" => ""
+  "slot[].b at 0+1 = sum of x\nx at 0+1"                         => ""
+  "slot[].b at 0+1 = mirror of x\nx at 9+1"                      => "2: slot[1].b can't mirror bytes outside its record, since slot has blank"
+  "slot[].b at 0+2 = mirror of t[]\nt at 11+2 times 2 with stride=8" => "2: slot[0].b can't mirror bytes outside its record, since slot has blank"
+  "x at 12..16 = crc32 of slot[*]"                               => ""
+  "x at 4..8 = mirror of slot[0]\ny at 20+4 = mirror of slot[1]" => ""
+  "t at 12+4 times 2 with stride=8 blank=0\nt[].b at 0+4 = crc32 of slot[]" => ""
+  "x at 12..17 = sum of 0+1"                                     => "2: x can't overlap slot[1], since slot has blank"
+  "x at 11+1 = sum of 0+1"                                       => "2: x can't overlap slot[0], since slot has blank"
+  "x at 8+1 = sum of slot[0].a"                                  => "2: x can't overlap slot[0], since slot has blank"
+  "x at 0+32 = sha256 of 40+1\ny at 1+1 = sum of 40+1"           => "2: x can't overlap slot[0], since slot has blank"
+  "slots[].b at 0+1 = sum of 1+1\nslots at 13+3 times 2"         => "2: slots[1].b can't overlap slot[1], since slot has blank"
+  "alias at 8+4 times 2 with stride=8 blank=0xff"                => "3: slot[0].a can't overlap alias[0], since alias has blank"
+}
