@@ -3,6 +3,7 @@ import ./causes { Cause, Comparison }
 import ./field { Field }
 import ./layout { Layout, all_fit }
 import ./mirrors { Conflicts, Reason }
+import ./names
 import ./report { differences, heading, hex, max_whole_size }
 import ./span { Span, address, is_changed }
 
@@ -27,20 +28,21 @@ pub fn changes(layout: Layout, original: [u8]?, edited: [u8], repaired: [u8]) ->
 
   comparison = Comparison(layout, original else edited, edited, repaired)
   changed = comparison.changed_fields()
-  own_fault = if original is none { "it didn't match its inputs" } else { "it was edited itself" }
+  earlier_usage: List<Bool>? = if original is some(before) { layout.usage(before) } else { none }
   var text = ""
   for position, index in changed {
     invariant every done in changed[..position] {
       if heading(layout.fields[done]) returns line { text.contains(line) }
     }
 
-    add_change(edit text, comparison, index, own_fault)
+    was_in_use: Bool? = if earlier_usage is some(usage) { usage[index] } else { none }
+    add_change(edit text, comparison, index, was_in_use)
   }
 
   Explanation { text, changed_count: changed.size }
 }
 
-fn add_change(edit text: Text, comparison: Comparison, index: Size, own_fault: Str) {
+fn add_change(edit text: Text, comparison: Comparison, index: Size, was_in_use: Bool?) {
   proved require index < comparison.layout.fields.size
   claim text.starts_with(old text) and text.contains(heading(comparison.layout.fields[index]))
 
@@ -54,7 +56,7 @@ fn add_change(edit text: Text, comparison: Comparison, index: Size, own_fault: S
 
   found = comparison.causes(index, limit: max_causes_shown + 1)
   text.add("  because ")
-  if found.is_empty() { text.add(own_fault) }
+  if found.is_empty() { text.add(own_fault(field, was_in_use)) }
   for position, cause in found {
     if position > 0 { text.add(", ") }
     text.add(
@@ -67,6 +69,15 @@ fn add_change(edit text: Text, comparison: Comparison, index: Size, own_fault: S
   }
 
   text.push('\n')
+}
+
+// Why a field changed though its inputs didn't. `was_in_use` is none if there's no original.
+fn own_fault(field: Field, was_in_use: Bool?) -> Text {
+  match was_in_use {
+    none => "it didn't match its inputs"
+    some(true) => "it was edited itself"
+    some(false) => "{names.record_of(field.name)} is no longer empty"
+  }
 }
 
 fn describe_cause(layout: Layout, cause: Cause) -> Text {
@@ -113,6 +124,11 @@ fn conflict(mirror: Field, original: [u8]?, edited: [u8]) -> Text {
   expected = mirror.calculate(edited) catch _ { panic("only a total can overflow") }
   var text = heading(mirror)
   if original is some(before) and mirror.place.size() > max_whole_size {
+    // In a record that was empty, an edit of just the copy may have made the two agree.
+    if mirror.holds(edited) {
+      return text + disagreements(mirror, mirror.place.within(before), original, edited)
+    }
+
     // Each kind of edit gets its own list, so that many of one kind can't crowd out another.
     for kind in EditKind.all {
       of_kind = expected_where(kind, mirror, expected, before, edited)
@@ -125,11 +141,13 @@ fn conflict(mirror: Field, original: [u8]?, edited: [u8]) -> Text {
   text
 }
 
-// Where a byte of a mirror was edited.
+// Where a byte of a mirror was edited. Copies can disagree where neither was, if their record was
+// empty.
 table EditKind | is_in_source: Bool | is_in_copy: Bool {
   both         | true               | true
   only_copy    | false              | true
   only_source  | true               | false
+  neither      | false              | false
 }
 
 // Returns the mirror's copy, with the expected bytes just where there's this kind of edit.

@@ -127,3 +127,21 @@ test "a conflict also shows another edited copy that its advice would overwrite"
     "y at 0x03..0x04 = mirror of 2+1\n  source 0x02: 00 (not edited)\n  copy   0x03: 07 (was 00)\n"
   )
 }
+
+// A block of zeros has this record empty, though its copies then disagree.
+const long_record = "t at 0+20 times 1 with blank=0\nt[].copy at 10+10 = mirror of 0+10 with invert"
+
+test "a conflict in a record that was empty shows the bytes that neither edit reached" {
+  var edited = List.filled(20, u8(0))
+  edited[..4].fill(0xff)
+  edited[14..19].fill(0xff)
+  expect refused(long_record, edited).contains(
+    "mirror of 0x00..0x0a\n  source 0x09: 00 (not edited)\n  copy   0x13: 00 (not edited)\n"
+  )
+}
+
+test "an edit of a copy that would be undone is shown, even if it agrees with its blank source" {
+  edited = List.filled(10, u8(0)) + List.filled(10, u8(0xff))
+  expect refused("{long_record}\nt[].sum at 0+1 = sum of 1..10 with init=1", edited)
+    .contains("  copy   0x0a: {"ff ".repeat(10)}(was 00")
+}

@@ -407,3 +407,37 @@ test "an empty record's fields still count for a cycle" with scenarios {
       """)
   })
 }
+
+test "one edit deletes a record and adds another" with scenarios {
+  with_tool(() => {
+    write_file(
+      "layout",
+      """
+        slot at 0+6 times 4 with blank=0x2e
+        slot[].a at 2+1 = xor of 0..2 with init=0x40
+        slot[].b at 5+1 = xor of 3..5 with init=0x40
+        all at 24+1 = xor of slot[*].a with init=0x40
+        """,
+    )
+    write_file("old", "abCcdGefCghO............@")
+    write_file("block", "abCcdG......pr..........@")
+    changes = """
+      slot[2].a at 0x0e..0x0f = xor of 0x0c..0x0e
+        0x0e: 2e -> 42
+        because 0x0c..0x0e was edited
+      slot[2].b at 0x11..0x12 = xor of 0x0f..0x11
+        0x11: 2e -> 40
+        because slot[2] is no longer empty
+      all at 0x18..0x19 = xor of slot[*].a
+        0x18: 40 -> 41
+        because slot[1].a was edited, slot[2].a was recalculated
+
+      """
+    for report in ["{changes}Changed fields: 3 of 9.\n", "Changed fields: 0 of 9.\n"] {
+      expect run_command("repair layout block --original old") == CommandResult { stdout: report }
+      expect read_file_bytes("block") == copy "abCcdG......prB..@......A".bytes
+      expect run_command("check layout block")
+        == CommandResult { stdout: "Wrong fields: 0 of 9.\n" }
+    }
+  })
+}

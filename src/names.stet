@@ -39,6 +39,9 @@ pub fn PartInput.text(self, number: Size) -> Text {
 // Fills in a word's [].
 pub fn numbered(word: Str, number: Size) -> Text { word.replace("[]", "[{number}]") }
 
+// Returns the record of a derived part's field, such as slot[3] for slot[3].crc.
+pub fn record_of(field_name: Str) -> Text { "{field_name.cut(']').0}]" }
+
 pub fn is_part(name: Str) -> Bool { name.has('[') }
 
 pub fn Names.new() -> Names { Names { places: Map(), tables: Map(), parts: Map() } }
