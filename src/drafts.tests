@@ -1,16 +1,38 @@
 // The model's layouts with tables. Each has its text, and the rules that it stands for.
 import random
-import ./rules { Rule, block_size, coin, random_rule }
+import ./rules { Rule, Slot, block_size, coin, random_byte, random_rule }
 
-pub data Grid { name: Text, start: Size, size: Size, count: Size, stride: Size }
+pub data Grid { name: Text, start: Size, size: Size, count: Size, stride: Size, blank: u8? }
 
 pub fn Grid.record(self, number: Size) -> (Size, Size) {
   (@start + number * @stride, @start + number * @stride + @size)
 }
 
+fn Grid.slot(self, number: Size) -> Slot? {
+  (start, end) = @record(number)
+  Slot { name: "{@name}[{number}]", start, end, blank: try @blank }
+}
+
 pub data Draft { grids: List<Grid>, lines: List<Text> = [], rules: List<Rule> = [] }
 
 pub fn Draft.text(self) -> Text { @lines.join("\n") }
+
+pub fn Draft.slots(self) -> List<Slot> {
+  @grids.flat_map(
+    grid => List.filled_by(grid.count, number => number).filter_map(number => grid.slot(number))
+  )
+}
+
+// Whether a rule has a byte of a slot that isn't its own, or mirrors one from outside its own.
+pub fn Draft.breaks_blank_rules(self, rule: Rule) -> Bool {
+  if rule.kind is :mirror and rule.slot is some(own) {
+    if rule.inputs[0].0 < own.start or rule.inputs[0].1 > own.end { return true }
+  }
+
+  @slots().any(
+    slot => rule.slot != slot and rule.start < slot.end and slot.start < rule.start + rule.size
+  )
+}
 
 // An input's word, and for each field of its line, how it's shown and which ranges it stands for.
 data Input { word: Text, shown: List<Text>, ranges: List<List<(Size, Size)>> }
@@ -95,6 +117,7 @@ fn Draft.with_random_line(self, edit rng: random.Rng) -> Draft? {
     inputs: inputs.flat_map(input => copy input.ranges[number]),
     shown_name: if own is some(grid) { "{grid.name}[{number}].{name}" } else { name },
     shown_formula: "{rule.kind.name} of {inputs.map(input => copy input.shown[number]).join(", ")}",
+    slot: if own is some(grid) { grid.slot(number) } else { none },
   })
 
   Draft { grids: @grids, lines, rules: @rules + added }
@@ -123,25 +146,34 @@ fn random_grids(edit rng: random.Rng) -> List<Grid> {
     size = 2 + rng.below(if coin(edit rng) { 4 } else { 24 })
     stride = size + if coin(edit rng) { 0 } else { rng.below(8) }
     start = rng.below(block_size - (count - 1) * stride - size + 1)
-    Grid { name: "t{index}", start, size, count, stride }
+    Grid {
+      name: "t{index}",
+      start,
+      size,
+      count,
+      stride,
+      blank: if coin(edit rng) { random_byte(edit rng) } else { none },
+    }
   })
 }
 
 fn Grid.line(self) -> Text {
   stride: Text = if @stride == @size { "" } else { "stride={@stride}" }
-  "{@name} at {@start}+{@size} times {@count} with {stride}"
+  blank: Text = if @blank is some(byte) { "blank={byte}" } else { "" }
+  "{@name} at {@start}+{@size} times {@count} with {stride} {blank}"
 }
 
-// Makes a layout without a cycle or an overlap, apart from any that `wild_count` more lines bring.
+// Makes a layout that has no fault, apart from any that `wild_count` more lines bring.
 pub fn random_draft(edit rng: random.Rng, wild_count: Size = 0) -> Draft {
   grids = random_grids(edit rng)
-  var draft = Draft { grids, lines: grids.map(grid => grid.line()) }, tries = 0
-  while tries < 40 or draft.rules.is_empty() {
-    tries += 1
+  var draft = Draft { grids, lines: grids.map(grid => grid.line()) }
+  for _ in 0..40 {
     longer = draft.with_random_line(edit rng) else continue
+    if longer.rules.any(rule => longer.breaks_blank_rules(rule)) { continue }
     if are_in_order(longer.rules, draft.rules.size) { draft = longer }
   }
 
+  if draft.rules.is_empty() { return random_draft(edit rng, wild_count) }
   for _ in 0..wild_count { draft = draft.with_random_line(edit rng) else continue }
   rng.shuffle(edit draft.lines)
   draft

@@ -6,10 +6,12 @@ import ./explain
 import ./field { Overflow }
 import ./layout { Cycle, Layout, Overlap }
 import ./mirrors { Conflicts }
-import ./parse { parse_layout }
+import ./parse { InvalidLine, parse_layout }
 import ./repair { BrokenOriginal, History }
 import ./report
-import ./rules { Kind, Rule, block_size, coin, layout_text, random_byte, random_rules }
+import ./rules {
+  Kind, Rule, Slot, block_size, coin, layout_text, random_byte, random_rules, used_in,
+}
 import ./wording
 
 // How a repair ends. Fields are named by their addresses, in order.
@@ -22,7 +24,8 @@ type Outcome =
   | overflow
 
 fn settled(rules: [Rule], take block: List<u8>) -> List<u8> {
-  while rules.first_where(each => each.own(block) != each.expected(block)[..]) is some(rule) {
+  used = used_in(rules, block)
+  while used.first_where(each => each.own(block) != each.expected(block)[..]) is some(rule) {
     for index, byte in rule.expected(block) { block[rule.start + index] = byte }
   }
 
@@ -33,8 +36,17 @@ fn addresses(rules: [Rule], passes: fn(Rule) -> Bool) -> List<Size> {
   rules.filter(passes).map(rule => rule.start).sorted()
 }
 
+fn edited_only_in_copy(rules: [Rule], original: [u8], edited: [u8]) -> List<Rule> {
+  rules.filter(rule => {
+    rule.kind is :mirror
+      and rule.own(edited) != rule.own(original)
+      and rule.covered(edited) == rule.covered(original)
+  })
+}
+
 fn model_outcome(rules: [Rule], history: History, edited: [u8]) -> Outcome {
-  differing = rules.filter(rule => rule.kind is :mirror and not rule.holds(edited))
+  used = used_in(rules, edited)
+  differing = used.filter(rule => rule.kind is :mirror and not rule.holds(edited))
   repaired = settled(rules, edited)
   var undone = List<Size>()
   match history {
@@ -43,16 +55,19 @@ fn model_outcome(rules: [Rule], history: History, edited: [u8]) -> Outcome {
       return :copies_differ(addresses(differing, _ => true))
     }
     :original(original) => {
-      broken = addresses(rules, rule => not rule.holds(original))
+      broken = addresses(used_in(rules, original), rule => not rule.holds(original))
       if not broken.is_empty() { return :broken_original(broken) }
       touched = differing.filter(rule => rule.own(edited) != rule.own(original))
       both = addresses(touched, rule => rule.covered(edited) != rule.covered(original))
       if not both.is_empty() { return :both_edited(both) }
-      undone = addresses(touched, rule => rule.own(repaired) != rule.own(edited))
+      undone = addresses(
+        edited_only_in_copy(used, original, edited),
+        rule => rule.own(repaired) != rule.own(edited),
+      )
     }
   }
 
-  if rules.any(rule => rule.overflow(repaired) is not none) { return :overflow }
+  if used.any(rule => rule.overflow(repaired) is not none) { return :overflow }
   if undone.is_empty() { :repaired(repaired) } else { :copy_edited(undone) }
 }
 
@@ -71,7 +86,7 @@ fn real_outcome(rules: [Rule], layout: Layout, history: History, edited: [u8]) -
       }
       Overflow(found) => {
         block = settled(rules, edited)
-        expect rules.any(rule => {
+        expect used_in(rules, edited).any(rule => {
           rule.name() == found.name
             and rule.size == found.size
             and rule.overflow(block) == found.total
@@ -106,7 +121,7 @@ fn rules_at(rules: [Rule], starts: [Size]) -> List<Rule> {
 }
 
 fn compare_check(rules: [Rule], layout: Layout, block: [u8]) {
-  wrong = rules_at(rules, addresses(rules, rule => not rule.holds(block)))
+  wrong = rules_at(rules, addresses(used_in(rules, block), rule => not rule.holds(block)))
   expect report.broken(layout, layout.broken_fields(block), block)
     == wrong.map(rule => wording.fault(rule, block)).join("")
 }
@@ -121,12 +136,10 @@ fn compare_refusal(
   edited: [u8],
 ) {
   original = original_of(history)
-  others = addresses(rules, rule => {
-    rule.kind is :mirror
-      and not stopping.has(rule.start)
-      and rule.own(edited) != rule.own(original else edited)
-      and not rule.holds(edited)
-  })
+  others = addresses(
+    edited_only_in_copy(used_in(rules, edited), original else edited, edited),
+    rule => not stopping.has(rule.start),
+  )
 
   _ = repair.repair(layout, edited, history) catch Conflicts(found) {
     var expected = wording.conflicts(rules_at(rules, stopping), original, edited)
@@ -203,20 +216,37 @@ fn compare_with_model(seed: Int) -> List<Text> {
   var rng = random.new(seed)
   rules = random_rules(edit rng)
   layout = parse_layout(layout_text(rules, is_usually_big: coin(edit rng)))
-  (original, edited) = random_blocks(edit rng, rules)
+  (original, edited) = random_blocks(edit rng, rules, slots: [])
   compare_repairs(rules, layout, original, edited)
 }
 
 fn compare_tables_with_model(seed: Int) -> List<Text> {
   var rng = random.new(seed)
   draft = random_draft(edit rng)
-  (original, edited) = random_blocks(edit rng, draft.rules)
-  compare_repairs(draft.rules, parse_layout(draft.text()), original, edited)
+  (original, edited) = random_blocks(edit rng, draft.rules, draft.slots())
+  layout = parse_layout(draft.text())
+  var reached = compare_repairs(draft.rules, layout, original, edited)
+  repaired = repair.repair(layout, edited, :original(original)) catch _ { return reached }
+
+  expect layout.broken_fields(repaired).is_empty()
+  for slot in draft.slots() {
+    expect slot.is_empty(repaired) or not slot.is_empty(edited)
+    if draft.rules.any(rule => rule.slot == slot) {
+      reached.push("empty {slot.is_empty(original)}, and then {slot.is_empty(edited)}")
+    }
+  }
+
+  reached
 }
 
 // Returns an original, which is nearly always sealed, and an edit of it.
-fn random_blocks(edit rng: random.Rng, rules: [Rule]) -> (List<u8>, List<u8>) {
-  var original = settled(rules, List.filled_by(block_size, _ => random_byte(edit rng)))
+fn random_blocks(edit rng: random.Rng, rules: [Rule], slots: [Slot]) -> (List<u8>, List<u8>) {
+  var original = List.filled_by(block_size, _ => random_byte(edit rng))
+  for slot in slots {
+    if coin(edit rng) { original[slot.start..slot.end].fill(slot.blank) }
+  }
+
+  original = settled(rules, original)
   if rng.below(16) == 0 { random_edit(edit rng, rules, edit original) }
   var edited = copy original
   for _ in 0..rng.below(6) { random_edit(edit rng, rules, edit edited) }
@@ -224,6 +254,14 @@ fn random_blocks(edit rng: random.Rng, rules: [Rule]) -> (List<u8>, List<u8>) {
   // Every other byte of a range makes many short runs.
   if rng.below(8) == 0 {
     for at in rng.below(block_size)..block_size by 2 { edited[at] = ~edited[at] }
+  }
+
+  // Some records are erased, and some get a byte, which adds them if they were empty.
+  for slot in slots {
+    if rng.below(3) == 0 { edited[slot.start..slot.end].fill(slot.blank) }
+    if rng.below(3) == 0 {
+      edited[slot.start + rng.below(slot.end - slot.start)] = random_byte(edit rng)
+    }
   }
 
   (original, edited)
@@ -243,6 +281,7 @@ fn compare_repairs(rules: [Rule], layout: Layout, original: [u8], edited: [u8]) 
       :repaired(repaired) => {
         text = compare_explanation(rules, layout, original_of(history), edited)
         reached.extend(phrases.filter(phrase => text.contains(phrase)))
+        if text.contains("is no longer empty") { reached.push("no longer empty") }
         for rule in rules.filter(each => each.own(repaired) != each.own(edited)) {
           reached.push("{rule.kind.name} with self=zero {rule.is_self_zero}")
         }
@@ -273,6 +312,27 @@ test "a repair agrees with the model on a fixed set of layouts, which reach ever
 
 test "a repair of tables agrees with the model" (seed: u32) { _ = compare_tables_with_model(seed) }
 
+test "a repair of tables agrees with the model on a fixed set, which adds and deletes records" {
+  var counts = Map<Text, Int>()
+  for seed in 0..1000 {
+    for case in compare_tables_with_model(seed) { counts.increment(case) }
+  }
+
+  for case in [
+    "both_edited",
+    "copy_edited",
+    "copies_differ",
+    "broken_original",
+    "overflow",
+    "no longer empty",
+    "empty true, and then true",
+    "empty true, and then false",
+    "empty false, and then true",
+  ] {
+    expect counts.any((name, count) => name.ends_with(case) and count >= 5)
+  }
+}
+
 // Returns the places of the fields in their order, or in their cycle. Which overlap is shown
 // depends on the order of the lines, so those are left out.
 fn arrangement(text: Str) -> (Str, List<Text>) {
@@ -287,16 +347,30 @@ fn arrangement(text: Str) -> (Str, List<Text>) {
   ("order", layout.order.map(index => "{layout.fields[index].place}"))
 }
 
-test "tables have the same order, cycles and overlaps as their fields written out by hand" {
+fn refused_line(text: Str) -> Str {
+  _ = parse_layout(text) catch InvalidLine(found) { return text.lines()[found.line_number - 1] }
+  panic("the layout was accepted")
+}
+
+test "tables have the same order, cycles and overlaps as by hand, unless blank refuses them" {
   var counts = Map<Text, Int>()
-  for seed in 0..500 {
+  for seed in 0..800 {
     var rng = random.new(seed)
     draft = random_draft(edit rng, wild_count: 2)
+
+    intruders = draft.rules.filter(rule => draft.breaks_blank_rules(rule))
+    if not intruders.is_empty() {
+      // The line that's blamed declares one of them.
+      blamed = refused_line(draft.text()).cut(' ').0.cut_last('x').1
+      expect intruders.any(rule => rule.name().cut_last('x').1 == blamed)
+      counts.increment("refused")
+      continue
+    }
 
     found = arrangement(draft.text())
     expect found == arrangement(layout_text(draft.rules, is_usually_big: false))
     counts.increment(found.0)
   }
 
-  expect counts.size == 3 and counts.all((_, count) => count >= 20)
+  expect counts.size == 4 and counts.all((_, count) => count >= 20)
 }

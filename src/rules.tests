@@ -7,6 +7,13 @@ pub const block_size = 96
 
 pub type Kind = mirror | total | sum | xor | crc | internet | sha256
 
+// A record that may be empty.
+pub data Slot { name: Text, start: Size, end: Size, blank: u8 }
+
+pub fn Slot.is_empty(self, block: [u8]) -> Bool {
+  block[@start..@end].count(byte => byte == @blank) == @end - @start
+}
+
 // An option that its kind doesn't have is ignored.
 pub data Rule {
   kind: Kind,
@@ -25,9 +32,15 @@ pub data Rule {
   xorout: i128,
   shown_name: Text? = none,  // How reports show it, if it wasn't written out by hand.
   shown_formula: Text? = none,
+  slot: Slot? = none,
 }
 
 pub fn Rule.name(self) -> Text { @shown_name else "f{@start}" }
+
+// Leaves out the rules of the block's empty records.
+pub fn used_in(rules: [Rule], block: [u8]) -> List<Rule> {
+  rules.filter(rule => rule.slot?.is_empty(block) != true)
+}
 
 pub fn Rule.has(self, at: Int) -> Bool { @start <= at < @start + @size }
 

@@ -71,6 +71,8 @@ pub fn change(rules: [Rule], rule: Rule, original: [u8]?, edited: [u8], repaired
   all = causes(rules, rule, original else edited, edited, repaired)
   reason: Text = if not all.is_empty() {
     all.first_items(3).join(", ") + if all.size > 3 { ", and more" } else { "" }
+  } else if original is some(block) and rule.slot is some(slot) and slot.is_empty(block) {
+    "{slot.name} is no longer empty"
   } else if original is some(block) {
     expect rule.own(block) != before
     "it was edited itself"
@@ -87,16 +89,22 @@ pub fn conflicts(mirrors: [Rule], original: [u8]?, edited: [u8]) -> Text {
 }
 
 // Shows both copies of a mirror. A long one has the bytes that were edited in both, then those in
-// just the copy, and then those in just the source.
+// just the copy, those in just the source, and those in neither. If its copies agree, it has
+// the bytes that were edited in the copy.
 pub fn conflict(mirror: Rule, original: [u8]?, edited: [u8]) -> Text {
   if mirror.size <= 8 {
     return heading(mirror) + both_copies(mirror, 0, mirror.size, original, edited)
   }
 
-  differing = differing_offsets(mirror.own(edited), mirror.expected(edited))
   before = original else edited
   in_source = differing_offsets(mirror.covered(before), mirror.covered(edited))
   in_copy = differing_offsets(mirror.own(before), mirror.own(edited))
+  differing = if mirror.holds(edited) {
+    in_copy
+  } else {
+    differing_offsets(mirror.own(edited), mirror.expected(edited))
+  }
+
   var text = heading(mirror)
   for kind in [(true, true), (false, true), (true, false), (false, false)] {
     offsets = differing.filter(at => (in_source.has(at), in_copy.has(at)) == kind)
