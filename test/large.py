@@ -14,17 +14,22 @@ from pathlib import Path
 PAGE = 4096
 
 
-def repair(label, layout, original, edited, expected, changed_count):
+def repair(label, layout, original, edited, expected, changed_count, field_count=None):
+    """Returns the processor time that the repair and a second run took."""
     Path("layout").write_text("\n".join(layout))
     Path("original").write_bytes(original)
     Path("block").write_bytes(edited)
     command = [os.environ["PROGRAM"], "repair", "layout", "block", "--original", "original"]
+    before = os.times()
     for count in (changed_count, 0):
         start = time.monotonic()
         report = subprocess.run(command, check=True, stdout=subprocess.PIPE, text=True).stdout
         print(f"{label}: {count} changes in {time.monotonic() - start:.2f} s")
-        assert report.endswith(f"Changed fields: {count} of {len(layout)}.\n"), report[-200:]
+        assert report.endswith(f"Changed fields: {count} of {field_count or len(layout)}.\n"), report[-200:]
         assert Path("block").read_bytes() == expected
+
+    after = os.times()
+    return after.children_user + after.children_system - before.children_user - before.children_system
 
 
 def flash_image(megabytes):
@@ -88,10 +93,7 @@ def sectors(count, options):
         layout.append(f"s{number} at {at + 6}+2 = crc of {at}+6 with poly=0x1021 init={init} xorout={xorout}")
         original += data + (binascii.crc_hqx(data, init) ^ xorout).to_bytes(2, "little")
 
-    start = os.times()
-    repair(f"{count} sectors", layout, original, original[:-1] + bytes([original[-1] ^ 1]), original, 1)
-    end = os.times()
-    return end.children_user + end.children_system - start.children_user - start.children_system
+    return repair(f"{count} sectors", layout, original, original[:-1] + bytes([original[-1] ^ 1]), original, 1)
 
 
 def seeded_sectors(count):
@@ -101,8 +103,67 @@ def seeded_sectors(count):
         assert sectors(count, lambda number: (has_init * number, has_xorout * number)) < 5 * plain + 0.5
 
 
+def eeprom(values):
+    """An index of the slots' CRCs, and then a slot for each value, which is erased for None."""
+
+    def slot(value):
+        if value is None:
+            return b"\xff" * 16
+        data = value.to_bytes(14, "little")
+        return data + binascii.crc_hqx(data, 0).to_bytes(2, "little")
+
+    slots = [slot(value) for value in values]
+    return zlib.crc32(b"".join(each[14:] for each in slots)).to_bytes(4, "little") + b"".join(slots)
+
+
+def slot_table(count, options=""):
+    return [
+        f"slot at 4+16 times {count} {options}",
+        "slot[].crc at 14+2 = crc16-xmodem of 0..14",
+        "index at 0+4 = crc32 of slot[*].crc",
+    ]
+
+
+def table_or_by_hand(count):
+    """A table costs about the same as its fields written out."""
+    starts = range(4, 4 + 16 * count, 16)
+    by_hand = [f"s{at} at {at + 14}+2 = crc16-xmodem of {at}+14" for at in starts]
+    by_hand.append("index at 0+4 = crc32 of " + ", ".join(f"s{at}" for at in starts))
+    original, expected = eeprom(range(count)), eeprom([*range(count - 1), count])
+    edited = original[:-16] + expected[-16:-2] + original[-2:]
+
+    def cost(label, layout):
+        return repair(f"{count} slots {label}", layout, original, edited, expected, 2, count + 1)
+
+    limit = 2 * cost("by hand", by_hand) + 0.5
+    assert cost("in a table", slot_table(count)) < limit
+    assert cost("with blank", slot_table(count, "with blank=0xff")) < limit
+
+
+def largest_table():
+    """Every other slot is erased. The edit deletes the first, and adds the last."""
+    count = 1_000_000
+    values = [None if number % 2 else number for number in range(count)]
+    original, expected = eeprom(values), eeprom([None, *values[1:-1], count])
+    edited = original[:4] + expected[4:-2] + original[-2:]
+    layout = slot_table(count, "with blank=0xff")
+    repair(f"{count} slots, half erased", layout, original, edited, expected, 2, count + 1)
+
+
+def wide_record(part_count):
+    """An empty record isn't read again for each of its parts, which would take minutes."""
+    size = 256 * part_count
+    layout = [f"bank at 0+{size} times 1 with blank=0xff"]
+    layout += [f"bank[].p{at} at {at}+1 = sum of {at + 1}+255" for at in range(0, size, 256)]
+    erased = b"\xff" * size
+    assert repair(f"{part_count} erased parts", layout, erased, erased, erased, 0, part_count) < 10
+
+
 scale = int(sys.argv[1]) if len(sys.argv) > 1 else 1
 flash_image(64 * scale)
 chain(200_000 * scale)
 onion(20_000)
 seeded_sectors(60_000)
+table_or_by_hand(200_000)
+largest_table()
+wide_record(100_000)
