@@ -135,16 +135,36 @@ pub fn Layout.usage(self, block: [u8]) -> List<Bool> {
   claim every index, field in @fields { result[index] == is_in_use(self, field, block) }
 
   var usage = List.filled(@fields.size, true)
-  for each in @tables {
-    if each.blank is none { continue }
-    for number in 0..each.count {
-      if not each.is_empty(number, block) { continue }
-      (first, end) = fields_in(@fields, each.record(number))
-      for index in first..end { usage[index] = false }
+  for position, each in @tables {
+    invariant usage.size == @fields.size and every index, field in @fields {
+      usage[index] == every done in @tables[..position] {
+        not meets_empty_record(done, done.count, field.place, block)
+      }
     }
+
+    if each.blank is not none { @clear_empty_records(each, block, edit usage) }
   }
 
   usage
+}
+
+fn Layout.clear_empty_records(self, records: Table, block: [u8], edit usage: [Bool]) {
+  proved require usage.size == @fields.size
+  claim every index, field in @fields {
+    usage[index]
+      == ((old usage)[index] and not meets_empty_record(records, records.count, field.place, block))
+  }
+
+  for number in 0..records.count {
+    invariant every index, field in @fields {
+      usage[index]
+        == ((old usage)[index] and not meets_empty_record(records, number, field.place, block))
+    }
+
+    if not records.is_empty(number, block) { continue }
+    (first, end) = fields_in(@fields, records.record(number))
+    for index in first..end { usage[index] = false }
+  }
 }
 
 // Every relationship holds in this block, apart from those of its empty records.
@@ -188,6 +208,11 @@ pub fn first_field_from(fields: [Field], offset: Size) -> Size {
 
 // Returns the range of the indexes of the fields that have any of these bytes.
 fn fields_in(fields: [Field], range: Span) -> (Size, Size) {
+  proved require are_apart(fields)
+  claim result.1 <= fields.size and every index, field in fields {
+    (result.0 <= index < result.1) == field.place.overlaps(range)
+  }
+
   (
     first_field_from(fields, range.start),
     fields.partition_point(field => field.place.start < range.end),

@@ -185,13 +185,25 @@ fn recalculate(layout: Layout, edited: [u8], history: History) -> List<u8> fails
   var block = copy edited
   for position, index in layout.order {
     // The fields so far are right, and have the only values that could be.
+    invariant differ_only_in_fields(layout, edited, block)
     invariant are_right(layout, edited, position, block)
     invariant every sealed: List<u8> {
       if is_resealed(layout, edited, sealed) { matches_so_far(layout, position, block, sealed) }
     }
 
-    if not usage[index] { continue }
     field = layout.fields[index]
+    if not usage[index] {
+      prove every sealed: List<u8> {
+        if is_resealed(layout, edited, sealed) {
+          matches_so_far(layout, position + 1, block, sealed)
+        }
+      } by {
+        unused_is_final(layout, edited, position, block, sealed)
+      }
+
+      continue
+    }
+
     prove every sealed: List<u8> {
       if is_resealed(layout, edited, sealed) { value_in(field, block) == value_in(field, sealed) }
     } by {

@@ -60,6 +60,16 @@ spec fn matches_so_far(layout: Layout, count: Int, block: [u8], sealed: [u8]) ->
   }
 }
 
+// A field of an empty record already has the bytes that it ends with, since nothing writes them.
+proof fn unused_is_final(layout: Layout, edited: [u8], position: Int, block: [u8], sealed: [u8]) {
+  require 0 <= position < layout.order.size
+  require not is_in_use(layout, layout.fields[layout.order[position]], edited)
+  require differ_only_in_fields(layout, edited, block)
+    and differ_only_in_fields(layout, edited, sealed)
+  require matches_so_far(layout, position, block, sealed)
+  claim matches_so_far(layout, position + 1, block, sealed)
+}
+
 // The next field reads none of those that are still to come.
 proof fn has_final_inputs(layout: Layout, position: Int, block: [u8], sealed: [u8]) {
   require 0 <= position < layout.order.size and all_fit(layout, block.size)
