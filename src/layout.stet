@@ -135,13 +135,7 @@ pub fn Layout.usage(self, block: [u8]) -> List<Bool> {
   claim every index, field in @fields { result[index] == is_in_use(self, field, block) }
 
   var usage = List.filled(@fields.size, true)
-  for position, each in @tables {
-    invariant usage.size == @fields.size and every index, field in @fields {
-      usage[index] == every done in @tables[..position] {
-        not meets_empty_record(done, done.count, field.place, block)
-      }
-    }
-
+  for each in @tables {
     if each.blank is not none { @clear_empty_records(each, block, edit usage) }
   }
 
@@ -156,11 +150,6 @@ fn Layout.clear_empty_records(self, records: Table, block: [u8], edit usage: [Bo
   }
 
   for number in 0..records.count {
-    invariant every index, field in @fields {
-      usage[index]
-        == ((old usage)[index] and not meets_empty_record(records, number, field.place, block))
-    }
-
     if not records.is_empty(number, block) { continue }
     (first, end) = fields_in(@fields, records.record(number))
     for index in first..end { usage[index] = false }
