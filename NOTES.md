@@ -27,11 +27,11 @@
 - Each input of a total, a sum or an xor has to be a whole number of items. A byte that's in two inputs counts twice.
 - A decimal number can't start with 0, since it's probably hex that was copied from a dump.
 - A layout is UTF-8, and its lines end with LF or CR LF. Any other line break is refused, even in a comment.
-- A name starts with a letter or `_`, may also have digits, `-` and `.`, and can't be `with`. That goes for a table and a part too. A table can't have an ordinary name's name, and a part can't be a table.
+- A name starts with a letter or `_`, may also have digits, `-` and `.`, and can't be `with`. That goes for a table and a part too. A table and an ordinary range can't share a name, and a part can't be a table.
 - A record's number is written like any other, so `slot[0x10]` is `slot[16]`.
 - A table ends with its last record, so a block needn't have the gap after that.
 - If a derived field overlaps a record of another table that has `blank`, the message gives the field's line.
-- In a record that was empty, a mirror's source or copy counts as edited if any of its bytes is no longer blank.
+- In a record that was empty, a mirror's source or copy counts as edited if any of its bytes is no longer blank. So an edit of only an inverted copy may make the two agree. It still stops the repair if that would undo it.
 - Without a `size` line, a block may be longer than its layout. The original has to be as long as the block.
 - The result is never saved over the layout or the original.
 - A repair replaces the file that it saves to, so other hard links keep the old bytes. If nothing changes, the file isn't replaced.
