@@ -1,7 +1,7 @@
 # Notes
 
 ## Open questions about the spec
-- **What if a repair leaves a record all blank?** If a record's other bytes are all the blank byte, its checks may come out as that byte too. The repair writes them, as it would for fields that were written out by hand, and the record is empty from then on. Nothing warns of that.
+- **May a record's check cover a field that has `[used]` of the same table?** Whether the record is empty then depends on that check, and the check on whether it's empty. I allow it, as with `[*]`, since that only matters if all of the record but its derived parts is blank. If the repair then finds no answer that agrees with itself, it stops with exit 1, and names the record. The other choice is to call every such layout circular.
 
 ## Rules that must always hold
 1. After a successful repair, every relationship in my layout holds, apart from those of empty records, so `check` passes.
@@ -13,6 +13,8 @@
 7. Every change is explained, and a field that my edit didn't reach is left alone. Writing into an empty record reaches all of its fields.
 8. Apart from empty records, a table gives the same bytes, order, cycles and conflicts as its fields written out by hand.
 9. A repair never writes a byte of a record that I left empty, and never skips a field of any other record.
+10. `[used]` leaves out every empty record, and no other.
+11. A layout without `[used]` gives the same answers as it did before there was `[used]`.
 
 ## Other rules
 - Only the block from before the edit, given as `--original`, says which copy of a mirror was edited. Without it, two copies that disagree stop the repair, unless `--trust-sources` says that the sources are right.
@@ -32,6 +34,9 @@
 - A table ends with its last record, so a block needn't have the gap after that.
 - If a derived field overlaps a record of another table that has `blank`, the message gives the field's line.
 - In a record that was empty, a mirror's source or copy counts as edited if any of its bytes is no longer blank. So an edit of only an inverted copy may make the two agree. It still stops the repair if that would undo it.
+- If a record's other bytes are all the blank byte, its checks may come out as that byte too. The repair writes them, with no warning, and the record is empty from then on. So `[used]` leaves it out in that same repair.
+- The order and the cycles of `[used]` are those of `[*]`. So a report may show a total before the check that emptied one of its records.
+- A record may be erased or filled with no change in the part that `[used]` reads. The record's other changes are then given as causes, after those in the field's inputs.
 - Without a `size` line, a block may be longer than its layout. The original has to be as long as the block.
 - The result is never saved over the layout or the original.
 - A repair replaces the file that it saves to, so other hard links keep the old bytes. If nothing changes, the file isn't replaced.
