@@ -3,7 +3,7 @@
 // The changes are found by comparing the blocks, so a report can't differ from what's saved.
 import ./difference
 import ./field { Field, depends, is_right, reads_only_inputs }
-import ./layout { Layout, all_fit, first_field_from }
+import ./layout { Layout, all_fit, empties_in, first_field_from }
 import ./span { Span, is_changed }
 
 // A change among the bytes that a field covers. A number is another field's index.
@@ -42,23 +42,26 @@ pub fn Comparison.causes(self, index: Size, limit: Size) -> List<Cause> {
   claim every cause in result { @is_cause(reader, cause) }
 
   // None is missing, unless there's no room for it.
-  claim result.size == limit
-    or every input in reader.inputs { @are_listed(reader, input.start, input.end, result) }
+  claim result.size == limit or every input in reader.inputs {
+    @are_listed(reader, input.range.start, input.range.end, result)
+  }
 
   // If a change has no cause, then the field itself was edited, or was wrong from the start.
   claim if result.is_empty()
       and is_changed(reader.place, @edited, @repaired)
-      and is_right(reader, @repaired) {
-    is_changed(reader.place, @earliest, @edited) or not is_right(reader, @earliest)
+      and is_right(reader, @repaired, empties_in(@layout, @repaired)) {
+    is_changed(reader.place, @earliest, @edited)
+      or not is_right(reader, @earliest, empties_in(@layout, @earliest))
   }
 
   field = @layout.fields[index]
   var causes = List<Cause>()
-  for number, input in field.inputs {
+  for number, each in field.inputs {
     invariant every done in field.inputs[..number] {
-      @are_listed(field, done.start, done.end, causes)
+      @are_listed(field, done.range.start, done.range.end, causes)
     }
 
+    input = each.range
     var at = input.start
     while at < input.end {
       invariant causes.size < limit and causes.all_distinct(cause => cause)
@@ -74,7 +77,9 @@ pub fn Comparison.causes(self, index: Size, limit: Size) -> List<Cause> {
     }
   }
 
-  proof if causes.is_empty() { reads_only_inputs(field, @earliest, @repaired) }
+  proof if causes.is_empty() {
+    reads_only_inputs(field, @earliest, @repaired, empties_in(@layout, @repaired))
+  }
 
   causes
 }
@@ -152,8 +157,9 @@ spec fn Comparison.differs_outside(self, field: Field, at: Int) -> Bool {
 // The cause is true, and changed a byte that the field covers.
 pub spec fn Comparison.is_cause(self, field: Field, cause: Cause) -> Bool {
   any input in field.inputs {
-    @is_true(cause, input)
-      and any at in input.start..input.end { @has(cause, at) and @differs_outside(field, at) }
+    @is_true(cause, input.range) and any at in input.range.start..input.range.end {
+      @has(cause, at) and @differs_outside(field, at)
+    }
   }
 }
 

@@ -1,9 +1,10 @@
 import random
+import ./input { Input }
 import ./span { Span }
 
 // A catalog's check value is the CRC of these nine digits.
 fn check_value(word: Str) -> u32? {
-  covered = Covered("123456789", [Span { start: 0, end: 9 }])
+  covered = Covered("123456789", [Input { range: Span { start: 0, end: 9 } }])
   Calculators().for_model(try preset(word)).checksum(covered)
 }
 
@@ -62,6 +63,9 @@ test "any model agrees with division a bit at a time" (
 
   block = List.filled_by(2 + rng.below(400), _ => u8(rng.below(256)))
   cut = 1 + rng.below(block.size - 1)
-  ranges = [Span { start: 0, end: cut }, Span { start: cut, end: block.size }]
-  expect Calculators().for_model(model).checksum(Covered(block, ranges)) == plain_crc(model, block)
+  inputs = [
+    Input { range: Span { start: 0, end: cut } },
+    Input { range: Span { start: cut, end: block.size } },
+  ]
+  expect Calculators().for_model(model).checksum(Covered(block, inputs)) == plain_crc(model, block)
 }

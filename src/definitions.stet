@@ -1,10 +1,10 @@
 // What a total, a sum, an xor and an Internet checksum mean, without the code that calculates them.
 part of field
 
-// The bytes of each input in turn, with the field's own as zero if it reads them so.
-pub spec fn input_bytes(field: Field, block: [u8]) -> [u8] {
+// The bytes of each input that isn't left out, with the field's own as zero if it reads them so.
+pub spec fn input_bytes(field: Field, block: [u8], empties: [Bool]) -> [u8] {
   own: Span? = if field.is_self_zero { field.place } else { none }
-  field.inputs.flat_map(input => bytes_read(block, input, own))
+  field.inputs.flat_map(input => bytes_read(block, input, empties, own))
 }
 
 // Whether a field's own bytes have the number that its method defines for these inputs. It says
@@ -43,13 +43,13 @@ pub spec fn is_out_of_range(number: Int, size: Int, is_signed: Bool) -> Bool {
 }
 
 // A field that's right has the number that its method defines.
-pub proof fn right_is_as_defined(field: Field, block: [u8]) {
-  about is_right(field, block), input_bytes(field, block)
-  claim if fits(field, block.size) and is_right(field, block) {
-    has_defined_number(field, input_bytes(field, block), field.place.within(block))
+pub proof fn right_is_as_defined(field: Field, block: [u8], empties: [Bool]) {
+  about is_right(field, block, empties), input_bytes(field, block, empties)
+  claim if fits(field, block.size) and is_right(field, block, empties) {
+    has_defined_number(field, input_bytes(field, block, empties), field.place.within(block))
   }
 
   if fits(field, block.size) {
-    covered.has_the_blocks_bytes(block, field.inputs, field.zeroed())
+    covered.has_the_blocks_bytes(block, field.inputs, empties, field.zeroed())
   }
 }

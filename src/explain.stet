@@ -121,11 +121,11 @@ fn conflicts(layout: Layout, indexes: [Size], original: [u8]?, edited: [u8]) -> 
 }
 
 fn conflict(mirror: Field, original: [u8]?, edited: [u8]) -> Text {
-  expected = mirror.calculate(edited) catch _ { panic("only a total can overflow") }
+  expected = mirror.calculate(edited, empties: []) catch _ { panic("only a total can overflow") }
   var text = heading(mirror)
   if original is some(before) and mirror.place.size() > max_whole_size {
     // In a record that was empty, an edit of just the copy may have made the two agree.
-    if mirror.holds(edited) {
+    if mirror.holds(edited, empties: []) {
       return text + disagreements(mirror, mirror.place.within(before), original, edited)
     }
 

@@ -4,6 +4,7 @@ part definitions
 import sha256
 import ./covered { Covered, bytes_read, covered_bytes, is_read }
 import ./crcs
+import ./input { Input, leave_out_the_same }
 import ./span { Span }
 import ./sums { Endian, Items, internet_of, number_in, total_of, xor_of }
 
@@ -26,10 +27,12 @@ pub data Field {
   name: Text,
   place: Span,
   method: Method,
-  inputs: List<Span>,
+  inputs: List<Input>,
   is_self_zero: Bool = false,  // Whether its own bytes count as zero where its inputs include them.
   formula: Text = "",          // The method and the inputs in the layout's own words, for reports.
-} where not inputs.is_empty(), not (is_self_zero and method is :mirror(_))
+}
+  where not inputs.is_empty(),
+    method is not :mirror(_) or (not is_self_zero and inputs[0].slot is none)
 
 // A total that its field is too small to hold.
 pub data Overflow { name: Text, size: Size, total: i128 }
@@ -37,19 +40,20 @@ pub data Overflow { name: Text, size: Size, total: i128 }
 pub fn Field.is_mirror(self) -> Bool { @method is :mirror(_) }
 
 // The bytes that a mirror is a copy of.
-pub fn Field.source(self) -> Span { @inputs[0] }
+pub fn Field.source(self) -> Span { @inputs[0].range }
 
-// Whether the field covers any of the other's bytes, apart from its own that it reads as zero.
+// Whether the field covers any of the other's bytes, apart from its own that it reads as zero. An
+// input counts even if `[used]` may leave it out.
 pub fn Field.depends_on(self, other: Field) -> Bool {
   claim result == depends(self, other)
 
   if @is_self_zero and @place == other.place { return false }
-  @inputs.any(input => input.overlaps(other.place))
+  @inputs.any(input => input.range.overlaps(other.place))
 }
 
 pub spec fn depends(field: Field, other: Field) -> Bool {
   not (field.is_self_zero and field.place == other.place) and any input in field.inputs {
-    input.start < other.place.end and other.place.start < input.end
+    input.range.start < other.place.end and other.place.start < input.range.end
   }
 }
 
@@ -58,16 +62,17 @@ pub fn Field.end(self) -> Size {
   claim fits(self, result) and not fits(self, result - 1)
 
   var end = @place.end
-  for input in @inputs { end = max(end, input.end) }
+  for input in @inputs { end = max(end, input.range.end) }
   end
 }
 
-// Returns the bytes that the field should hold, given the rest of the block.
-pub fn Field.calculate(self, block: [u8]) -> List<u8> fails Overflow {
-  claim value_in(self, block) == if succeeds { result } else { none }
+// Returns the bytes that the field should hold, given the rest of the block, and which of the
+// layout's slots are empty.
+pub fn Field.calculate(self, block: [u8], empties: [Bool]) -> List<u8> fails Overflow {
+  claim value_in(self, block, empties) == if succeeds { result } else { none }
   claim if fails found { @method is :total(_, _) and found.name == @name }
 
-  @value_of(Covered(block, @inputs, @zeroed()))
+  @value_of(Covered(block, @inputs, empties, @zeroed()))
 }
 
 fn Field.zeroed(self) -> Span? {
@@ -107,16 +112,16 @@ fn Field.value_of(self, covered: Covered) -> List<u8> fails Overflow {
 }
 
 // Whether the field's relationship to the rest of the block holds.
-pub fn Field.holds(self, block: [u8]) -> Bool {
-  claim result == is_right(self, block)
+pub fn Field.holds(self, block: [u8], empties: [Bool]) -> Bool {
+  claim result == is_right(self, block, empties)
 
-  expected = @calculate(block) catch _ { return false }  // No bytes can equal that total.
+  expected = @calculate(block, empties) catch _ { return false }  // No bytes can equal that total.
   @place.within(block) == expected[..]
 }
 
 // The bytes that the field should hold, or none for a total that doesn't fit.
-pub spec fn value_in(field: Field, block: [u8]) -> List<u8>? {
-  field.value_if_any(covered_bytes(block, field.inputs, field.zeroed()))
+pub spec fn value_in(field: Field, block: [u8], empties: [Bool]) -> List<u8>? {
+  field.value_if_any(covered_bytes(block, field.inputs, empties, field.zeroed()))
 }
 
 // To a proof, this is also none if the calculation would panic.
@@ -124,14 +129,14 @@ fn Field.value_if_any(self, covered: Covered) -> List<u8>? {
   @value_of(covered) catch _ { none }
 }
 
-pub spec fn is_right(field: Field, block: [u8]) -> Bool {
-  value_in(field, block) is some(bytes)
+pub spec fn is_right(field: Field, block: [u8], empties: [Bool]) -> Bool {
+  value_in(field, block, empties) is some(bytes)
     and block.slice(field.place.start, field.place.end) == bytes[..]
 }
 
 // Whether a mirror's copy has its source's bytes, or their complements if it's inverted.
 pub spec fn copies_agree(mirror: Field, block: [u8]) -> Bool {
-  source = block.slice(mirror.inputs[0].start, mirror.inputs[0].end) else return false
+  source = block.slice(mirror.inputs[0].range.start, mirror.inputs[0].range.end) else return false
   block.slice(mirror.place.start, mirror.place.end)
     == if mirror.method is :mirror(true) { source.map(byte => ~byte)[..] } else { source }
 }
@@ -140,13 +145,15 @@ pub spec fn copies_agree(mirror: Field, block: [u8]) -> Bool {
 pub proof fn mirror_is_right(mirror: Field, block: [u8]) {
   about copies_agree(mirror, block)
   claim if mirror.method is :mirror(_) and fits(mirror, block.size) {
-    is_right(mirror, block) == copies_agree(mirror, block)
+    every empties: List<Bool> {
+      is_right(mirror, block, empties) == copies_agree(mirror, block)
+    }
   }
 }
 
 // Whether a block of this size has all of the field's bytes and inputs.
 pub spec fn fits(field: Field, size: Int) -> Bool {
-  field.place.end <= size and every input in field.inputs { input.end <= size }
+  field.place.end <= size and every input in field.inputs { input.range.end <= size }
 }
 
 // Whether two blocks have the same bytes wherever the field reads one.
@@ -157,12 +164,20 @@ pub spec fn have_same_inputs(field: Field, first: [u8], second: [u8]) -> Bool {
 }
 
 // What a field should hold depends on nothing but the bytes that it covers.
-pub proof fn reads_only_inputs(field: Field, first: [u8], second: [u8]) {
+pub proof fn reads_only_inputs(field: Field, first: [u8], second: [u8], empties: [Bool]) {
   require fits(field, first.size) and have_same_inputs(field, first, second)
-  claim value_in(field, first) == value_in(field, second)
+  claim value_in(field, first, empties) == value_in(field, second, empties)
 
   // The calculation is given the same stream, and nothing else of either block.
-  covered.ignores_other_bytes(first, second, field.inputs, field.zeroed())
+  covered.ignores_other_bytes(first, second, field.inputs, empties, field.zeroed())
+}
+
+// Nor does it depend on any slots but those of its inputs.
+pub proof fn reads_only_its_slots(field: Field, block: [u8], first: [Bool], second: [Bool]) {
+  require leave_out_the_same(field.inputs, first, second)
+  claim value_in(field, block, first) == value_in(field, block, second)
+
+  covered.ignores_other_slots(block, field.inputs, first, second, field.zeroed())
 }
 
 // Returns the total in two's complement.

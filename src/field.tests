@@ -3,8 +3,14 @@ import codec
 // Calculates a field of `size` bytes that covers all of `input`, and returns it in hex.
 fn calculated(take method: Method, size: Size, input: [u8]) -> Text {
   place = Span { start: input.size, end: input.size + size }
-  field = Field { name: "f", place, method, inputs: [Span { start: 0, end: input.size }] }
-  codec.hex(field.calculate(concat([input, List.filled(size, u8(0))])))
+  field = Field {
+    name: "f",
+    place,
+    method,
+    inputs: [Input { range: Span { start: 0, end: input.size } }],
+  }
+
+  codec.hex(field.calculate(concat([input, List.filled(size, u8(0))]), empties: []))
 }
 
 test "a mirror copies or inverts its source" {
@@ -54,10 +60,10 @@ test "a check can read its own bytes as zero" {
     name: "sum",
     place: Span { start: 1, end: 2 },
     method: :sum(Checksum { items: Items {} }),
-    inputs: [Span { start: 0, end: 3 }],
+    inputs: [Input { range: Span { start: 0, end: 3 } }],
     is_self_zero: true,
   }
 
-  expect field.calculate([1, 99, 2]) == [3]
-  expect field.holds([1, 3, 2]) and not field.holds([1, 99, 2])
+  expect field.calculate([1, 99, 2], empties: []) == [3]
+  expect field.holds([1, 3, 2], empties: []) and not field.holds([1, 99, 2], empties: [])
 }

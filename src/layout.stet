@@ -6,13 +6,14 @@ part proofs/layout
 import graph
 import ./field { Field, depends, fits, is_right }
 import ./span { Span }
-import ./tables { Table, meets_empty_record, record_end }
+import ./tables { Slot, Table, is_empty_slot, meets_empty_record, record_end }
 
 pub type Layout {
   pub readonly fields: List<Field>,  // In order of address. No two overlap.
   pub readonly order: List<u32>,     // Indexes of all the fields, each after those it depends on.
   pub readonly block_size: Size?,    // The block's exact size, if the layout gives one.
   pub readonly tables: List<Table>,  // Their derived parts are among the fields.
+  pub readonly slots: List<Slot>,    // The records that `[used]` may leave out.
 }
   claim are_apart(@fields)
   claim is_order(@fields, @order)
@@ -62,12 +63,14 @@ pub fn Layout.new(
   take fields: List<Field>,
   block_size: Size? = none,
   take tables: List<Table> = [],
+  take slots: List<Slot> = [],
 ) -> Layout fails Overlap | Cycle {
   // No field is lost, changed or made up.
   claim if succeeds {
     is_permutation(result.fields, old fields)
       and result.block_size == block_size
       and result.tables == old tables
+      and result.slots == old slots
   }
 
   // A cycle or an overlap that's reported is among these fields, and is a real one.
@@ -104,7 +107,7 @@ pub fn Layout.new(
     order_rules_out_cycle(fields, order, ring)
   }
 
-  Layout { fields, order, block_size, tables }
+  Layout { fields, order, block_size, tables, slots }
 }
 
 pub fn Layout.misfit(self, size: Size) -> Misfit? {
@@ -156,19 +159,35 @@ fn Layout.clear_empty_records(self, records: Table, block: [u8], edit usage: [Bo
   }
 }
 
+// Returns whether each slot is empty. It's read just once, however many inputs it has.
+pub fn Layout.empties(self, block: [u8]) -> List<Bool> {
+  claim result == empties_in(self, block)
+
+  @slots.map(slot => slot.is_empty(block))
+}
+
+pub spec fn empties_in(layout: Layout, block: [u8]) -> [Bool] {
+  layout.slots.map(slot => is_empty_slot(slot, block))
+}
+
 // Every relationship holds in this block, apart from those of its empty records.
 pub spec fn is_sealed(layout: Layout, block: [u8]) -> Bool {
   every field in layout.fields {
-    if is_in_use(layout, field, block) { is_right(field, block) }
+    if is_in_use(layout, field, block) { is_right(field, block, empties_in(layout, block)) }
   }
 }
 
 // Returns the indexes of the fields that are in use in this block, but don't hold.
 pub fn Layout.broken_fields(self, block: [u8]) -> List<Size> {
   claim result.is_empty() == is_sealed(self, block)
-  claim lists(self, result, field => is_in_use(self, field, block) and not is_right(field, block))
+  claim lists(
+    self,
+    result,
+    field => is_in_use(self, field, block) and not is_right(field, block, empties_in(self, block)),
+  )
 
-  @used_fields_where(block, field => not field.holds(block))
+  empties = @empties(block)
+  @used_fields_where(block, field => not field.holds(block, empties))
 }
 
 // Returns the indexes of the fields that are in use in this block, and pass a test.
@@ -277,7 +296,7 @@ fn add_dependencies(edit edges: graph.Graph, fields: [Field], leaf_count: Size, 
   }
 
   for input in fields[index].inputs {
-    (first, end) = fields_in(fields, input)
+    (first, end) = fields_in(fields, input.range)
     if fields[index].is_self_zero and first <= index < end {
       add_subtrees(edit edges, leaf_count + first, leaf_count + index)
       add_subtrees(edit edges, leaf_count + index + 1, leaf_count + end)

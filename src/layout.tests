@@ -1,11 +1,13 @@
 import random
 import ./field { Checksum }
+import ./input { Input }
 import ./span { Span }
 import ./sums { Items }
 
 fn span(start: Size, end: Size) -> Span { Span { start, end } }
 
-fn sum(name: Str, place: Span, take inputs: List<Span>, is_self_zero: Bool = false) -> Field {
+fn sum(name: Str, place: Span, ranges: [Span], is_self_zero: Bool = false) -> Field {
+  inputs = ranges.map(range => Input { range })
   Field { name, place, method: :sum(Checksum { items: Items {} }), inputs, is_self_zero }
 }
 
@@ -53,7 +55,7 @@ test "a block has to hold every range, and have any size that's given" {
 fn plainly_depends(field: Field, other: Field) -> Bool {
   if field.name == other.name and field.is_self_zero { return false }
   for offset in other.place.start..other.place.end {
-    if field.inputs.any(input => input.start <= offset < input.end) { return true }
+    if field.inputs.any(input => input.range.start <= offset < input.range.end) { return true }
   }
 
   false

@@ -1,7 +1,7 @@
 // Reads a field's method and options, and checks that they suit its size and its inputs.
 import ./crcs
 import ./field { Checksum, Finish, Method }
-import ./span { Span }
+import ./input { Input }
 import ./sums { Endian, ItemSize, Items }
 import ./words { Mistake, mistake }
 
@@ -150,11 +150,12 @@ fn check_size(what: Str, size: Size, least: Size, greatest: Size? = none) fails 
   fail mistake("{what} needs a field of {wanted}, but this one has {size}")
 }
 
-pub fn check_inputs(method: Method, size: Size, inputs: [Span]) fails Mistake {
+pub fn check_inputs(method: Method, size: Size, inputs: [Input]) fails Mistake {
   match method {
     :mirror(_) => {
+      if inputs.any(input => input.slot is not none) { fail mistake("a mirror can't have [used]") }
       [source] = inputs else fail mistake("a mirror copies just one range")
-      check_size("a mirror of {source}", size, source.size())
+      check_size("a mirror of {source.range}", size, source.range.size())
     }
     :total(items, _) => check_whole_items(items, inputs)
     :sum(checksum) | :xor(checksum) => check_whole_items(checksum.items, inputs)
@@ -162,8 +163,8 @@ pub fn check_inputs(method: Method, size: Size, inputs: [Span]) fails Mistake {
   }
 }
 
-fn check_whole_items(items: Items, inputs: [Span]) fails Mistake {
-  if inputs.first_where(input => input.size() % items.size != 0) is some(ragged) {
-    fail mistake("{ragged} isn't a whole number of {items.size}-byte items")
+fn check_whole_items(items: Items, inputs: [Input]) fails Mistake {
+  if inputs.first_where(input => input.range.size() % items.size != 0) is some(ragged) {
+    fail mistake("{ragged.range} isn't a whole number of {items.size}-byte items")
   }
 }

@@ -1,3 +1,5 @@
+import ./span { Span }
+
 // Reads a method's word and its options, for a field of this size in a big-endian layout.
 fn read_method(text: Str, size: Size) -> Method {
   all = text.words().list()
@@ -51,7 +53,7 @@ test complaint {
 expect complaint("md5", 16).starts_with("'md5' isn't a method. The methods are mirror, total,")
 
 test "the inputs have to suit the method" {
-  three = Span { start: 0, end: 3 }
+  three = Input { range: Span { start: 0, end: 3 } }
   expect check_inputs(:mirror(false), 3, [three]) succeeds
   expect check_inputs(:mirror(false), 2, [three]) fails Mistake { .. }
   expect check_inputs(:mirror(false), each(3, 6), [three, three]) fails Mistake { .. }

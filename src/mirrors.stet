@@ -30,7 +30,7 @@ pub fn refuse_different_edits(layout: Layout, original: [u8], edited: [u8]) fail
   refuse(layout, edited, :both_edited, mirror => {
     mirror.place.differs(original, edited)
       and mirror.source().differs(original, edited)
-      and not mirror.holds(edited)
+      and not mirror.holds(edited, empties: [])
   })
 }
 
@@ -56,7 +56,7 @@ pub fn refuse_any_difference(layout: Layout, edited: [u8]) fails Conflicts {
       and lists(layout, found.fields, field => copies_differ(layout, field, edited))
   }
 
-  refuse(layout, edited, :unknown, mirror => not mirror.holds(edited))
+  refuse(layout, edited, :unknown, mirror => not mirror.holds(edited, empties: []))
 }
 
 // Returns the indexes of the mirrors whose copy was edited, but whose source wasn't.
@@ -90,7 +90,7 @@ pub spec fn were_edited_differently(
   field.method is :mirror(_)
     and is_in_use(layout, field, edited)
     and is_changed(field.place, original, edited)
-    and is_changed(field.inputs[0], original, edited)
+    and is_changed(field.inputs[0].range, original, edited)
     and not copies_agree(field, edited)
 }
 
@@ -104,6 +104,6 @@ pub spec fn is_undone(
   field.method is :mirror(_)
     and is_in_use(layout, field, edited)
     and is_changed(field.place, original, edited)
-    and not is_changed(field.inputs[0], original, edited)
+    and not is_changed(field.inputs[0].range, original, edited)
     and is_changed(field.place, edited, repaired)
 }

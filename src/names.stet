@@ -1,12 +1,15 @@
 // The names that a layout declares, and the bytes that an input stands for.
+import ./input { Input }
 import ./span { Span }
-import ./tables { Table }
+import ./tables { Slot, Table }
 import ./words { Mistake, mistake }
 
 pub type Names {
   places: Map<Text, Span>,  // A table's place is its extent.
   pub readonly tables: Map<Text, Table>,
-  pub readonly parts: Map<Text, Span>,  // By TABLE[].PART, and counted from a record's start.
+  pub readonly parts: Map<Text, Span>,   // By TABLE[].PART, and counted from a record's start.
+  pub readonly slots: List<Slot> = [],   // The records of each table that has had `[used]`.
+  first_slots: Map<Text, Size> = Map(),  // Where each of those tables begins among them.
 }
 
 // The same bytes of each of a table's records, counted from its start.
@@ -20,10 +23,10 @@ pub type PartInput =
   | current(word: Text, Column)  // Its word has [].
   | fixed(word: Text, Span)      // It's the same for every record.
 
-pub fn PartInput.at(self, number: Size) -> Span {
+pub fn PartInput.at(self, number: Size) -> Input {
   match self {
-    :own_range(column) | :current(_, column) => column.at(number)
-    :fixed(_, range) => range
+    :own_range(column) | :current(_, column) => Input { range: column.at(number) }
+    :fixed(_, range) => Input { range }
   }
 }
 
@@ -87,16 +90,32 @@ pub fn Names.column(self, word: Str) -> Column fails Mistake {
 }
 
 // Adds the ranges that an input stands for, on any line but a part's.
-pub fn Names.add_input(self, word: Str, edit inputs: List<Span>) fails Mistake {
-  if words.is_name(word) { return inputs.push(@place(word)) }
-  if not word.has('[') { return inputs.push(words.range(word)) }
+pub fn Names.add_input(edit self, word: Str, edit inputs: List<Input>) fails Mistake {
+  if words.is_name(word) { return inputs.push(Input { range: @place(word) }) }
+  if not word.has('[') { return inputs.push(Input { range: words.range(word) }) }
 
   column = @column(word)
   match split_reference(word).1 {
     "" => fail mistake("{word} can only be used on a part's line")
-    "*" => for number in 0..column.records.count { inputs.push(column.at(number)) }
-    number => inputs.push(column.at(record_number(column.records, number)))
+    "*" => for number in 0..column.records.count { inputs.push(Input { range: column.at(number) }) }
+    "used" => {
+      first = @first_slot(column.records)
+      for number in 0..column.records.count {
+        inputs.push(Input { range: column.at(number), slot: first + number })
+      }
+    }
+    number => inputs.push(Input { range: column.at(record_number(column.records, number)) })
   }
+}
+
+// Returns where a table's records begin among the slots, and adds them if they aren't there.
+fn Names.first_slot(edit self, records: Table) -> Size fails Mistake {
+  if @first_slots.get(records.name) is some(known) { return known }
+  blank = records.blank else fail mistake("{records.name} can't have [used], since it has no blank")
+  first = @slots.size
+  for number in 0..records.count { @slots.push(Slot { place: records.record(number), blank }) }
+  @first_slots[records.name] = first
+  first
 }
 
 // Reads an input on the line for one of this table's parts.
@@ -110,7 +129,7 @@ pub fn Names.part_input(self, word: Str, own: Table) -> PartInput fails Mistake 
     "" => fail mistake(
       "{word} needs a count of {own.count}, but its table has {column.records.count}"
     )
-    "*" => fail mistake("{word} can't be used on a part's line")
+    "*" | "used" => fail mistake("{word} can't be used on a part's line")
     number => :fixed(word, column.at(record_number(column.records, number)))
   }
 }

@@ -7,9 +7,10 @@
 //     NAME at RANGE times COUNT [with OPTION ...]
 //
 // A part of every record is declared like a field, by the name TABLE[].PART. An input is a range, a
-// name, or records or their parts, as in TABLE[3].PART. # begins a comment.
+// name, or records or their parts, as in TABLE[3].PART or TABLE[used]. # begins a comment.
 import ./blanks
 import ./field { Field, Method }
+import ./input { Input }
 import ./layout { Layout }
 import ./methods
 import ./names { Names, PartInput }
@@ -47,7 +48,7 @@ pub fn parse_layout(text: Str) -> Layout {
     if names.is_part(name) {
       fields.append(read_part(declared.names, name, formula, edit reader))
     } else {
-      fields.push(read_field(declared.names, name, formula, edit reader))
+      fields.push(read_field(edit declared.names, name, formula, edit reader))
     }
 
     line_numbers.grow_to(fields.size, line_number)
@@ -59,7 +60,7 @@ pub fn parse_layout(text: Str) -> Layout {
     fail InvalidLine { line_number: line_numbers[found.index], message: found.message }
   }
 
-  Layout(fields, declared.size, all_tables)
+  Layout(fields, declared.size, all_tables, declared.names.slots)
 }
 
 // Passes on each line's number and words, and adds that number to any mistake in them.
@@ -140,7 +141,7 @@ fn Formula.new(line: [Str]) -> Formula fails Mistake {
 fn Formula.read_method(
   self,
   place: Span,
-  inputs: [Span],
+  inputs: [Input],
   edit reader: methods.Reader,
 ) -> (Method, Bool) fails Mistake {
   var options = methods.Options(@options)
@@ -151,9 +152,13 @@ fn Formula.read_method(
   (method, is_self_zero)
 }
 
-fn read_field(declared: Names, name: Str, formula: Formula, edit reader: methods.Reader) -> Field
-    fails Mistake {
-  var inputs = List<Span>()
+fn read_field(
+  edit declared: Names,
+  name: Str,
+  formula: Formula,
+  edit reader: methods.Reader,
+) -> Field fails Mistake {
+  var inputs = List<Input>()
   for word in formula.inputs { declared.add_input(word, edit inputs) }
 
   place = declared.place(name)

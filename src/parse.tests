@@ -10,9 +10,10 @@ test "the example's fields are read, and put in order" {
 test "a name or a byte order may be declared after it's used" {
   layout = parse_layout("c at 8+2 = sum of late,0x4+2 with self=zero\r\nlate at 0..2\nendian big")
   field = layout.fields[0]
-  expect field.inputs == [Span { start: 0, end: 2 }, Span { start: 4, end: 6 }]
+  expect field.inputs.map(input => input.range)
+    == [Span { start: 0, end: 2 }, Span { start: 4, end: 6 }]
   expect field.is_self_zero and field.formula == "sum of late, 0x4+2"
-  expect field.calculate([1, 2, 0, 0, 3, 4, 0, 0, 0, 0]) == [0, 10]
+  expect field.calculate([1, 2, 0, 0, 3, 4, 0, 0, 0, 0], empties: []) == [0, 10]
 }
 
 expect parse_layout("# nothing\na at 0+1\n") fails NoFields {}
@@ -72,7 +73,7 @@ test "whatever ends its lines, a layout has all of its fields or is refused" {
 fn inputs_of(input: Str) -> Text {
   layout =
     parse_layout("all at 0+1 = sum of {input}\nslot at 8+4 times 3 with stride=6\nslot[].b at 1+2")
-  layout.fields[0].inputs.map(range => "{range}").join(" ")
+  layout.fields[0].inputs.map(each => "{each.range}").join(" ")
 }
 
 test inputs_of {
@@ -134,7 +135,7 @@ test "an ordinary name keeps its meaning on a part's line, even if it looks like
     times at 2+1
     """)
   expect layout.fields[1].formula == "sum of b, t.b, t[1].b, t[0].b, times"
-  expect layout.fields[1].inputs.map(input => input.start) == [0, 1, 11, 9, 2]
+  expect layout.fields[1].inputs.map(input => input.range.start) == [0, 1, 11, 9, 2]
 }
 
 // The records are 8..12 and 16..20.
@@ -143,18 +144,23 @@ fn blank_complaint(line: Str) -> Text {
 }
 
 test blank_complaint {
-  "slot[].b at 0+1 = mirror of 1+1"                              => ""
+  "slot[].b at 0+1 = mirror of 1+1"                      => ""
   "slot[].b at 0+1 = mirror of t[]\nt at 9+1 times 2 with stride=8" => ""
-  "slot[].b at 0+1 = sum of x\nx at 0+1"                         => ""
-  "slot[].b at 0+1 = mirror of x\nx at 9+1"                      => "2: slot[1].b can't mirror bytes outside its record, since slot has blank"
+  "slot[].b at 0+1 = sum of x\nx at 0+1"                 => ""
+  "slot[].b at 0+1 = mirror of x\nx at 9+1"              => "2: slot[1].b can't mirror bytes outside its record, since slot has blank"
   "slot[].b at 0+2 = mirror of t[]\nt at 11+2 times 2 with stride=8" => "2: slot[0].b can't mirror bytes outside its record, since slot has blank"
-  "x at 12..16 = crc32 of slot[*]"                               => ""
+  "x at 12..16 = crc32 of slot[*]"                       => ""
   "x at 4..8 = mirror of slot[0]\ny at 20+4 = mirror of slot[1]" => ""
   "t at 12+4 times 2 with stride=8 blank=0\nt[].b at 0+4 = crc32 of slot[]" => ""
-  "x at 12..17 = sum of 0+1"                                     => "2: x can't overlap slot[1], since slot has blank"
-  "x at 11+1 = sum of 0+1"                                       => "2: x can't overlap slot[0], since slot has blank"
-  "x at 8+1 = sum of slot[0].a"                                  => "2: x can't overlap slot[0], since slot has blank"
-  "x at 0+32 = sha256 of 40+1\ny at 1+1 = sum of 40+1"           => "2: x can't overlap slot[0], since slot has blank"
-  "slots[].b at 0+1 = sum of 1+1\nslots at 13+3 times 2"         => "2: slots[1].b can't overlap slot[1], since slot has blank"
-  "alias at 8+4 times 2 with stride=8 blank=0xff"                => "3: slot[0].a can't overlap alias[0], since alias has blank"
+  "x at 0+2 = sum of slot[used], slot[used].a"           => ""
+  "x at 0+2 = sum of slot[used].a with item=2"           => "2: 0x0b..0x0c isn't a whole number of 2-byte items"
+  "x at 0+8 = mirror of slot[used]"                      => "2: a mirror can't have [used]"
+  "slot[].b at 0+1 = sum of slot[used].a"                => "2: slot[used].a can't be used on a part's line"
+  "slot[used].b at 0+1"                                  => "2: 'slot[used].b' can't be a name"
+  "x at 12..17 = sum of 0+1"                             => "2: x can't overlap slot[1], since slot has blank"
+  "x at 11+1 = sum of 0+1"                               => "2: x can't overlap slot[0], since slot has blank"
+  "x at 8+1 = sum of slot[0].a"                          => "2: x can't overlap slot[0], since slot has blank"
+  "x at 0+32 = sha256 of 40+1\ny at 1+1 = sum of 40+1"   => "2: x can't overlap slot[0], since slot has blank"
+  "slots[].b at 0+1 = sum of 1+1\nslots at 13+3 times 2" => "2: slots[1].b can't overlap slot[1], since slot has blank"
+  "alias at 8+4 times 2 with stride=8 blank=0xff"        => "3: slot[0].a can't overlap alias[0], since alias has blank"
 }

@@ -3,9 +3,10 @@ part proofs/repair
 
 import ./field {
   Field, Overflow, depends, fits, has_defined_number, have_same_inputs, input_bytes, is_right,
-  reads_only_inputs, value_in,
+  reads_only_inputs, reads_only_its_slots, value_in,
 }
-import ./layout { Layout, all_fit, is_in_use, is_sealed, lists }
+import ./input { leave_out_the_same }
+import ./layout { Layout, all_fit, empties_in, is_in_use, is_sealed, lists }
 import ./mirrors { Conflicts, copies_differ, is_undone, were_edited_differently }
 import ./span { is_changed }
 import ./tables { is_empty_record, record_end, record_start }
@@ -27,7 +28,9 @@ pub fn repair(layout: Layout, edited: [u8], history: History) -> List<u8> {
   claim if succeeds { is_sealed(layout, result) }
 
   // No field is skipped, unless the edit left its record empty.
-  claim if succeeds { are_used_fields_right(layout, edited, result) }
+  claim if succeeds {
+    are_used_fields_right(layout, edited, empties_in(layout, result), result)
+  }
 
   // No byte of a record that was left empty is written.
   claim if succeeds {
@@ -46,7 +49,11 @@ pub fn repair(layout: Layout, edited: [u8], history: History) -> List<u8> {
   claim if succeeds {
     every field in layout.fields {
       if is_in_use(layout, field, edited) {
-        has_defined_number(field, input_bytes(field, result), field.place.within(result))
+        has_defined_number(
+          field,
+          input_bytes(field, result, empties_in(layout, result)),
+          field.place.within(result),
+        )
       }
     }
   }
@@ -57,7 +64,7 @@ pub fn repair(layout: Layout, edited: [u8], history: History) -> List<u8> {
   // A field that the edit didn't reach is left alone.
   claim if succeeds {
     every position, index in layout.order {
-      is_reached(layout, history, edited, position)
+      is_reached(layout, history, edited, empties_in(layout, result), position)
         or not is_changed(layout.fields[index].place, edited, result)
     }
   }
@@ -70,7 +77,8 @@ pub fn repair(layout: Layout, edited: [u8], history: History) -> List<u8> {
 
   // A fair edit is repaired: if any values of the derived fields seal the block, it gets those.
   claim every sealed: List<u8> {
-    if is_resealed(layout, edited, sealed) and is_fair(layout, history, edited, sealed) {
+    if is_resealed(layout, edited, empties_in(layout, sealed), sealed)
+        and is_fair(layout, history, edited, sealed) {
       succeeds and result == sealed
     }
   }
@@ -125,7 +133,7 @@ pub fn repair(layout: Layout, edited: [u8], history: History) -> List<u8> {
       (:original(before), :both_edited) =>
         lists(layout, found.fields, field => were_edited_differently(layout, field, before, edited))
       (:original(before), :copy_edited) => every sealed: List<u8> {
-        if is_resealed(layout, edited, sealed) {
+        if is_resealed(layout, edited, empties_in(layout, sealed), sealed) {
           lists(layout, found.fields, field => is_undone(layout, field, before, edited, sealed))
         }
       }
@@ -157,22 +165,31 @@ pub fn repair(layout: Layout, edited: [u8], history: History) -> List<u8> {
     :sources_are_right => {}
   }
 
-  repaired = recalculate(layout, edited, history)
+  repaired = recalculate(layout, edited, layout.empties(edited), history)
   if history is :original(before) {
     mirrors.refuse_undone_edits(layout, before, edited, repaired)
   }
 
-  proof unreached_are_unchanged(layout, history, edited, repaired, layout.order.size)
+  proof unreached_are_unchanged(
+    layout,
+    history,
+    edited,
+    empties_in(layout, repaired),
+    repaired,
+    layout.order.size,
+  )
   repaired
 }
 
-fn recalculate(layout: Layout, edited: [u8], history: History) -> List<u8> fails Overflow {
+// Makes one pass, in which `[used]` leaves out the slots that `empties` marks.
+fn recalculate(layout: Layout, edited: [u8], empties: [Bool], history: History) -> List<u8>
+    fails Overflow {
   proved require can_repair(layout, edited, history)
   proved require if history is :original(before) { is_sealed(layout, before) }
-  claim if succeeds { is_resealed(layout, edited, result) }
-  claim if is_sealed(layout, edited) { succeeds and result == edited }
+  claim if succeeds { is_resealed(layout, edited, empties, result) }
+  claim if are_used_fields_right(layout, edited, empties, edited) { succeeds and result == edited }
   claim every sealed: List<u8> {
-    if is_resealed(layout, edited, sealed) { succeeds and result == sealed }
+    if is_resealed(layout, edited, empties, sealed) { succeeds and result == sealed }
   }
 
   claim if fails found {
@@ -182,19 +199,22 @@ fn recalculate(layout: Layout, edited: [u8], history: History) -> List<u8> fails
   // The records are judged as they were given, since one may pass for empty while it's rewritten.
   usage = layout.usage(edited)
   earlier_usage = if history is :original(before) { layout.usage(before) } else { List<Bool>() }
+  earlier_empties = if history is :original(before) { layout.empties(before) } else { List<Bool>() }
   var block = copy edited
   for position, index in layout.order {
     // The fields so far are right, and have the only values that could be.
     invariant differ_only_in_fields(layout, edited, block)
-    invariant are_right(layout, edited, position, block)
+    invariant are_right(layout, edited, empties, position, block)
     invariant every sealed: List<u8> {
-      if is_resealed(layout, edited, sealed) { matches_so_far(layout, position, block, sealed) }
+      if is_resealed(layout, edited, empties, sealed) {
+        matches_so_far(layout, position, block, sealed)
+      }
     }
 
     field = layout.fields[index]
     if not usage[index] {
       prove every sealed: List<u8> {
-        if is_resealed(layout, edited, sealed) {
+        if is_resealed(layout, edited, empties, sealed) {
           matches_so_far(layout, position + 1, block, sealed)
         }
       } by {
@@ -205,32 +225,40 @@ fn recalculate(layout: Layout, edited: [u8], history: History) -> List<u8> fails
     }
 
     prove every sealed: List<u8> {
-      if is_resealed(layout, edited, sealed) { value_in(field, block) == value_in(field, sealed) }
+      if is_resealed(layout, edited, empties, sealed) {
+        value_in(field, block, empties) == value_in(field, sealed, empties)
+      }
     } by {
-      has_final_inputs(layout, position, block, sealed)
+      has_final_inputs(layout, empties, position, block, sealed)
     }
 
     if history is :original(before)
         and earlier_usage[index]
-        and not is_affected(field, before, block) {
-      proof stays_right(field, before, block)
+        and not is_affected(field, before, block)
+        and field.inputs.all(
+          input => input.is_skipped(earlier_empties) == input.is_skipped(empties)
+        ) {
+      proof reads_only_its_slots(field, before, earlier_empties, empties)
+      proof stays_right(field, before, block, empties)
       continue
     }
 
-    expected = field.calculate(block)
+    expected = field.calculate(block, empties)
     spec earlier = block
     block[field.place.start..field.place.end].copy_from(expected)
-    proof write_keeps_the_earlier_right(layout, edited, position, earlier, block)
+    proof write_keeps_the_earlier_right(layout, edited, empties, position, earlier, block)
   }
 
   block
 }
 
-// A field that held in the original still does, unless a byte that it has or covers has changed.
+// A field that held in the original still does, unless a byte that it has or covers has changed,
+// or `[used]` now leaves out other inputs.
 fn is_affected(field: Field, original: [u8], block: [u8]) -> Bool {
   claim if not result and original.size == block.size { is_untouched(field, original, block) }
 
-  field.place.differs(original, block) or field.inputs.any(input => input.differs(original, block))
+  field.place.differs(original, block)
+    or field.inputs.any(input => input.range.differs(original, block))
 }
 
 // Repairing a repaired block succeeds, and changes nothing.
@@ -249,16 +277,17 @@ pub spec fn can_repair(layout: Layout, edited: [u8], history: History) -> Bool {
 }
 
 // Each field that's in use in the edited block is right in the other.
-spec fn are_used_fields_right(layout: Layout, edited: [u8], block: [u8]) -> Bool {
+spec fn are_used_fields_right(layout: Layout, edited: [u8], empties: [Bool], block: [u8]) -> Bool {
   every field in layout.fields {
-    if is_in_use(layout, field, edited) { is_right(field, block) }
+    if is_in_use(layout, field, edited) { is_right(field, block, empties) }
   }
 }
 
 // `sealed` is the edited block with other values in the fields that it uses, and every one is
-// right.
-spec fn is_resealed(layout: Layout, edited: [u8], sealed: [u8]) -> Bool {
-  differ_only_in_fields(layout, edited, sealed) and are_used_fields_right(layout, edited, sealed)
+// right if `[used]` leaves out these slots.
+spec fn is_resealed(layout: Layout, edited: [u8], empties: [Bool], sealed: [u8]) -> Bool {
+  differ_only_in_fields(layout, edited, sealed)
+    and are_used_fields_right(layout, edited, empties, sealed)
 }
 
 // Whether the edited block can become the sealed one with no doubt about the layout or a mirror.
@@ -275,22 +304,30 @@ spec fn is_fair(layout: Layout, history: History, edited: [u8], sealed: [u8]) ->
 
 // Whether the edit reaches the field at this position in the order. It does if it changed a byte
 // that the field has or reads, filled its empty record, or reaches a field that this one covers.
-// With no original, an edit is only known by the fields that it left wrong.
-spec fn is_reached(layout: Layout, history: History, edited: [u8], position: Int) -> Bool {
+// It does too if other slots of its inputs were empty than those that end up so, which are
+// `empties`. With no original, an edit is only known by the fields that it left wrong.
+spec fn is_reached(
+  layout: Layout,
+  history: History,
+  edited: [u8],
+  empties: [Bool],
+  position: Int,
+) -> Bool {
   decreases max(position, 0)
 
   index = layout.order.get(position) else return false
   field = layout.fields[index]
   if not is_in_use(layout, field, edited) { return false }
   is_edited = match history {
-    :original(before) =>
-      not is_untouched(field, before, edited) or not is_in_use(layout, field, before)
-    :unknown | :sources_are_right => not is_right(field, edited)
+    :original(before) => not is_untouched(field, before, edited)
+      or not is_in_use(layout, field, before)
+      or not leave_out_the_same(field.inputs, empties_in(layout, before), empties)
+    :unknown | :sources_are_right => not is_right(field, edited, empties)
   }
 
   is_edited or any earlier in 0..position {
     depends(field, layout.fields[layout.order[earlier]])
-      and is_reached(layout, history, edited, earlier)
+      and is_reached(layout, history, edited, empties, earlier)
   }
 }
 

@@ -23,11 +23,11 @@ pub fn cycle(found: Cycle) -> Text {
   var output = "circular dependency:\n"
   for index, field in found.fields {
     next = found.fields[(index + 1) % found.fields.size]
-    input = field.inputs.first_where(range => range.overlaps(next.place)) else {
+    input = field.inputs.first_where(each => each.range.overlaps(next.place)) else {
       panic("each field in a cycle covers part of the next")
     }
 
-    output.add("  {field.name} covers {input}, which overlaps {next.name} at {next.place}\n")
+    output.add("  {field.name} covers {input.range}, which overlaps {next.name} at {next.place}\n")
   }
 
   if found.fields is [only] and not only.is_mirror() {
@@ -51,11 +51,12 @@ pub fn overflow(found: Overflow) -> Text {
 
 // Lists the fields that don't hold in this block, and what their inputs give.
 pub fn broken(layout: Layout, indexes: [Size], block: [u8]) -> Text {
+  empties = layout.empties(block)
   var output = ""
   for index in indexes {
     field = layout.fields[index]
     output.add(heading(field))
-    expected = field.calculate(block) catch e {
+    expected = field.calculate(block, empties) catch e {
       output.add("  {overflow(e)}\n")
       continue
     }

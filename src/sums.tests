@@ -1,4 +1,5 @@
 import random
+import ./input { Input }
 import ./span { Span }
 
 // Decodes each number, in the slow and obvious way.
@@ -28,10 +29,13 @@ fn expect_plain_results(block: [u8], cut: Size, items: Items) {
     combined ^= number
   }
 
-  ranges = [Span { start: 0, end: cut }, Span { start: cut, end: block.size }]
-  expect unsigned_total(Covered(block, ranges), items) == unsigned
-  expect signed_total(Covered(block, ranges), items) == signed
-  expect exclusive_or(Covered(block, ranges), items) == combined
+  inputs = [
+    Input { range: Span { start: 0, end: cut } },
+    Input { range: Span { start: cut, end: block.size } },
+  ]
+  expect unsigned_total(Covered(block, inputs), items) == unsigned
+  expect signed_total(Covered(block, inputs), items) == signed
+  expect exclusive_or(Covered(block, inputs), items) == combined
 }
 
 test "the vector loops agree with plain ones" (seed: u32, count: u8, items: Items) {
@@ -46,7 +50,7 @@ test "the largest bytes don't overflow a batch" {
 }
 
 fn internet_checksum_of(block: [u8]) -> u16 {
-  internet_checksum(Covered(block, [Span { start: 0, end: block.size }]))
+  internet_checksum(Covered(block, [Input { range: Span { start: 0, end: block.size } }]))
 }
 
 test internet_checksum_of {

@@ -57,6 +57,19 @@ pub spec fn meets_empty_record(records: Table, count: Int, place: Span, block: [
   }
 }
 
+// A record of a table that has `[used]`.
+pub data Slot { place: Span, blank: u8 }
+
+pub fn Slot.is_empty(self, block: [u8]) -> Bool {
+  claim result == is_empty_slot(self, block)
+
+  @place.within(block).all(byte => byte == @blank)
+}
+
+pub spec fn is_empty_slot(slot: Slot, block: [u8]) -> Bool {
+  every at in slot.place.start..slot.place.end { block.get(at) == slot.blank }
+}
+
 test "a table has the gaps between its records, but none after the last" {
   slots = Table { name: "slot", first: Span { start: 8, end: 12 }, count: 3, stride: 6 }
   expect slots.record(0) == slots.first and slots.record(2) == Span { start: 20, end: 24 }

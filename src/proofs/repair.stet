@@ -2,18 +2,20 @@
 part of repair
 
 // The first `count` fields in the order are right, if the edited block uses them.
-spec fn are_right(layout: Layout, edited: [u8], count: Int, block: [u8]) -> Bool {
+spec fn are_right(layout: Layout, edited: [u8], empties: [Bool], count: Int, block: [u8]) -> Bool {
   every position in 0..min(count, layout.order.size) {
     field = layout.fields[layout.order[position]]
-    if is_in_use(layout, field, edited) { is_right(field, block) }
+    if is_in_use(layout, field, edited) { is_right(field, block, empties) }
   }
 }
 
-proof fn stays_right(field: Field, first: [u8], second: [u8]) {
-  require fits(field, first.size) and is_right(field, first) and is_untouched(field, first, second)
-  claim is_right(field, second)
+proof fn stays_right(field: Field, first: [u8], second: [u8], empties: [Bool]) {
+  require fits(field, first.size)
+    and is_right(field, first, empties)
+    and is_untouched(field, first, second)
+  claim is_right(field, second, empties)
 
-  reads_only_inputs(field, first, second)
+  reads_only_inputs(field, first, second, empties)
 }
 
 // Two blocks differ in nothing but this field's bytes.
@@ -27,27 +29,29 @@ spec fn differ_only_in(field: Field, first: [u8], second: [u8]) -> Bool {
 proof fn write_keeps_the_earlier_right(
   layout: Layout,
   edited: [u8],
+  empties: [Bool],
   position: Int,
   first: [u8],
   second: [u8],
 ) {
   require 0 <= position < layout.order.size and all_fit(layout, first.size)
-  require are_right(layout, edited, position, first)
+  require are_right(layout, edited, empties, position, first)
 
   spec written = layout.fields[layout.order[position]]
 
   require differ_only_in(written, first, second)
-  require value_in(written, first) is some(bytes) and written.place.within(second) == bytes[..]
+  require value_in(written, first, empties) is some(bytes)
+    and written.place.within(second) == bytes[..]
 
-  claim are_right(layout, edited, position + 1, second)
+  claim are_right(layout, edited, empties, position + 1, second)
 
-  reads_only_inputs(written, first, second)
+  reads_only_inputs(written, first, second, empties)
   prove every earlier in 0..position {
     if is_in_use(layout, layout.fields[layout.order[earlier]], edited) {
-      is_right(layout.fields[layout.order[earlier]], second)
+      is_right(layout.fields[layout.order[earlier]], second, empties)
     }
   } by {
-    stays_right(layout.fields[layout.order[earlier]], first, second)
+    stays_right(layout.fields[layout.order[earlier]], first, second, empties)
   }
 }
 
@@ -71,14 +75,20 @@ proof fn unused_is_final(layout: Layout, edited: [u8], position: Int, block: [u8
 }
 
 // The next field reads none of those that are still to come.
-proof fn has_final_inputs(layout: Layout, position: Int, block: [u8], sealed: [u8]) {
+proof fn has_final_inputs(
+  layout: Layout,
+  empties: [Bool],
+  position: Int,
+  block: [u8],
+  sealed: [u8],
+) {
   require 0 <= position < layout.order.size and all_fit(layout, block.size)
   require matches_so_far(layout, position, block, sealed)
 
   spec field = layout.fields[layout.order[position]]
-  claim value_in(field, block) == value_in(field, sealed)
+  claim value_in(field, block, empties) == value_in(field, sealed, empties)
 
-  reads_only_inputs(field, block, sealed)
+  reads_only_inputs(field, block, sealed, empties)
 }
 
 // A field that isn't reached was right, and its inputs are as they were, so it has the same value.
@@ -86,23 +96,29 @@ proof fn unreached_are_unchanged(
   layout: Layout,
   history: History,
   edited: [u8],
+  empties: [Bool],
   sealed: [u8],
   count: Int,
 ) {
-  require can_repair(layout, edited, history) and is_resealed(layout, edited, sealed)
+  require can_repair(layout, edited, history) and is_resealed(layout, edited, empties, sealed)
   require if history is :original(before) { is_sealed(layout, before) }
   require 0 <= count <= layout.order.size
   decreases count
   claim every position in 0..count {
-    is_reached(layout, history, edited, position)
+    is_reached(layout, history, edited, empties, position)
       or not is_changed(layout.fields[layout.order[position]].place, edited, sealed)
   }
 
   if count > 0 {
-    unreached_are_unchanged(layout, history, edited, sealed, count - 1)
+    unreached_are_unchanged(layout, history, edited, empties, sealed, count - 1)
     field = layout.fields[layout.order[count - 1]]
-    if is_in_use(layout, field, edited) and not is_reached(layout, history, edited, count - 1) {
-      if history is :original(before) { stays_right(field, before, edited) }
+    if is_in_use(layout, field, edited)
+        and not is_reached(layout, history, edited, empties, count - 1) {
+      if history is :original(before) {
+        reads_only_its_slots(field, before, empties_in(layout, before), empties)
+        stays_right(field, before, edited, empties)
+      }
+
       prove every position in 0..layout.order.size {
         other = layout.fields[layout.order[position]]
         if depends(field, other) { not is_changed(other.place, edited, sealed) }
@@ -118,7 +134,7 @@ proof fn unreached_are_unchanged(
         }
       }
 
-      reads_only_inputs(field, edited, sealed)
+      reads_only_inputs(field, edited, sealed, empties)
     }
   }
 }
