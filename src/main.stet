@@ -6,7 +6,7 @@ import ./field { Overflow }
 import ./layout { Cycle, Layout, Overlap, is_sealed }
 import ./mirrors { Conflicts }
 import ./parse { InvalidLine, NoFields }
-import ./repair { BrokenOriginal, History }
+import ./repair { BrokenOriginal, History, Unsettled }
 import ./report
 
 // Only a repair writes a file, and only by way of the function that saves its result.
@@ -135,6 +135,7 @@ fn Job.run(self, edited: [u8]) -> (List<u8>, Explanation) fails Stop {
   repaired = repair.repair(@layout, edited, history) catch e {
     fail match e {
       Overflow(found) => stop(:unsealed, @path, "{found.name}: {report.overflow(found)}")
+      Unsettled(found) => stop(:unsealed, @path, report.unsettled(found.record))
       Conflicts(found) => stop(:unsealed, @path, explain.refusal(@layout, found, before, edited))
       BrokenOriginal(found) => {
         original = @original else panic("only an original can be broken")

@@ -564,3 +564,26 @@ test "[used] is refused for a table without blank, and in a mirror" with scenari
     expect run_command("order x") == stopped(2, "x: line 2: a mirror can't have [used]")
   })
 }
+
+test "a check may cover the total of its table, and stops the repair only if it's in doubt"
+    with scenarios {
+  with_tool(() => {
+    write_file(
+      "layout",
+      counted_slots + """
+        all at 16+1 = sum of slot[used].count
+        slot[].check at 3+1 = sum of all
+        """,
+    )
+    write_file("block", "ab1?...?........?")
+    expect run_command("repair layout block").exit_code == 0
+    expect read_file_bytes("block") == copy "ab1_..._........_".bytes
+
+    // If the record is counted, its check is blank. If it isn't, its check is 0.
+    expect_refusal(".......?........?", "", 1, """
+      block: the repair can't settle whether the record at 0x04..0x08 is empty:
+      its data is blank, and its derived parts depend on which records are in use.
+      Erase all of it, or write data into it.
+      """)
+  })
+}

@@ -7,7 +7,7 @@ import ./field { Overflow }
 import ./layout { Cycle, Layout, Overlap }
 import ./mirrors { Conflicts }
 import ./parse { InvalidLine, parse_layout }
-import ./repair { BrokenOriginal, History }
+import ./repair { BrokenOriginal, History, Unsettled }
 import ./report
 import ./rules {
   Kind, Rule, Slot, block_size, coin, layout_text, random_byte, random_rules, used_in,
@@ -84,6 +84,7 @@ fn real_outcome(rules: [Rule], layout: Layout, history: History, edited: [u8]) -
         :copy_edited => :copy_edited(starts(layout, found.fields))
         :unknown => :copies_differ(starts(layout, found.fields))
       }
+      Unsettled(_) => panic("no record's emptiness depends on itself")
       Overflow(found) => {
         block = settled(rules, edited)
         expect used_in(rules, edited).any(rule => {

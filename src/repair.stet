@@ -8,8 +8,8 @@ import ./field {
 import ./input { leave_out_the_same }
 import ./layout { Layout, all_fit, empties_in, is_in_use, is_sealed, lists }
 import ./mirrors { Conflicts, copies_differ, is_undone, were_edited_differently }
-import ./span { is_changed }
-import ./tables { is_empty_record, record_end, record_start }
+import ./span { Span, is_changed }
+import ./tables { Slot, is_empty_record, record_end, record_start }
 
 // What's known about the block before the edit.
 pub type History =
@@ -19,6 +19,10 @@ pub type History =
 
 // The indexes of the fields that were wrong before the edit.
 pub data BrokenOriginal { fields: List<Size> }
+
+// A record whose fields depend on which records are in use, and which the repair left empty or not
+// by turns.
+pub data Unsettled { record: Span }
 
 // Returns the edited block with every field holding, apart from those of its empty records.
 pub fn repair(layout: Layout, edited: [u8], history: History) -> List<u8> {
@@ -75,10 +79,10 @@ pub fn repair(layout: Layout, edited: [u8], history: History) -> List<u8> {
     succeeds and result == edited
   }
 
-  // A fair edit is repaired: if any values of the derived fields seal the block, it gets those.
+  // A fair edit is repaired: if any values of the derived fields seal the block, and empty no slot,
+  // it gets those.
   claim every sealed: List<u8> {
-    if is_resealed(layout, edited, empties_in(layout, sealed), sealed)
-        and is_fair(layout, history, edited, sealed) {
+    if is_simply_resealed(layout, edited, sealed) and is_fair(layout, history, edited, sealed) {
       succeeds and result == sealed
     }
   }
@@ -86,18 +90,20 @@ pub fn repair(layout: Layout, edited: [u8], history: History) -> List<u8> {
   // No other edit is accepted.
   claim if succeeds { is_fair(layout, history, edited, result) }
 
-  // After an edit of anything but a mirror's copy, only a total that's too large stops the repair.
+  // After an edit of anything but a mirror's copy, only a total that's too large or a record that's
+  // in doubt stops the repair.
   claim if history is :original(before)
       and is_sealed(layout, before)
       and every field in layout.fields {
         field.method is not :mirror(_) or not is_changed(field.place, before, edited)
       } {
-    succeeds or fails Overflow(_)
+    succeeds or fails Overflow(_) or fails Unsettled(_)
   }
 
-  claim if fails Overflow(found) {
-    any field in layout.fields { field.method is :total(_, _) and field.name == found.name }
-  }
+  claim if fails Overflow(found) { is_total(layout, found.name) }
+
+  // A record is only in doubt if it has no data to lose.
+  claim if fails Unsettled(found) { has_only_derived_data(layout, edited, found.record) }
 
   // Two copies that were edited differently stop the repair.
   claim if history is :original(before) {
@@ -133,7 +139,7 @@ pub fn repair(layout: Layout, edited: [u8], history: History) -> List<u8> {
       (:original(before), :both_edited) =>
         lists(layout, found.fields, field => were_edited_differently(layout, field, before, edited))
       (:original(before), :copy_edited) => every sealed: List<u8> {
-        if is_resealed(layout, edited, empties_in(layout, sealed), sealed) {
+        if is_simply_resealed(layout, edited, sealed) {
           lists(layout, found.fields, field => is_undone(layout, field, before, edited, sealed))
         }
       }
@@ -165,7 +171,7 @@ pub fn repair(layout: Layout, edited: [u8], history: History) -> List<u8> {
     :sources_are_right => {}
   }
 
-  repaired = recalculate(layout, edited, layout.empties(edited), history)
+  repaired = settle(layout, edited, history)
   if history is :original(before) {
     mirrors.refuse_undone_edits(layout, before, edited, repaired)
   }
@@ -181,33 +187,82 @@ pub fn repair(layout: Layout, edited: [u8], history: History) -> List<u8> {
   repaired
 }
 
-// Makes one pass, in which `[used]` leaves out the slots that `empties` marks.
-fn recalculate(layout: Layout, edited: [u8], empties: [Bool], history: History) -> List<u8>
-    fails Overflow {
+// A repair may leave a record all blank, and `[used]` then has to leave it out. So the repair
+// starts again with the slots that came out empty, until those are the ones that it left out.
+fn settle(layout: Layout, edited: [u8], history: History) -> List<u8> fails Overflow | Unsettled {
   proved require can_repair(layout, edited, history)
   proved require if history is :original(before) { is_sealed(layout, before) }
-  claim if succeeds { is_resealed(layout, edited, empties, result) }
-  claim if are_used_fields_right(layout, edited, empties, edited) { succeeds and result == edited }
-  claim every sealed: List<u8> {
-    if is_resealed(layout, edited, empties, sealed) { succeeds and result == sealed }
+  claim if succeeds {
+    is_resealed(layout, edited, empties_in(layout, result), result)
   }
 
-  claim if fails found {
-    any field in layout.fields { field.method is :total(_, _) and field.name == found.name }
+  claim if is_sealed(layout, edited) { succeeds and result == edited }
+  claim every sealed: List<u8> {
+    if is_simply_resealed(layout, edited, sealed) { succeeds and result == sealed }
   }
+
+  claim if fails Overflow(found) { is_total(layout, found.name) }
+  claim if fails Unsettled(found) { has_only_derived_data(layout, edited, found.record) }
+
+  // Each pass settles one more table, unless a record's emptiness depends on itself.
+  var empties = layout.empties(edited), retries: Size = 0
+  loop {
+    (block, overflow) = recalculate(layout, edited, empties, history)
+    found = layout.empties(block)
+    index = first_mismatch(empties, found) else {
+      if overflow is some(total) { fail total }
+      return block
+    }
+
+    if retries == layout.tables.size { fail Unsettled { record: layout.slots[index].place } }
+    (empties, retries) = (found, retries + 1)
+  }
+}
+
+fn first_mismatch(first: [Bool], second: [Bool]) -> Size? {
+  for index, flag in first {
+    if flag != second[index] { return index }
+  }
+
+  none
+}
+
+// Makes one pass, in which `[used]` leaves out the slots that `empties` marks. It goes on past a
+// total that doesn't fit, since that may have counted a slot that comes out empty, and returns the
+// first.
+fn recalculate(
+  layout: Layout,
+  edited: [u8],
+  empties: [Bool],
+  history: History,
+) -> (List<u8>, Overflow?) {
+  proved require can_repair(layout, edited, history)
+  proved require if history is :original(before) { is_sealed(layout, before) }
+  claim differ_only_in_fields(layout, edited, result.0)
+  claim if result.1 is none { is_resealed(layout, edited, empties, result.0) }
+  claim every sealed: List<u8> {
+    if is_resealed(layout, edited, empties, sealed) { result.1 is none and result.0 == sealed }
+  }
+
+  claim if result.1 is some(found) { is_total(layout, found.name) }
 
   // The records are judged as they were given, since one may pass for empty while it's rewritten.
   usage = layout.usage(edited)
   earlier_usage = if history is :original(before) { layout.usage(before) } else { List<Bool>() }
   earlier_empties = if history is :original(before) { layout.empties(before) } else { List<Bool>() }
-  var block = copy edited
+  var block = copy edited, overflow: Overflow? = none
   for position, index in layout.order {
     // The fields so far are right, and have the only values that could be.
     invariant differ_only_in_fields(layout, edited, block)
-    invariant are_right(layout, edited, empties, position, block)
+    invariant if overflow is some(found) {
+      is_total(layout, found.name)
+    } else {
+      are_right(layout, edited, empties, position, block)
+    }
+
     invariant every sealed: List<u8> {
       if is_resealed(layout, edited, empties, sealed) {
-        matches_so_far(layout, position, block, sealed)
+        overflow is none and matches_so_far(layout, position, block, sealed)
       }
     }
 
@@ -243,13 +298,19 @@ fn recalculate(layout: Layout, edited: [u8], empties: [Bool], history: History) 
       continue
     }
 
-    expected = field.calculate(block, empties)
+    expected = field.calculate(block, empties) catch found {
+      if overflow is none { overflow = found }
+      continue
+    }
+
     spec earlier = block
     block[field.place.start..field.place.end].copy_from(expected)
-    proof write_keeps_the_earlier_right(layout, edited, empties, position, earlier, block)
+    proof if overflow is none {
+      write_keeps_the_earlier_right(layout, edited, empties, position, earlier, block)
+    }
   }
 
-  block
+  (block, overflow)
 }
 
 // A field that held in the original still does, unless a byte that it has or covers has changed,
@@ -288,6 +349,29 @@ spec fn are_used_fields_right(layout: Layout, edited: [u8], empties: [Bool], blo
 spec fn is_resealed(layout: Layout, edited: [u8], empties: [Bool], sealed: [u8]) -> Bool {
   differ_only_in_fields(layout, edited, sealed)
     and are_used_fields_right(layout, edited, empties, sealed)
+}
+
+// It also has the same empty slots, as every block does if the layout has no `[used]`.
+spec fn is_simply_resealed(layout: Layout, edited: [u8], sealed: [u8]) -> Bool {
+  empties_in(layout, sealed) == empties_in(layout, edited)
+    and is_resealed(layout, edited, empties_in(layout, edited), sealed)
+}
+
+spec fn is_total(layout: Layout, name: Text) -> Bool {
+  any field in layout.fields { field.method is :total(_, _) and field.name == name }
+}
+
+// The record is a slot, and each of its bytes is blank or is in a derived field.
+spec fn has_only_derived_data(layout: Layout, block: [u8], record: Span) -> Bool {
+  any slot in layout.slots {
+    slot.place == record and could_be_emptied(layout, block, slot)
+  }
+}
+
+spec fn could_be_emptied(layout: Layout, block: [u8], slot: Slot) -> Bool {
+  every at in slot.place.start..slot.place.end {
+    block.get(at) == slot.blank or any field in layout.fields { field.place.has(at) }
+  }
 }
 
 // Whether the edited block can become the sealed one with no doubt about the layout or a mirror.

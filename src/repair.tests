@@ -142,3 +142,50 @@ test "a record that its repair leaves blank is empty from then on" {
   expect repair(layout, [0, 5], :original([5, 5])) == [0, 0]
   expect repair(layout, [0, 0], :original([5, 5])) == [0, 0]
 }
+
+// The total comes first in the order, and a blank count has a blank check.
+const counted = """
+  all at 0+1 = sum of t[used].count with init=1
+  t at 1+2 times 2 with blank=0xff
+  t[].count at 0+1
+  t[].check at 1+1 = xor of 0+1
+  """
+
+test "[used] leaves out a record that the repair leaves blank" {
+  original: List<u8> = [8, 3, 3, 4, 4]
+  history = each(History.original(original), History.unknown, History.sources_are_right)
+  edited: List<u8> = [8, 3, 3, 0xff, 4]
+  expect repair(parse_layout(counted), edited, history) == [4, 3, 3, 0xff, 0xff]
+  expect second_run_changes_nothing(parse_layout(counted), edited, history)
+}
+
+test "a total only overflows by the records that stay in use" {
+  layout =
+    parse_layout(counted.replace("sum of t[used].count with init=1", "total of t[used].count"))
+  expect repair(layout, [7, 3, 3, 0xff, 4], :unknown) == [3, 3, 3, 0xff, 0xff]
+  expect repair(layout, [7, 3, 3, 0xfe, 4], :unknown) fails Overflow { total: 257, .. }
+}
+
+test "a record is counted though the edit didn't touch its count" {
+  layout = parse_layout(
+    "all at 0+1 = total of t[used].count\nt at 1+2 times 1 with blank=7\nt[].count at 0+1"
+  )
+  expect repair(layout, [0, 7, 1], :original([0, 7, 7])) == [7, 7, 1]
+  expect repair(layout, [7, 7, 7], :original([7, 7, 1])) == [0, 7, 7]
+}
+
+test "a record that's emptied can empty another table's, or keep it in use" {
+  init = each(9, 2)
+  layout = parse_layout("""
+    last at 0+1 = sum of b[used].data
+    middle at 1+1 = sum of a[used].data
+    a at 2+2 times 1 with blank=7
+    a[].data at 0+1
+    a[].check at 1+1 = sum of 0+1
+    b at 4+2 times 1 with blank=9
+    b[].data at 0+1
+    b[].check at 1+1 = sum of middle with init={init}
+    """)
+  expect repair(layout, [1, 1, 7, 1, 9, 1], :unknown)
+    == if init == 9 { [0, 0, 7, 7, 9, 9] } else { [9, 0, 7, 7, 9, 2] }
+}

@@ -49,6 +49,14 @@ pub fn overflow(found: Overflow) -> Text {
   "the total {found.total} doesn't fit in {found.size.with_noun("byte", "bytes")}"
 }
 
+pub fn unsettled(record: Span) -> Text {
+  """
+    the repair can't settle whether the record at {record} is empty:
+    its data is blank, and its derived parts depend on which records are in use.
+    Erase all of it, or write data into it.
+    """
+}
+
 // Lists the fields that don't hold in this block, and what their inputs give.
 pub fn broken(layout: Layout, indexes: [Size], block: [u8]) -> Text {
   empties = layout.empties(block)
