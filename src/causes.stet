@@ -3,8 +3,10 @@
 // The changes are found by comparing the blocks, so a report can't differ from what's saved.
 import ./difference
 import ./field { Field, depends, is_right, reads_only_inputs }
+import ./input { Input }
 import ./layout { Layout, all_fit, empties_in, first_field_from }
 import ./span { Span, is_changed }
+import ./tables { Slot, is_empty_slot }
 
 // A change among the bytes that a field covers. A number is another field's index.
 pub type Cause = edited_bytes(Span) | edited_field(Size) | recalculated_field(Size)
@@ -15,13 +17,24 @@ pub type Comparison {
   pub readonly earliest: [u8],  // The original, or else the edited block.
   pub readonly edited: [u8],
   pub readonly repaired: [u8],
+  earliest_empties: List<Bool>,
+  repaired_empties: List<Bool>,
 }
   claim all_fit(@layout, @repaired.size) and @earliest.size == @edited.size == @repaired.size
+  claim @earliest_empties == empties_in(@layout, @earliest)
+  claim @repaired_empties == empties_in(@layout, @repaired)
 
 pub fn Comparison.new(layout: Layout, earliest: [u8], edited: [u8], repaired: [u8]) -> Comparison {
   proved require all_fit(layout, repaired.size) and earliest.size == edited.size == repaired.size
 
-  Comparison { layout, earliest, edited, repaired }
+  Comparison {
+    layout,
+    earliest,
+    edited,
+    repaired,
+    earliest_empties: layout.empties(earliest),
+    repaired_empties: layout.empties(repaired),
+  }
 }
 
 // Returns the indexes of the fields that the repair changed, in the order of calculation.
@@ -32,7 +45,8 @@ pub fn Comparison.changed_fields(self) -> List<u32> {
   @layout.order.filter(index => @layout.fields[index].place.differs(@edited, @repaired))
 }
 
-// Returns the first few changes among the bytes that a field covers.
+// Returns the first few changes among the bytes that a field covers, and then in the other bytes of
+// the records that `[used]` took in or left out.
 pub fn Comparison.causes(self, index: Size, limit: Size) -> List<Cause> {
   proved require index < @layout.fields.size and limit > 0
   spec reader = @layout.fields[index]
@@ -46,35 +60,33 @@ pub fn Comparison.causes(self, index: Size, limit: Size) -> List<Cause> {
     @are_listed(reader, input.range.start, input.range.end, result)
   }
 
+  // Nor is a record that `[used]` took in or left out.
+  claim if result.size < limit and is_outside_slots(@layout, reader) {
+    every input in reader.inputs { @is_switch_listed(input, result) }
+  }
+
   // If a change has no cause, then the field itself was edited, or was wrong from the start.
   claim if result.is_empty()
       and is_changed(reader.place, @edited, @repaired)
-      and is_right(reader, @repaired, empties_in(@layout, @repaired)) {
+      and is_right(reader, @repaired, empties_in(@layout, @repaired))
+      and is_outside_slots(@layout, reader) {
     is_changed(reader.place, @earliest, @edited)
       or not is_right(reader, @earliest, empties_in(@layout, @earliest))
   }
 
   field = @layout.fields[index]
   var causes = List<Cause>()
-  for number, each in field.inputs {
-    invariant every done in field.inputs[..number] {
-      @are_listed(field, done.range.start, done.range.end, causes)
-    }
+  for input in field.inputs {
+    @add_causes(edit causes, field, input.range, limit)
+    if causes.size == limit { return causes }
+  }
 
-    input = each.range
-    var at = input.start
-    while at < input.end {
-      invariant causes.size < limit and causes.all_distinct(cause => cause)
-      invariant at >= input.start and @are_listed(field, input.start, min(at, input.end), causes)
-
-      start =
-        difference.first_difference(@earliest[..input.end], @repaired[..input.end], at) else break
-      cause = @change_at(start, input)
-      at = @place_of(cause).end
-      if field.place.has(start) or causes.has(cause) { continue }
-      causes.push(cause)
-      if causes.size == limit { return causes }
-    }
+  // A record may be erased or filled with no change in the part that the field covers.
+  for input in field.inputs {
+    record = @switched_record(input) else continue
+    if causes.any(cause => @place_of(cause).overlaps(record)) { continue }
+    @add_causes(edit causes, field, record, limit)
+    if causes.size == limit { return causes }
   }
 
   proof if causes.is_empty() {
@@ -82,6 +94,36 @@ pub fn Comparison.causes(self, index: Size, limit: Size) -> List<Cause> {
   }
 
   causes
+}
+
+// Returns the input's record, if `[used]` leaves it out of just one of the first and last blocks.
+fn Comparison.switched_record(self, input: Input) -> Span? {
+  slot = try input.slot
+  if @earliest_empties[slot] == @repaired_empties[slot] { none } else { @layout.slots[slot].place }
+}
+
+// Adds the changes in a range that aren't the field's own, until there are `limit` causes.
+fn Comparison.add_causes(self, edit causes: List<Cause>, field: Field, range: Span, limit: Size) {
+  require range.end <= @repaired.size
+  proved require causes.size < limit and causes.all_distinct(cause => cause)
+  claim causes.size <= limit and causes.all_distinct(cause => cause)
+  claim (old causes).is_prefix_of(causes)
+  claim every cause in causes { (old causes).has(cause) or @is_cause_in(field, range, cause) }
+  claim causes.size == limit or @are_listed(field, range.start, range.end, causes)
+
+  var at = range.start
+  while at < range.end {
+    invariant causes.size < limit and causes.all_distinct(cause => cause)
+    invariant at >= range.start and @are_listed(field, range.start, min(at, range.end), causes)
+
+    start =
+      difference.first_difference(@earliest[..range.end], @repaired[..range.end], at) else break
+    cause = @change_at(start, range)
+    at = @place_of(cause).end
+    if field.place.has(start) or causes.has(cause) { continue }
+    causes.push(cause)
+    if causes.size == limit { return }
+  }
 }
 
 // Returns the change that begins at `start`. That's a whole field, or a run of other bytes in
@@ -154,11 +196,40 @@ spec fn Comparison.differs_outside(self, field: Field, at: Int) -> Bool {
   @earliest.get(at) != @repaired.get(at) and not field.place.has(at)
 }
 
-// The cause is true, and changed a byte that the field covers.
+// The cause changed a byte that the field covers, or one of a record that it took in or left out.
 pub spec fn Comparison.is_cause(self, field: Field, cause: Cause) -> Bool {
   any input in field.inputs {
-    @is_true(cause, input.range) and any at in input.range.start..input.range.end {
-      @has(cause, at) and @differs_outside(field, at)
+    @is_cause_in(field, input.range, cause)
+      or (@switched_slot(input) is some(slot) and @is_cause_in(field, slot.place, cause))
+  }
+}
+
+// The cause is true, and changed a byte of the range that isn't the field's own.
+spec fn Comparison.is_cause_in(self, field: Field, range: Span, cause: Cause) -> Bool {
+  @is_true(cause, range)
+    and any at in range.start..range.end { @has(cause, at) and @differs_outside(field, at) }
+}
+
+// The input's slot, if that was empty at first or is at last, but not both.
+spec fn Comparison.switched_slot(self, input: Input) -> Slot? {
+  slot = try @layout.slots.get(try input.slot)
+  if is_empty_slot(slot, @earliest) == is_empty_slot(slot, @repaired) { none } else { slot }
+}
+
+// If the input's record was filled or emptied, one of the causes has a byte of it.
+spec fn Comparison.is_switch_listed(self, input: Input, causes: [Cause]) -> Bool {
+  if @switched_slot(input) is some(slot) {
+    any cause in causes {
+      any at in slot.place.start..slot.place.end { @has(cause, at) }
+    }
+  }
+}
+
+// A layout is refused if a field that has `[used]` overlaps a slot.
+spec fn is_outside_slots(layout: Layout, field: Field) -> Bool {
+  every input in field.inputs {
+    if input.slot is some(index) and layout.slots.get(index) is some(slot) {
+      not slot.place.overlaps(field.place)
     }
   }
 }

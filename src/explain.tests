@@ -145,3 +145,34 @@ test "an edit of a copy that would be undone is shown, even if it agrees with it
   expect refused("{long_record}\nt[].sum at 0+1 = sum of 1..10 with init=1", edited)
     .contains("  copy   0x0a: {"ff ".repeat(10)}(was 00")
 }
+
+// Returns the reason that's given for the total. Each record has a name, a count and its copy.
+fn reason_for_total(original: Str, edited: Str) -> Text {
+  layout = parse_layout("""
+    all at 0+1 = sum of t[used].count
+    t at 1+3 times 2 with blank=0x2e
+    t[].count at 1+1
+    t[].copy at 2+1 = mirror of 1+1
+    """)
+  has_original = not original.is_empty()
+  history: repair.History = if has_original { :original(original) } else { :sources_are_right }
+  repaired = repair.repair(layout, edited, history)
+  before: [u8]? = if has_original { original.bytes } else { none }
+  changes(layout, before, edited, repaired).text.lines()[2].trim()
+}
+
+test "a record whose count changed is explained by just that" {
+  expect reason_for_total("ca11b22", "ca11...") == "because 0x05 was edited"
+  expect reason_for_total("1a11...", "1a11b2.") == "because 0x05 was edited"
+}
+
+test "a record whose count stayed blank is explained by what filled or emptied it" {
+  expect reason_for_total("1a11...", "1a11b..") == "because 0x04 was edited"
+  expect reason_for_total("_a11b..", "_a11...") == "because 0x04 was edited"
+  expect reason_for_total("1...a11", "1b..a21") == "because 0x05 was edited, 0x01 was edited"
+  expect reason_for_total("", "_a11..x") == "because t[1].copy was recalculated"
+}
+
+test "an edit of a record that stays in use is no cause, if its count is the same" {
+  expect reason_for_total("ca11b22", "cx11b32") == "because 0x05 was edited"
+}
