@@ -13,7 +13,14 @@ fn Grid.slot(self, number: Size) -> Slot? {
   Slot { name: "{@name}[{number}]", start, end, blank: try @blank }
 }
 
-pub data Draft { grids: List<Grid>, lines: List<Text> = [], rules: List<Rule> = [] }
+// If it keeps zeros, its blank is 0, and so is each check of zeros. A repair can then empty a
+// record.
+pub data Draft {
+  grids: List<Grid>,
+  keeps_zeros: Bool,
+  lines: List<Text> = [],
+  rules: List<Rule> = [],
+}
 
 pub fn Draft.text(self) -> Text { @lines.join("\n") }
 
@@ -35,7 +42,12 @@ pub fn Draft.breaks_blank_rules(self, rule: Rule) -> Bool {
 }
 
 // An input's word, and for each field of its line, how it's shown and which ranges it stands for.
-data Input { word: Text, shown: List<Text>, ranges: List<List<(Size, Size)>> }
+data Input {
+  word: Text,
+  shown: List<Text>,
+  ranges: List<List<(Size, Size)>>,
+  slots: List<Slot?>? = none,
+}
 
 fn constant(word: Str, ranges: [(Size, Size)], count: Size) -> Input {
   Input { word, shown: List.filled(count, copy word), ranges: List.filled(count, copy ranges) }
@@ -84,6 +96,11 @@ fn random_input(
     return Input { word: "{grid.name}[]{part}", shown, ranges: ranges.map(range => [range]) }
   }
 
+  if own is none and grid.blank is not none and rng.below(4) > 0 {
+    slots = List.filled_by(grid.count, number => grid.slot(number))
+    return Input { ..constant("{grid.name}[used]{part}", ranges, count), slots }
+  }
+
   if own is none and coin(edit rng) { return constant("{grid.name}[*]{part}", ranges, count) }
   number = rng.below(grid.count)
   constant("{grid.name}[{number}]{part}", [ranges[number]], count)
@@ -92,7 +109,12 @@ fn random_input(
 // Returns the draft with one more derived line, or none if its sizes don't suit its method.
 fn Draft.with_random_line(self, edit rng: random.Rng) -> Draft? {
   own: Grid? = if rng.below(4) == 0 { none } else { @grids[rng.below(@grids.size)] }
-  rule = random_rule(edit rng)
+  var rule = random_rule(edit rng)
+  if @keeps_zeros {
+    if rule.kind is :internet | :sha256 { return none }
+    (rule.init, rule.xorout, rule.is_inverted) = (0, 0, false)
+  }
+
   room = own?.size else block_size
   if rule.size > room { return none }
 
@@ -105,6 +127,7 @@ fn Draft.with_random_line(self, edit rng: random.Rng) -> Draft? {
   sizes = inputs.flat_map(input => input.ranges[0].map(((start, end)) => end - start))
   if sizes.any(size => size % rule.item != 0) { return none }
   if rule.kind is :mirror and sizes != [rule.size] { return none }
+  if rule.kind is :mirror and inputs[0].slots is not none { return none }
 
   (offset, name) = (rng.below(room - rule.size + 1), "x{lines.size}")
   formula = "{rule.kind.name} of {inputs.map(input => copy input.word).join(", ")}"
@@ -118,18 +141,23 @@ fn Draft.with_random_line(self, edit rng: random.Rng) -> Draft? {
     shown_name: if own is some(grid) { "{grid.name}[{number}].{name}" } else { name },
     shown_formula: "{rule.kind.name} of {inputs.map(input => copy input.shown[number]).join(", ")}",
     slot: if own is some(grid) { grid.slot(number) } else { none },
+    input_slots: inputs.flat_map(input => input.slots else input.ranges[number].map(_ => none)),
   })
 
-  Draft { grids: @grids, lines, rules: @rules + added }
+  Draft { grids: @grids, keeps_zeros: @keeps_zeros, lines, rules: @rules + added }
 }
 
-// Whether each rule from `first` on is placed where no earlier one reads or writes.
+// Whether each rule from `first` on is placed where no earlier one reads or writes, or looks for an
+// empty record.
 fn are_in_order(rules: [Rule], first: Size) -> Bool {
   for index in first..rules.size {
     rule = rules[index]
     if rule.covers(rule) and not rule.is_self_zero { return false }
     if rules[..index].any(
-      other => other.covers(rule) or other.has(rule.start) or rule.has(other.start)
+      other => other.covers(rule)
+        or other.watches(rule)
+        or other.has(rule.start)
+        or rule.has(other.start)
     ) {
       return false
     }
@@ -139,7 +167,7 @@ fn are_in_order(rules: [Rule], first: Size) -> Bool {
 }
 
 // The tables often have the same count. They may be in each other's gaps, or even overlap.
-fn random_grids(edit rng: random.Rng) -> List<Grid> {
+fn random_grids(edit rng: random.Rng, keeps_zeros: Bool) -> List<Grid> {
   usual_count = 1 + rng.below(3)
   List.filled_by(1 + rng.below(3), index => {
     count = if coin(edit rng) { usual_count } else { 1 + rng.below(3) }
@@ -152,7 +180,7 @@ fn random_grids(edit rng: random.Rng) -> List<Grid> {
       size,
       count,
       stride,
-      blank: if coin(edit rng) { random_byte(edit rng) } else { none },
+      blank: if keeps_zeros { 0 } else if coin(edit rng) { random_byte(edit rng) } else { none },
     }
   })
 }
@@ -165,8 +193,9 @@ fn Grid.line(self) -> Text {
 
 // Makes a layout that has no fault, apart from any that `wild_count` more lines bring.
 pub fn random_draft(edit rng: random.Rng, wild_count: Size = 0) -> Draft {
-  grids = random_grids(edit rng)
-  var draft = Draft { grids, lines: grids.map(grid => grid.line()) }
+  keeps_zeros = rng.below(4) == 0
+  grids = random_grids(edit rng, keeps_zeros)
+  var draft = Draft { grids, keeps_zeros, lines: grids.map(grid => grid.line()) }
   for _ in 0..40 {
     longer = draft.with_random_line(edit rng) else continue
     if longer.rules.any(rule => longer.breaks_blank_rules(rule)) { continue }

@@ -33,6 +33,7 @@ pub data Rule {
   shown_name: Text? = none,  // How reports show it, if it wasn't written out by hand.
   shown_formula: Text? = none,
   slot: Slot? = none,
+  input_slots: List<Slot?> = [],  // The record of each input that came from [used].
 }
 
 pub fn Rule.name(self) -> Text { @shown_name else "f{@start}" }
@@ -48,7 +49,8 @@ pub fn Rule.own(self, block: [u8]) -> [u8] { block[@start..@start + @size] }
 
 pub fn Rule.covered(self, block: [u8]) -> List<u8> {
   var bytes = List<u8>()
-  for (start, end) in @inputs {
+  for index, (start, end) in @inputs {
+    if @input_slots.get(index) is some(some(slot)) and slot.is_empty(block) { continue }
     for at in start..end {
       bytes.push(if @has(at) { 0 } else { block[at] })
     }
@@ -243,6 +245,11 @@ pub fn random_rule(edit rng: random.Rng) -> Rule {
 pub fn Rule.covers(self, other: Rule) -> Bool {
   @inputs.any(((start, end)) => start < other.start + other.size and other.start < end)
 }
+
+pub fn Rule.used_slots(self) -> List<Slot> { @input_slots.filter_map(slot => copy slot) }
+
+// Whether the other's bytes may decide which inputs this one leaves out.
+pub fn Rule.watches(self, other: Rule) -> Bool { @used_slots().any(slot => other.slot == slot) }
 
 // Makes rules without a cycle, since none is placed where an earlier one reads. They're then
 // shuffled.

@@ -37,10 +37,33 @@ fn first_runs(offsets: [Int], describe: fn(Int, Int) -> Text) -> Text {
   shown.map(((start, end)) => describe(start, end)).join("") + more
 }
 
-// Lists every change among the bytes that a rule covers.
+// Lists every change among the bytes that a rule covers, and then in any record of its [used] that
+// was filled or emptied, and has none of those.
 fn causes(rules: [Rule], rule: Rule, earliest: [u8], edited: [u8], repaired: [u8]) -> List<Text> {
+  var ranges = copy rule.inputs
+  changed = differing_offsets(earliest, repaired)
+  for slot in rule.used_slots() {
+    is_explained = changed.any(
+      at => slot.start <= at < slot.end and ranges.any(((start, end)) => start <= at < end)
+    )
+    if slot.is_empty(earliest) != slot.is_empty(repaired) and not is_explained {
+      ranges.push((slot.start, slot.end))
+    }
+  }
+
+  changes_in(ranges, rules, rule, earliest, edited, repaired)
+}
+
+fn changes_in(
+  ranges: [(Size, Size)],
+  rules: [Rule],
+  rule: Rule,
+  earliest: [u8],
+  edited: [u8],
+  repaired: [u8],
+) -> List<Text> {
   var found = List<Text>()
-  for (start, end) in rule.inputs {
+  for (start, end) in ranges {
     changed = List
       .filled_by(end - start, at => start + at)
       .filter(at => earliest[at] != repaired[at] and not rule.has(at))
