@@ -159,6 +159,31 @@ def wide_record(part_count):
     assert repair(f"{part_count} erased parts", layout, erased, erased, erased, 0, part_count) < 10
 
 
+def counted(count, size, selector, sum_count):
+    """Most slots are erased. The edit deletes one, and blanks the data of another, whose check follows."""
+    start = 8 * sum_count
+    layout = [f"slot at {start}+{size} times {count} with blank=0xff", "slot[].count at 0+2"]
+    layout.append(f"slot[].check at {size - 1}+1 = xor of 0..3")
+    layout += [f"t{at} at {at}+8 = total of slot[{selector}].count with item=2" for at in range(0, start, 8)]
+    erased, full = b"\xff" * size, b"\x64\0" + b"\xff" * (size - 3) + b"\x9b"
+
+    def sealed(used):
+        total = 100 * used + (0 if selector == "used" else 0xFFFF * (count - used))
+        return total.to_bytes(8, "little") * sum_count + erased * (count - used) + full * used
+
+    original, expected = sealed(count // 8), sealed(count // 8 - 2)
+    edited = bytearray(original[:start] + expected[start:])
+    edited[start + (count - count // 8 + 1) * size - 1] = full[-1]
+    label = f"{count} slots of {size} bytes, {sum_count} of [{selector}]"
+    return repair(label, layout, original, edited, expected, sum_count + 1, count + sum_count)
+
+
+def used_or_every(count):
+    """[used] costs about the same as [*], even with many totals of wide records."""
+    for size, sum_count in [(16, 1), (256, 10)]:
+        assert counted(count, size, "used", sum_count) < 2 * counted(count, size, "*", sum_count) + 0.5
+
+
 scale = int(sys.argv[1]) if len(sys.argv) > 1 else 1
 flash_image(64 * scale)
 chain(200_000 * scale)
@@ -167,3 +192,5 @@ seeded_sectors(60_000)
 table_or_by_hand(200_000)
 largest_table()
 wide_record(100_000)
+used_or_every(200_000)
+counted(1_000_000, 16, "used", 1)
