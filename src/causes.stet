@@ -2,7 +2,7 @@
 //
 // The changes are found by comparing the blocks, so a report can't differ from what's saved.
 import ./difference
-import ./field { Field, depends, is_right, reads_only_inputs }
+import ./field { Field, depends, is_right, reads_only_inputs, reads_only_its_slots }
 import ./input { Input }
 import ./layout { Layout, all_fit, empties_in, first_field_from }
 import ./span { Span, is_changed }
@@ -76,20 +76,37 @@ pub fn Comparison.causes(self, index: Size, limit: Size) -> List<Cause> {
 
   field = @layout.fields[index]
   var causes = List<Cause>()
-  for input in field.inputs {
-    @add_causes(edit causes, field, input.range, limit)
+  for number, input in field.inputs {
+    invariant causes.size < limit and causes.all_distinct(cause => cause)
+    invariant every cause in causes { @is_cause(field, cause) }
+    invariant every done in field.inputs[..number] {
+      @are_listed(field, done.range.start, done.range.end, causes)
+    }
+
+    @add_causes(edit causes, index, input.range, limit)
     if causes.size == limit { return causes }
   }
 
   // A record may be erased or filled with no change in the part that the field covers.
-  for input in field.inputs {
+  for number, input in field.inputs {
+    invariant causes.size < limit and causes.all_distinct(cause => cause)
+    invariant every cause in causes { @is_cause(field, cause) }
+    invariant every each in field.inputs {
+      @are_listed(field, each.range.start, each.range.end, causes)
+    }
+
+    invariant if is_outside_slots(@layout, field) {
+      every done in field.inputs[..number] { @is_switch_listed(done, causes) }
+    }
+
     record = @switched_record(input) else continue
     if causes.any(cause => @place_of(cause).overlaps(record)) { continue }
-    @add_causes(edit causes, field, record, limit)
+    @add_causes(edit causes, index, record, limit)
     if causes.size == limit { return causes }
   }
 
-  proof if causes.is_empty() {
+  proof if causes.is_empty() and is_outside_slots(@layout, field) {
+    reads_only_its_slots(field, @earliest, @earliest_empties, @repaired_empties)
     reads_only_inputs(field, @earliest, @repaired, empties_in(@layout, @repaired))
   }
 
@@ -98,19 +115,27 @@ pub fn Comparison.causes(self, index: Size, limit: Size) -> List<Cause> {
 
 // Returns the input's record, if `[used]` leaves it out of just one of the first and last blocks.
 fn Comparison.switched_record(self, input: Input) -> Span? {
+  claim result == @switched_slot(input)?.place
+
   slot = try input.slot
   if @earliest_empties[slot] == @repaired_empties[slot] { none } else { @layout.slots[slot].place }
 }
 
 // Adds the changes in a range that aren't the field's own, until there are `limit` causes.
-fn Comparison.add_causes(self, edit causes: List<Cause>, field: Field, range: Span, limit: Size) {
+fn Comparison.add_causes(self, edit causes: List<Cause>, index: Size, range: Span, limit: Size) {
   require range.end <= @repaired.size
+  proved require index < @layout.fields.size
   proved require causes.size < limit and causes.all_distinct(cause => cause)
+  spec reader = @layout.fields[index]
   claim causes.size <= limit and causes.all_distinct(cause => cause)
   claim (old causes).is_prefix_of(causes)
-  claim every cause in causes { (old causes).has(cause) or @is_cause_in(field, range, cause) }
-  claim causes.size == limit or @are_listed(field, range.start, range.end, causes)
+  claim every cause in causes {
+    (old causes).has(cause) or @is_cause_in(reader, range, cause)
+  }
 
+  claim causes.size == limit or @are_listed(reader, range.start, range.end, causes)
+
+  field = @layout.fields[index]
   var at = range.start
   while at < range.end {
     invariant causes.size < limit and causes.all_distinct(cause => cause)

@@ -114,6 +114,7 @@ fn Field.value_of(self, covered: Covered) -> List<u8> fails Overflow {
 // Whether the field's relationship to the rest of the block holds.
 pub fn Field.holds(self, block: [u8], empties: [Bool]) -> Bool {
   claim result == is_right(self, block, empties)
+  claim if @method is :mirror(_) and fits(self, block.size) { result == copies_agree(self, block) }
 
   expected = @calculate(block, empties) catch _ { return false }  // No bytes can equal that total.
   @place.within(block) == expected[..]

@@ -204,9 +204,20 @@ fn settle(layout: Layout, edited: [u8], history: History) -> List<u8> fails Over
   claim if fails Overflow(found) { is_total(layout, found.name) }
   claim if fails Unsettled(found) { has_only_derived_data(layout, edited, found.record) }
 
+  prove if is_sealed(layout, edited) { is_simply_resealed(layout, edited, edited) }
+
   // Each pass settles one more table, unless a record's emptiness depends on itself.
   var empties = layout.empties(edited), retries: Size = 0
   loop {
+    invariant empties.size == layout.slots.size
+    invariant every index, slot in layout.slots {
+      if empties[index] { could_be_emptied(layout, edited, slot) }
+    }
+
+    // Only the first pass is needed, if the block can be sealed without emptying a slot.
+    invariant empties == empties_in(layout, edited)
+      or every sealed: List<u8> { not is_simply_resealed(layout, edited, sealed) }
+
     (block, overflow) = recalculate(layout, edited, empties, history)
     found = layout.empties(block)
     index = first_mismatch(empties, found) else {
@@ -220,6 +231,13 @@ fn settle(layout: Layout, edited: [u8], history: History) -> List<u8> fails Over
 }
 
 fn first_mismatch(first: [Bool], second: [Bool]) -> Size? {
+  proved require first.size == second.size
+  claim if result is some(found) {
+    found < first.size and first[found] != second[found]
+  } else {
+    first == second
+  }
+
   for index, flag in first {
     if flag != second[index] { return index }
   }
