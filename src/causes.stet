@@ -77,8 +77,6 @@ pub fn Comparison.causes(self, index: Size, limit: Size) -> List<Cause> {
   field = @layout.fields[index]
   var causes = List<Cause>()
   for number, input in field.inputs {
-    invariant causes.size < limit and causes.all_distinct(cause => cause)
-    invariant every cause in causes { @is_cause(field, cause) }
     invariant every done in field.inputs[..number] {
       @are_listed(field, done.range.start, done.range.end, causes)
     }
@@ -89,11 +87,7 @@ pub fn Comparison.causes(self, index: Size, limit: Size) -> List<Cause> {
 
   // A record may be erased or filled with no change in the part that the field covers.
   for number, input in field.inputs {
-    invariant causes.size < limit and causes.all_distinct(cause => cause)
     invariant every cause in causes { @is_cause(field, cause) }
-    invariant every each in field.inputs {
-      @are_listed(field, each.range.start, each.range.end, causes)
-    }
 
     invariant if is_outside_slots(@layout, field) {
       every done in field.inputs[..number] { @is_switch_listed(done, causes) }

@@ -1,5 +1,5 @@
 // The bytes that a check reads, as one stream that's never copied out of the block.
-import ./input { Input, is_left_out, leave_out_the_same }
+import ./input { Input, is_left_out }
 import ./span { Span }
 
 // The most bytes that can be read as zero, which is the size of the widest check.
@@ -123,20 +123,6 @@ pub proof fn ignores_other_bytes(
   claim identical(
     covered_bytes(first, inputs, empties, zeroed),
     covered_bytes(second, inputs, empties, zeroed),
-  )
-}
-
-pub proof fn ignores_other_slots(
-  block: [u8],
-  inputs: [Input],
-  first: [Bool],
-  second: [Bool],
-  zeroed: Span?,
-) {
-  require leave_out_the_same(inputs, first, second)
-  claim identical(
-    covered_bytes(block, inputs, first, zeroed),
-    covered_bytes(block, inputs, second, zeroed),
   )
 }
 

@@ -177,8 +177,6 @@ pub proof fn reads_only_inputs(field: Field, first: [u8], second: [u8], empties:
 pub proof fn reads_only_its_slots(field: Field, block: [u8], first: [Bool], second: [Bool]) {
   require leave_out_the_same(field.inputs, first, second)
   claim value_in(field, block, first) == value_in(field, block, second)
-
-  covered.ignores_other_slots(block, field.inputs, first, second, field.zeroed())
 }
 
 // Returns the total in two's complement.

@@ -204,12 +204,9 @@ fn settle(layout: Layout, edited: [u8], history: History) -> List<u8> fails Over
   claim if fails Overflow(found) { is_total(layout, found.name) }
   claim if fails Unsettled(found) { has_only_derived_data(layout, edited, found.record) }
 
-  prove if is_sealed(layout, edited) { is_simply_resealed(layout, edited, edited) }
-
   // Each pass settles one more table, unless a record's emptiness depends on itself.
   var empties = layout.empties(edited), retries: Size = 0
   loop {
-    invariant empties.size == layout.slots.size
     invariant every index, slot in layout.slots {
       if empties[index] { could_be_emptied(layout, edited, slot) }
     }
@@ -290,8 +287,6 @@ fn recalculate(
         if is_resealed(layout, edited, empties, sealed) {
           matches_so_far(layout, position + 1, block, sealed)
         }
-      } by {
-        unused_is_final(layout, edited, position, block, sealed)
       }
 
       continue

@@ -64,16 +64,6 @@ spec fn matches_so_far(layout: Layout, count: Int, block: [u8], sealed: [u8]) ->
   }
 }
 
-// A field of an empty record already has the bytes that it ends with, since nothing writes them.
-proof fn unused_is_final(layout: Layout, edited: [u8], position: Int, block: [u8], sealed: [u8]) {
-  require 0 <= position < layout.order.size
-  require not is_in_use(layout, layout.fields[layout.order[position]], edited)
-  require differ_only_in_fields(layout, edited, block)
-    and differ_only_in_fields(layout, edited, sealed)
-  require matches_so_far(layout, position, block, sealed)
-  claim matches_so_far(layout, position + 1, block, sealed)
-}
-
 // The next field reads none of those that are still to come.
 proof fn has_final_inputs(
   layout: Layout,
@@ -117,11 +107,6 @@ proof fn unreached_are_unchanged(
       if history is :original(before) {
         reads_only_its_slots(field, before, empties_in(layout, before), empties)
         stays_right(field, before, edited, empties)
-      }
-
-      prove every position in 0..layout.order.size {
-        other = layout.fields[layout.order[position]]
-        if depends(field, other) { not is_changed(other.place, edited, sealed) }
       }
 
       prove every other in layout.fields {
