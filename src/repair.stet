@@ -20,8 +20,8 @@ pub type History =
 // The indexes of the fields that were wrong before the edit.
 pub data BrokenOriginal { fields: List<Size> }
 
-// A record whose fields depend on which records are in use, and which the repair left empty or not
-// by turns.
+// A record whose fields depend on which records are in use, so that the repair couldn't settle
+// whether it's empty.
 pub data Unsettled { record: Span }
 
 // Returns the edited block with every field holding, apart from those of its empty records.
