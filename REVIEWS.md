@@ -1,5 +1,58 @@
 # Reviews
 
+## 2027-01-09, second review, of d0f6a2a
+
+One new bug: a repair takes minutes to stop. I found no lost data, wrong bytes or panic. The bug in the review
+below is still there.
+
+### Bug: with thousands of tables, one record that can't be settled holds up a repair for minutes
+
+It needs a record whose check covers the `[used]` total of its own table, which README.md allows. This writes a
+4 MB image of 256-byte pages, each with its own table. The edit erases the data of one record, and leaves its check:
+
+    n = 16384
+    open("layout", "w").write("".join(f"""s{p} at {256*p+4}+4 times 63 with blank=0xff
+    s{p}[].count at 0+2
+    s{p}[].check at 3+1 = xor of 0..3, all{p}
+    all{p} at {256*p}+4 = total of s{p}[used].count with item=2
+    """ for p in range(n)))
+    page = bytes.fromhex("07000000 02000005 05000002").ljust(256, b"\xff")
+    open("original", "wb").write(page * n)
+    open("block", "wb").write(page[:8] + b"\xff\xff\xff" + (page * n)[11:])
+
+Run `reseal repair layout block --original original`.
+
+- **The right answer** is exit 1 within seconds, with "the repair can't settle whether the record at 0x08..0x0c is
+  empty". A layout of the first page alone gives that at once, and no other page was edited or depends on it. On
+  the whole image, `check` takes 0.8 s, and the repair takes 1.1 s if the record's check is erased too.
+- **The program** had printed nothing when I stopped it after 500 s. The file was as it had been.
+- With fewer pages (and the others full), it gives the right message, but twice the pages take over four times as
+  long: 0.9 s for 1,000, 5 s for 2,000 and 100 s for 8,192.
+
+### For the owner to decide
+
+- **An old original doesn't always stop a second repair, as NOTES.md says it does.** Take
+  `copy at 1+1 = mirror of 0+1` and the original `AA`. Edit it to `BA`, and repair it to `BB`. Now set just the copy
+  back to `A`, and give the same original. The repair undoes that edit, with exit 0, and says that 0x00 was edited.
+  No program could tell this from the first edit, so it's the note that promises too much.
+- **`-o` makes a private block readable by others.** With a block of mode 600 and the usual umask, the new file has
+  mode 644. That matters if the block holds keys. A repair in place keeps the mode, apart from setuid and setgid.
+- **Two tables whose checks cover each other's `[used]` field can also stop a repair as unsettled.** README.md and
+  the open question in NOTES.md only speak of a record's own table.
+
+### What I tried
+
+- 84,000 edits of random layouts, up to six in a row on one block. I compared each repair with its dry run, with the
+  layout's lines shuffled, and with unrelated tables added. I replayed each report's bytes, checked the edits that it
+  named, ran it a second time, and followed any advice to use `--trust-sources`. Nothing differed.
+- The program from before `[used]` (c02d41d). It gave the same bytes, words and exit codes for the 36,000 of those
+  edits whose layouts were drawn without `[used]`, and the same speed on seven shapes of large layout.
+- A block of just over 4 GB, with two CRCs, SHA-256, two totals, an xor, an Internet checksum and a mirror, against
+  Python.
+- Modes, owners, extended attributes, 255-byte names, dangling and looping links, and `-o` aimed at the original by
+  way of `..` or /dev/fd. Also a limit on file size, closed streams, and SIGINT, SIGTERM and SIGHUP during a repair.
+- Options that are joined, repeated or misplaced, names such as `size` and `of`, and offsets near 2^48.
+
 ## 2027-01-09, of 170203e
 
 One small bug: a repair is refused with the wrong reason. I found no lost data, wrong bytes or panic.
