@@ -587,3 +587,33 @@ test "a check may cover the total of its table, and stops the repair only if it'
       """)
   })
 }
+
+test "a block that ends before a named range does is refused" with scenarios {
+  with_tool(() => {
+    write_file("layout", "c at 0+1 = xor of 1..3 with init=0x40\ndata at 3..64\n")
+    write_file("block", "Cab")
+    expect run_command("check layout block")
+      == stopped(2, "block: it has 3 bytes, but data needs 64")
+
+    write_file(
+      "layout",
+      "c at 0+1 = xor of 1..3 with init=0x40\nname at 3..6\nkeys at 6..10\nspare at 8+2\n",
+    )
+    write_file("old", "Cabxy")
+    expect_refusal("Cacxy", "--original old", 2, "block: it has 5 bytes, but keys needs 10")
+
+    write_file("old", "Cabxyz1234")
+    expect_refusal("Cacxy", "--original old", 2, "block: its size is 5, but the original's is 10")
+
+    write_file("block", "Cacxyz1234")
+    expect run_command("repair layout block --original old -o new") == CommandResult {
+      stdout: """
+        c at 0x00..0x01 = xor of 1..3
+          0x00: 43 -> 42
+          because 0x02 was edited
+        Changed fields: 1 of 1.
+
+        """,
+    }
+  })
+}
