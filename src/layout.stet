@@ -14,9 +14,12 @@ pub type Layout {
   pub readonly block_size: Size?,    // The block's exact size, if the layout gives one.
   pub readonly tables: List<Table>,  // Their derived parts are among the fields.
   pub readonly slots: List<Slot>,    // The records that `[used]` may leave out.
+  pub readonly named: List<Named>,   // Every name but a part's, in the order of their lines.
 }
   claim are_apart(@fields)
   claim is_order(@fields, @order)
+
+pub data Named { name: Text, place: Span }
 
 // Each field ends before the next begins.
 pub spec fn are_apart(fields: [Field]) -> Bool {
@@ -64,6 +67,7 @@ pub fn Layout.new(
   block_size: Size? = none,
   take tables: List<Table> = [],
   take slots: List<Slot> = [],
+  take named: List<Named> = [],
 ) -> Layout fails Overlap | Cycle {
   // No field is lost, changed or made up.
   claim if succeeds {
@@ -71,6 +75,7 @@ pub fn Layout.new(
       and result.block_size == block_size
       and result.tables == old tables
       and result.slots == old slots
+      and result.named == old named
   }
 
   // A cycle or an overlap that's reported is among these fields, and is a real one.
@@ -107,7 +112,7 @@ pub fn Layout.new(
     order_rules_out_cycle(fields, order, ring)
   }
 
-  Layout { fields, order, block_size, tables, slots }
+  Layout { fields, order, block_size, tables, slots, named }
 }
 
 pub fn Layout.misfit(self, size: Size) -> Misfit? {
@@ -122,8 +127,10 @@ pub fn Layout.misfit(self, size: Size) -> Misfit? {
   if furthest.end() > size { :too_short(furthest.end(), furthest.name) } else { none }
 }
 
+// A block of this size has every byte that the layout names, reads or writes.
 pub spec fn all_fit(layout: Layout, size: Int) -> Bool {
   (every field in layout.fields { fits(field, size) })
+    and (every each in layout.named { each.place.end <= size })
     and every each in layout.tables { record_end(each, each.count - 1) <= size }
 }
 

@@ -3,7 +3,7 @@ import cli
 import io
 import ./explain { Explanation }
 import ./field { Overflow }
-import ./layout { Cycle, Layout, Overlap, is_sealed }
+import ./layout { Cycle, Layout, Overlap, all_fit, is_sealed }
 import ./mirrors { Conflicts }
 import ./parse { InvalidLine, NoFields }
 import ./repair { BrokenOriginal, History, Unsettled }
@@ -88,7 +88,9 @@ fn print(text: Str) fails Stop {
 
 fn check(layout: Layout, path: Path) -> u8 fails Stop {
   claim if succeeds {
-    last read_file returned bytes and (result == 0) == is_sealed(layout, bytes)
+    last read_file returned bytes
+      and all_fit(layout, bytes.size)
+      and (result == 0) == is_sealed(layout, bytes)
   }
 
   block = read_file(path)

@@ -5,7 +5,7 @@ import ./tables { Slot, Table }
 import ./words { Mistake, mistake }
 
 pub type Names {
-  places: Map<Text, Span>,  // A table's place is its extent.
+  pub readonly places: Map<Text, Span>,  // A table's place is its extent.
   pub readonly tables: Map<Text, Table>,
   pub readonly parts: Map<Text, Span>,   // By TABLE[].PART, and counted from a record's start.
   pub readonly slots: List<Slot> = [],   // The records of each table that has had `[used]`.

@@ -11,7 +11,7 @@
 import ./blanks
 import ./field { Field, Method }
 import ./input { Input }
-import ./layout { Layout }
+import ./layout { Layout, Named }
 import ./methods
 import ./names { Names, PartInput }
 import ./span { Span }
@@ -60,7 +60,8 @@ pub fn parse_layout(text: Str) -> Layout {
     fail InvalidLine { line_number: line_numbers[found.index], message: found.message }
   }
 
-  Layout(fields, declared.size, all_tables, declared.names.slots)
+  named = declared.names.places.map((name, place) => Named { name, place })
+  Layout(fields, declared.size, all_tables, declared.names.slots, named)
 }
 
 // Passes on each line's number and words, and adds that number to any mistake in them.

@@ -125,6 +125,27 @@ test "a block has to hold a table's last record, even if no field covers it" {
   expect layout.misfit(4_000_001) is none
 }
 
+type End = Int where 1 <= it <= 12
+
+test "a short block is blamed on a table, a field, or the first name to end last" (
+  ends: List<End>,
+  size: End,
+) {
+  var lines = List.filled_by(ends.size, index => "r{index} at {index % ends[index]}..{ends[index]}")
+  lines.insert(lines.size / 2, "c at 0+1 = sum of 1..4\nt at 0+1 times 2")
+  furthest = ends.max() else 0
+  expect parse_layout(lines.join("\n")).misfit(size)
+    == if size < 2 {
+      :too_short(2, "t")
+    } else if size < 4 {
+      :too_short(4, "c")
+    } else if ends.find(furthest) is some(index) and size < furthest {
+      :too_short(furthest, "r{index}")
+    } else {
+      none
+    }
+}
+
 test "an ordinary name keeps its meaning on a part's line, even if it looks like a part" {
   layout = parse_layout("""
     t[].a at 0+1 = sum of b, t.b, t[].b, t[0].b, times
