@@ -14,7 +14,8 @@
 8. Apart from empty records, a table gives the same bytes, order, cycles and conflicts as its fields written out by hand.
 9. A repair never writes a byte of a record that I left empty, and never skips a field of any other record.
 10. `[used]` leaves out every empty record, and no other.
-11. A layout without `[used]` gives the same answers as it did before there was `[used]`.
+11. A layout without `[used]` gives the same answers as it did before there was `[used]`, unless the block is too short.
+12. A block that lacks any byte that my layout names is never passed or repaired.
 
 ## Other rules
 - Only the block from before the edit, given as `--original`, says which copy of a mirror was edited. Without it, two copies that disagree stop the repair, unless `--trust-sources` says that the sources are right.
@@ -38,6 +39,7 @@
 - The order and the cycles of `[used]` are those of `[*]`. So a report may show a total before the check that emptied one of its records.
 - A record may be erased or filled with no change in the part that `[used]` reads. The record's other changes are then given as causes, after those in the field's inputs.
 - Without a `size` line, a block may be longer than its layout. The original has to be as long as the block.
+- A block of the wrong size is blamed on the first of these that it doesn't suit: the `size` line, a table, a derived field with its inputs, the original's size, and then the named range that ends last. Of those that tie, that's the earliest line's.
 - The result is never saved over the layout or the original.
 - A repair replaces the file that it saves to, so other hard links keep the old bytes. If nothing changes, the file isn't replaced.
 - The result is only saved to a regular file, and never to a pipe or a device such as /dev/stdout.

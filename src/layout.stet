@@ -60,7 +60,10 @@ spec fn are_among(some_fields: [Field], fields: [Field]) -> Bool {
 }
 
 // Why a block can't have this layout.
-pub type Misfit = wrong_size(expected: Size) | too_short(needed: Size, name: Text)
+pub type Misfit =
+  | wrong_size(expected: Size)
+  | too_short(needed: Size, name: Text)
+  | unlike_original(original_size: Size)
 
 pub fn Layout.new(
   take fields: List<Field>,
@@ -115,16 +118,24 @@ pub fn Layout.new(
   Layout { fields, order, block_size, tables, slots, named }
 }
 
-pub fn Layout.misfit(self, size: Size) -> Misfit? {
-  claim (result is none) == (all_fit(self, size) and (@block_size else size) == size)
+pub fn Layout.misfit(self, size: Size, original_size: Size? = none) -> Misfit? {
+  claim (result is none)
+    == (all_fit(self, size)
+      and (@block_size else size) == size
+      and (original_size else size) == size)
 
   if @block_size is some(expected) and size != expected { return :wrong_size(expected) }
   if @tables.first_where(each => each.extent().end > size) is some(cut) {
     return :too_short(cut.extent().end, cut.name)
   }
 
-  furthest = try @fields.max_by(field => field.end())
-  if furthest.end() > size { :too_short(furthest.end(), furthest.name) } else { none }
+  if @fields.max_by(field => field.end()) is some(furthest) and furthest.end() > size {
+    return :too_short(furthest.end(), furthest.name)
+  }
+
+  if original_size is some(other) and size != other { return :unlike_original(other) }
+  last = try @named.max_by(each => each.place.end)
+  if last.place.end > size { :too_short(last.place.end, last.name) } else { none }
 }
 
 // A block of this size has every byte that the layout names, reads or writes.

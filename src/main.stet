@@ -74,8 +74,8 @@ fn check_readable(path: Path) fails Stop {
   if stat?.kind is none | some(:file | :folder) { _ = read_file(path) }
 }
 
-fn check_size(layout: Layout, path: Path, block: [u8]) fails Stop {
-  if layout.misfit(block.size) is some(reason) {
+fn check_size(layout: Layout, path: Path, block: [u8], original: [u8]? = none) fails Stop {
+  if layout.misfit(block.size, original?.size) is some(reason) {
     fail stop(:bad_input, path, report.misfit(reason, block.size))
   }
 }
@@ -123,11 +123,8 @@ fn Job.run(self, edited: [u8]) -> (List<u8>, Explanation) fails Stop {
     if @original is some(original) { given == original.bytes[..] } else { given is none }
   }
 
-  check_size(@layout, @path, edited)
   before: [u8]? = if @original is some(original) { original.bytes[..] } else { none }
-  if before is some(bytes) and bytes.size != edited.size {
-    fail stop(:bad_input, @path, "its size is {edited.size}, but the original's is {bytes.size}")
-  }
+  check_size(@layout, @path, edited, before)
 
   history: History = match before {
     some(bytes) => :original(bytes)

@@ -133,7 +133,7 @@ test "a short block is blamed on a table, a field, or the first name to end last
 ) {
   var lines = List.filled_by(ends.size, index => "r{index} at {index % ends[index]}..{ends[index]}")
   lines.insert(lines.size / 2, "c at 0+1 = sum of 1..4\nt at 0+1 times 2")
-  furthest = ends.max() else 0
+  furthest = ends.max() else 1
   expect parse_layout(lines.join("\n")).misfit(size)
     == if size < 2 {
       :too_short(2, "t")

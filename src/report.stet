@@ -42,6 +42,7 @@ pub fn misfit(reason: Misfit, size: Size) -> Text {
   match reason {
     :wrong_size(expected) => "{actual}, but the layout's size is {expected}"
     :too_short(needed, name) => "{actual}, but {name} needs {needed}"
+    :unlike_original(other) => "its size is {size}, but the original's is {other}"
   }
 }
 
