@@ -264,7 +264,7 @@ test "a repair that's saved over a block doesn't lose another that's saved there
 
 fn write_unreadable_block() {
   write_file("secret", more_hours())
-  main_host().run_function(() => file_details.chmod("secret", 0) catch e { panic("{e}") })
+  set_mode("secret", 0)
 }
 
 test "a repair in place calls a block that can't be read a bad input" with scenarios {
@@ -615,5 +615,23 @@ test "a block that ends before a named range does is refused" with scenarios {
 
         """,
     }
+  })
+}
+
+fn set_mode(path: Path, mode: Int) {
+  main_host().run_function(() => file_details.chmod(path, mode) catch e { panic("{e}") })
+}
+
+fn mode_of(path: Path) -> Int? {
+  main_host()
+    .run_function(() => file_details.metadata(path, follow: true)?.mode catch e { panic("{e}") })
+}
+
+test "--out keeps a private block private" with scenarios {
+  with_tool(() => {
+    write_file("block", more_hours())
+    set_mode("block", 0o600)
+    expect run_command("repair layout block --original original -o out").exit_code == 0
+    expect mode_of("out") == 0o600 and read_file_bytes("out") == more_hours_repaired()
   })
 }
