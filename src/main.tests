@@ -635,3 +635,54 @@ test "--out keeps a private block private" with scenarios {
     expect mode_of("out") == 0o600 and read_file_bytes("out") == more_hours_repaired()
   })
 }
+
+fn make_link(target: Path, at: Path) {
+  main_host().run_function(() => file_details.make_symlink(target, at) catch e { panic("{e}") })
+}
+
+test "a new file is private unless everyone may read the block, and no other mode changes"
+    with scenarios {
+  with_tool(() => {
+    mode = each(0o400, 0o600, 0o640, 0o604, 0o662, 0o751, 0o444, 0o644, 0o777)
+    write_file("block", more_hours())
+    set_mode("block", mode)
+    make_link("block", "to_block")
+    make_link("out", "to_out")
+
+    earlier: Int? = each(none, 0o600, 0o664)
+    if earlier is some(existing) {
+      write_file("out", "old")
+      set_mode("out", existing)
+    }
+
+    link = each("", "to_")
+    expect run_command("repair layout {link}block --trust-sources -o {link}out").exit_code == 0
+    expect read_file_bytes("out") == more_hours_repaired()
+    expect mode_of("out")
+      == (earlier else if mode is 0o444 | 0o644 | 0o777 { 0o644 } else { 0o600 })
+    expect mode_of("block") == mode
+  })
+}
+
+test "a private block that's repaired in place keeps its mode" with scenarios {
+  with_tool(() => {
+    write_file("block", more_hours())
+    set_mode("block", 0o640)
+    expect run_command("repair layout block --trust-sources {each("", "-o block")}").exit_code == 0
+    expect mode_of("block") == 0o640
+  })
+}
+
+test "a private block's new file is saved whole or not at all, and in its turn" with scenarios {
+  with_tool(() => {
+    write_file("block", more_hours())
+    set_mode("block", 0o600)
+    write_file("other", edited([(0x1a, 0)]))
+    command = "repair layout block --trust-sources -o out"
+    if each(true, false) {
+      check_all_or_nothing(command)
+    } else {
+      check_concurrent(command, "repair layout other --trust-sources -o out")
+    }
+  })
+}
