@@ -42,5 +42,6 @@
 - A block of the wrong size is blamed on the first of these that it doesn't suit: the `size` line, a table, a derived field with its inputs, the original's size, and then the named range that ends last. Of those that tie, that's the earliest line's.
 - The result is never saved over the layout or the original.
 - A repair replaces the file that it saves to, so other hard links keep the old bytes. If nothing changes, the file isn't replaced.
+- Everyone may read a block only if its mode lets its owner, its group and others all do so. Links are followed, so `-o` of a dangling one creates a file. Whether that file is new is judged when the repair's turn to save comes.
 - The result is only saved to a regular file, and never to a pipe or a device such as /dev/stdout.
 - A report shows up to three causes of a change. For a field of over 8 bytes, it shows up to eight runs of differing bytes, and 32 bytes of each. Given an original, a conflict has that much room three times: for the bytes that were edited in both copies, in just the copy, and in just the source. In a record that was empty, it has a fourth, for bytes that disagree though neither was edited.

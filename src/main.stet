@@ -1,5 +1,6 @@
 // The reseal command. Only this module reads or writes files.
 import cli
+import file_details
 import io
 import ./explain { Explanation }
 import ./field { Overflow }
@@ -151,11 +152,60 @@ fn Job.run(self, edited: [u8]) -> (List<u8>, Explanation) fails Stop {
   (repaired, explanation)
 }
 
+// Whether this is a regular file whose mode doesn't let everyone read it.
+fn is_private(path: Path) -> Bool fails Stop {
+  metadata = file_details.metadata(path, follow: true) catch e { fail io_stop(:bad_input, e) }
+  metadata is some(file) and file.kind is :file and (file.mode & 0o444) != 0o444
+}
+
 // Repairs the block, and saves it as `out`, or else in place. Other runs that save to the same file
 // wait their turn, and a file that needs no change isn't replaced.
 fn Job.save(self, out: Path?) -> Explanation fails Stop {
+  // Whether `out` is new is only known during a turn, and may change between two of them.
+  is_secret = out is not none and is_private(@path)
+  loop {
+    if is_secret and out is some(file) and @create_private(file) is some(created) { return created }
+    if @update(out, may_create: not is_secret) is some(updated) { return updated }
+  }
+}
+
+// Ends a turn with nothing saved.
+data Declined {}
+
+// Saves the result with mode 600, or returns none if `out` is already there.
+fn Job.create_private(self, out: Path) -> Explanation? fails Stop {
+  var explanation: Explanation? = none
+  io.update_private(out, contents => {
+    claim if succeeds {
+      contents is none
+        and last repair.repair(_, given, _) returned repaired
+        and repaired == result
+        and last read_file returned bytes
+        and bytes == given
+    }
+
+    if contents is not none { fail Declined {} }
+    (repaired, changes) = @run(read_file(@path))
+    explanation = changes
+    repaired
+  }) catch e {
+    match e {
+      Declined(_) => return none
+      Stop(stopped) => fail stopped
+      io.Error(error) => fail io_stop(:not_written, error)
+    }
+  }
+
+  explanation else panic("an update that succeeds has made its change")
+}
+
+// Saves the result with the mode that the file has, or that any new one gets. Returns none if the
+// file is missing, and may not be created.
+fn Job.update(self, out: Path?, may_create: Bool) -> Explanation? fails Stop {
   var explanation: Explanation? = none
   io.update(out else @path, contents => {
+    claim if succeeds { may_create or contents is not none }
+
     // A failure here leaves the file as it was.
     claim if succeeds {
       last repair.repair(_, given, _) returned repaired
@@ -167,6 +217,8 @@ fn Job.save(self, out: Path?) -> Explanation fails Stop {
         }
     }
 
+    if contents is none and not may_create { fail Declined {} }
+
     // The block is read during the turn, since `out` may be another name for it.
     (repaired, changes) = if out is none {
       @run(contents else fail io_stop(:bad_input, io.error(@path, :missing)))
@@ -176,10 +228,16 @@ fn Job.save(self, out: Path?) -> Explanation fails Stop {
 
     explanation = changes
     repaired
-  }) catch io.Error(e) {
-    // An update in place reads the block too, and its failure doesn't say which step went wrong.
-    if out is none { check_readable(@path) }
-    fail io_stop(:not_written, e)
+  }) catch e {
+    match e {
+      Declined(_) => return none
+      Stop(stopped) => fail stopped
+      io.Error(error) => {
+        // An update in place reads the block too, and doesn't say which step went wrong.
+        if out is none { check_readable(@path) }
+        fail io_stop(:not_written, error)
+      }
+    }
   }
 
   explanation else panic("an update that succeeds has made its change")
@@ -193,15 +251,21 @@ fn refuse_to_overwrite(target: Path, input: Path, role: Str) fails Stop {
 }
 
 fn repair_file(layout_path: Path, path: Path, options: Repair) fails Stop {
-  claim if options.dry_run { io.update never called }
+  claim if options.dry_run { io.update never called and io.update_private never called }
 
   // Any other run that succeeds has saved, just once, and where it was told to.
-  claim if succeeds and not options.dry_run { io.update returned _ }
-  claim io.update.calls.size <= 1
-  claim before io.update(saved) { saved == (options.out?.path() else path) }
+  claim if succeeds and not options.dry_run { io.update returned _ or io.update_private returned _ }
+  claim before io.update(saved) {
+    saved == (options.out?.path() else path)
+      and not (io.update returned _ or io.update_private returned _)
+  }
+
+  claim before io.update_private(saved) {
+    saved == options.out?.path() and not (io.update returned _ or io.update_private returned _)
+  }
 
   // Every write takes its turn, and replaces a whole regular file.
-  claim never uses files except [files.read, io.update]
+  claim never uses files except [files.read, io.update, io.update_private]
 
   // A mirror's copies are only judged without an original, or overwritten, if the options say so.
   claim before repair.repair(_, _, history) {

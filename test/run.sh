@@ -28,6 +28,14 @@ grep -qF 'Changed fields: 0 of 6.' report
 "$PROGRAM" repair "$layout" edited.bin --original "$original" -o edited.bin > report
 [ edited.bin -ef link.bin ]
 
+# A private block's new file is private whatever the umask, but a pipe's mode says nothing.
+cp edited.bin keys.bin
+chmod 600 keys.bin
+(umask 0 && "$PROGRAM" repair "$layout" keys.bin -o private.bin > report)
+ls -l private.bin | grep -q '^-rw-------'
+(umask 0 && cat keys.bin | "$PROGRAM" repair "$layout" /dev/stdin -o public.bin > report)
+ls -l public.bin | grep -q '^-rw-rw-rw-'
+
 # The block can't be sent where the report goes, since the two would run together.
 code=0
 "$PROGRAM" repair "$layout" edited.bin -o /dev/stdout > piped.bin 2> report || code=$?
