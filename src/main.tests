@@ -580,11 +580,7 @@ test "a check may cover the total of its table, and stops the repair only if it'
     expect read_file_bytes("block") == copy "ab1_..._........_".bytes
 
     // If the record is counted, its check is blank. If it isn't, its check is 0.
-    expect_refusal(".......?........?", "", 1, """
-      block: the repair can't settle whether the record at 0x04..0x08 is empty:
-      its data is blank, and its derived parts depend on which records are in use.
-      Erase all of it, or write data into it.
-      """)
+    expect_refusal(".......?........?", "", 1, unsettled("0x04..0x08"))
   })
 }
 
@@ -683,6 +679,81 @@ test "a private block's new file is saved whole or not at all, and in its turn" 
       check_all_or_nothing(command)
     } else {
       check_concurrent(command, "repair layout other --trust-sources -o out")
+    }
+  })
+}
+
+fn unsettled(record: Str) -> Text {
+  """
+    block: the repair can't settle whether the record at {record} is empty:
+    its data is blank, and its derived parts depend on which records are in use.
+    Erase all of it, or write data into it.
+    """
+}
+
+test "a half-erased record is named, if it leaves in doubt whether a total fits" with scenarios {
+  with_tool(() => {
+    write_file(
+      "layout",
+      """
+        slot         at 2+4 times 2 with blank=0xff
+        slot[].count at 0+2
+        slot[].check at 3+1 = xor of 0..3, all
+        all          at 0+2 = total of slot[used].count with item=2
+        """,
+    )
+    write_file("old", [2, 1, 1, 1, 0, 3, 1, 0, 0, 2])
+    options = each("--original old", "--trust-sources", "")
+    expect_refusal([2, 1, 1, 1, 0, 3, 0xff, 0xff, 0xff, 2], options, 1, unsettled("0x06..0x0a"))
+  })
+}
+
+test "two tables' checks may cover each other's totals, and leave them in doubt" with scenarios {
+  with_tool(() => {
+    write_file(
+      "layout",
+      """
+        a at 2+3 times 2 with blank=0x7e
+        a[].count at 0+1
+        a[].check at 2+1 = xor of 0..2, all_b
+        b at 8+3 times 2 with blank=0x7e
+        b[].count at 0+1
+        b[].check at 2+1 = xor of 0..2, all_a
+        all_a at 0+1 = total of a[used].count with signed
+        all_b at 1+1 = total of b[used].count with signed
+        """,
+    )
+    expect_refusal("xx~ac~~c~bc~~c", "", 1, unsettled("0x05..0x08"))
+  })
+}
+
+test "a total doesn't fit, unless a half-erased record's check depends on [used]" with scenarios {
+  with_tool(() => {
+    unchecked = """
+      slot at 1+3 times 3 with blank=0x7e
+      slot[].count at 0+1
+      all at 0+1 = total of slot[used].count with signed
+
+      """
+    write_file("layout", unchecked + "slot[].check at 2+1 = xor of 0..2")
+    expect_refusal("x?ac?bc~~c", "", 1, "block: all: the total 252 doesn't fit in 1 byte")
+
+    write_file("layout", unchecked + "slot[].check at 2+1 = xor of 0..2, all")
+    expect_refusal("x?ac?bc?cc", "", 1, "block: all: the total 189 doesn't fit in 1 byte")
+    expect_refusal("x?ac?bc~~c", "", 1, unsettled("0x07..0x0a"))
+
+    write_file("block", "x?a ?bc~~~")
+    expect run_command("repair layout block -n") == CommandResult {
+      stdout: """
+        all at 0x00..0x01 = total of slot[used].count
+          0x00: 78 -> 7e
+          because it didn't match its inputs
+        slot[1].check at 0x06..0x07 = xor of 0x04..0x06, all
+          0x06: 63 -> 23
+          because all was recalculated
+        Fields that would change: 2 of 4.
+
+        """,
     }
   })
 }
