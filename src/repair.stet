@@ -100,7 +100,10 @@ pub fn repair(layout: Layout, edited: [u8], history: History) -> List<u8> {
     succeeds or fails Overflow(_) or fails Unsettled(_)
   }
 
-  claim if fails Overflow(found) { is_total(layout, found.name) }
+  // A total is only said not to fit if no values of the derived fields would seal the block.
+  claim if fails Overflow(found) {
+    is_total(layout, found.name) and is_unsealable(layout, edited)
+  }
 
   // A record is only in doubt if it has no data to lose.
   claim if fails Unsettled(found) { has_only_derived_data(layout, edited, found.record) }
@@ -201,7 +204,10 @@ fn settle(layout: Layout, edited: [u8], history: History) -> List<u8> fails Over
     if is_simply_resealed(layout, edited, sealed) { succeeds and result == sealed }
   }
 
-  claim if fails Overflow(found) { is_total(layout, found.name) }
+  claim if fails Overflow(found) {
+    is_total(layout, found.name) and is_unsealable(layout, edited)
+  }
+
   claim if fails Unsettled(found) { has_only_derived_data(layout, edited, found.record) }
 
   // Each pass settles one more table, unless a record's emptiness depends on itself.
@@ -368,6 +374,13 @@ spec fn is_resealed(layout: Layout, edited: [u8], empties: [Bool], sealed: [u8])
 spec fn is_simply_resealed(layout: Layout, edited: [u8], sealed: [u8]) -> Bool {
   empties_in(layout, sealed) == empties_in(layout, edited)
     and is_resealed(layout, edited, empties_in(layout, edited), sealed)
+}
+
+// No values make those fields right, whichever slots they leave empty.
+spec fn is_unsealable(layout: Layout, edited: [u8]) -> Bool {
+  every sealed: List<u8> {
+    not is_resealed(layout, edited, empties_in(layout, sealed), sealed)
+  }
 }
 
 spec fn is_total(layout: Layout, name: Text) -> Bool {
