@@ -1,7 +1,7 @@
 # Notes
 
 ## Open questions about the spec
-- **May a record's check cover a field that has `[used]` of the same table?** Whether the record is empty then depends on that check, and the check on whether it's empty. I allow it, as with `[*]`, since that only matters if all of the record but its derived parts is blank. If the repair then finds no answer that agrees with itself, it stops with exit 1, and names the record. The other choice is to call every such layout circular.
+- **Does rule 13 cover `check` too?** I took it to be about a repair's stop. `check`, and the list of an original's wrong fields, describe the bytes as they are. So they still say that a total doesn't fit if it counts a half-erased record, or a derived field that's wrong.
 
 ## Rules that must always hold
 1. After a successful repair, every relationship in my layout holds, apart from those of empty records, so `check` passes.
@@ -16,6 +16,7 @@
 10. `[used]` leaves out every empty record, and no other.
 11. A layout without `[used]` gives the same answers as it did before there was `[used]`, unless the block is too short.
 12. A block that lacks any byte that my layout names is never passed or repaired.
+13. A total is only said not to fit if no values of the derived fields would seal the block. Those have to be right in every record that I didn't leave empty, so just blanking a wrong check doesn't count.
 
 ## Other rules
 - Only the block from before the edit, given as `--original`, says which copy of a mirror was edited. Without it, two copies that disagree stop the repair, unless `--trust-sources` says that the sources are right.
@@ -37,6 +38,7 @@
 - In a record that was empty, a mirror's source or copy counts as edited if any of its bytes is no longer blank. So an edit of only an inverted copy may make the two agree. It still stops the repair if that would undo it.
 - If a record's other bytes are all the blank byte, its checks may come out as that byte too. The repair writes them, with no warning, and the record is empty from then on. So `[used]` leaves it out in that same repair.
 - The order and the cycles of `[used]` are those of `[*]`. So a report may show a total before the check that emptied one of its records.
+- A half-erased record is named in place of a total that doesn't fit only if that total depends on it, and it's blank apart from derived parts that depend, by `[used]`, on a half-erased record. That may be itself. It's named even if the total wouldn't fit either way, or another total is sure not to.
 - A record may be erased or filled with no change in the part that `[used]` reads. The record's other changes are then given as causes, after those in the field's inputs.
 - Without a `size` line, a block may be longer than its layout. The original has to be as long as the block.
 - A block of the wrong size is blamed on the first of these that it doesn't suit: the `size` line, a table, a derived field with its inputs, the original's size, and then the named range that ends last. Of those that tie, that's the earliest line's.

@@ -233,7 +233,7 @@ pub fn first_field_from(fields: [Field], offset: Size) -> Size {
 }
 
 // Returns the range of the indexes of the fields that have any of these bytes.
-fn fields_in(fields: [Field], range: Span) -> (Size, Size) {
+pub fn fields_in(fields: [Field], range: Span) -> (Size, Size) {
   proved require are_apart(fields)
   claim result.1 <= fields.size and every index, field in fields {
     (result.0 <= index < result.1) == field.place.overlaps(range)

@@ -81,6 +81,13 @@ fn starts(layout: Layout, indexes: [Size]) -> List<Size> {
   indexes.map(index => layout.fields[index].place.start)
 }
 
+fn depends_on_used(rules: [Rule], rule: Rule) -> Bool {
+  not rule.used_slots().is_empty()
+    or rules.any(
+      other => other.start != rule.start and rule.covers(other) and depends_on_used(rules, other)
+    )
+}
+
 fn real_outcome(rules: [Rule], layout: Layout, history: History, edited: [u8]) -> Outcome {
   :repaired(repair.repair(layout, edited, history) catch e {
     return match e {
@@ -90,7 +97,16 @@ fn real_outcome(rules: [Rule], layout: Layout, history: History, edited: [u8]) -
         :copy_edited => :copy_edited(starts(layout, found.fields))
         :unknown => :copies_differ(starts(layout, found.fields))
       }
-      Unsettled(_) => panic("no record's emptiness depends on itself")
+      Unsettled(found) => {
+        // No record's emptiness depends on itself here, so this can only stand for an overflow.
+        parts = used_in(rules, edited).filter(rule => rule.slot?.start == found.record.start)
+        expect parts.any(part => depends_on_used(rules, part))
+        for at in found.record.start..found.record.end {
+          expect parts.any(part => part.has(at) or edited[at] == part.slot?.blank)
+        }
+
+        :overflow
+      }
       Overflow(found) => {
         block = settled(rules, edited)
         expect used_in(rules, edited).any(rule => {

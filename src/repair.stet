@@ -1,15 +1,15 @@
 // Recalculates the fields that an edit has reached.
-part proofs/repair
+part doubts, proofs/doubts, proofs/repair
 
 import ./field {
   Field, Overflow, depends, fits, has_defined_number, have_same_inputs, input_bytes, is_right,
   reads_only_inputs, reads_only_its_slots, value_in,
 }
-import ./input { leave_out_the_same }
-import ./layout { Layout, all_fit, empties_in, is_in_use, is_sealed, lists }
+import ./input { is_left_out, leave_out_the_same }
+import ./layout { Layout, all_fit, empties_in, fields_in, is_in_use, is_sealed, lists }
 import ./mirrors { Conflicts, copies_differ, is_undone, were_edited_differently }
 import ./span { Span, is_changed }
-import ./tables { Slot, is_empty_record, record_end, record_start }
+import ./tables { Slot, is_empty_record, is_empty_slot, record_end, record_start }
 
 // What's known about the block before the edit.
 pub type History =
@@ -224,8 +224,9 @@ fn settle(layout: Layout, edited: [u8], history: History) -> List<u8> fails Over
     (block, overflow) = recalculate(layout, edited, empties, history)
     found = layout.empties(block)
     index = first_mismatch(empties, found) else {
-      if overflow is some(total) { fail total }
-      return block
+      total = overflow else return block
+      doubted = slot_in_doubt(layout, edited, block) else fail total
+      fail Unsettled { record: layout.slots[doubted].place }
     }
 
     if retries == layout.tables.size { fail Unsettled { record: layout.slots[index].place } }
@@ -260,6 +261,7 @@ fn recalculate(
   proved require can_repair(layout, edited, history)
   proved require if history is :original(before) { is_sealed(layout, before) }
   claim differ_only_in_fields(layout, edited, result.0)
+  claim are_right_or_unfit(layout, edited, empties, layout.order.size, result.0)
   claim if result.1 is none { is_resealed(layout, edited, empties, result.0) }
   claim every sealed: List<u8> {
     if is_resealed(layout, edited, empties, sealed) { result.1 is none and result.0 == sealed }
@@ -275,6 +277,7 @@ fn recalculate(
   for position, index in layout.order {
     // The fields so far are right, and have the only values that could be.
     invariant differ_only_in_fields(layout, edited, block)
+    invariant are_right_or_unfit(layout, edited, empties, position, block)
     invariant if overflow is some(found) {
       is_total(layout, found.name)
     } else {
@@ -324,9 +327,7 @@ fn recalculate(
 
     spec earlier = block
     block[field.place.start..field.place.end].copy_from(expected)
-    proof if overflow is none {
-      write_keeps_the_earlier_right(layout, edited, empties, position, earlier, block)
-    }
+    proof write_keeps_the_earlier_right(layout, edited, empties, position, earlier, block)
   }
 
   (block, overflow)
@@ -381,6 +382,12 @@ spec fn is_unsealable(layout: Layout, edited: [u8]) -> Bool {
   every sealed: List<u8> {
     not is_resealed(layout, edited, empties_in(layout, sealed), sealed)
   }
+}
+
+// `block` is the edited one with each field right that it uses, but for the totals that don't fit.
+spec fn is_pass(layout: Layout, edited: [u8], block: [u8]) -> Bool {
+  differ_only_in_fields(layout, edited, block)
+    and are_right_or_unfit(layout, edited, empties_in(layout, block), layout.order.size, block)
 }
 
 spec fn is_total(layout: Layout, name: Text) -> Bool {

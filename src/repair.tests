@@ -1,3 +1,4 @@
+import random
 import ./mirrors { Conflicts }
 import ./parse { parse_layout }
 
@@ -188,4 +189,89 @@ test "a record that's emptied can empty another table's, or keep it in use" {
     """)
   expect repair(layout, [1, 1, 7, 1, 9, 1], :unknown)
     == if init == 9 { [0, 0, 7, 7, 9, 9] } else { [9, 0, 7, 7, 9, 2] }
+}
+
+// Two tables with a total each. Their checks are the same in every record, and come from `seeds`.
+fn seeded(seeds: (Str, Str), more: Str = "") -> Layout {
+  parse_layout("""
+    all_a at 0+1 = total of a[used].count
+    all_b at 1+1 = total of b[used].count
+    a at 2+2 times 2 with blank=0xff
+    a[].count at 0+1
+    a[].check at 1+1 = xor of {seeds.0}
+    b at 6+2 times 2 with blank=0xff
+    b[].count at 0+1
+    b[].check at 1+1 = xor of {seeds.1}
+    spare at 10+1 = mirror of all_b
+    constant at 11+1
+    {more}
+    """)
+}
+
+// Returns the total that doesn't fit, or the record that's named.
+fn blamed(layout: Layout, edited: [u8]) -> Text {
+  _ = repair(layout, edited, :sources_are_right) catch e {
+    return match e {
+      Overflow(found) => found.name
+      Unsettled(found) => "{found.record}"
+      else => panic("{e}")
+    }
+  }
+
+  ""
+}
+
+// Each table's second record is half erased. Only the total of b is too large, unless that one
+// comes out empty.
+fn blamed_by_seeds(seed_a: Str, seed_b: Str) -> Text {
+  blamed(seeded((seed_a, seed_b)), [0, 0, 0, 0, 0xff, 1, 5, 0, 0xff, 1, 7, 1])
+}
+
+test blamed_by_seeds {
+  "constant", "constant"     => "all_b"
+  "all_a, 0+1", "constant"   => "all_b"
+  "constant", "all_b"        => "0x08..0x0a"
+  "all_a, 0+1", "all_b"      => "0x08..0x0a"
+  "constant", "spare"        => "0x08..0x0a"
+  "all_b", "all_a, constant" => "0x08..0x0a"
+  "all_b", "all_a"           => ""
+}
+
+test "only a half-erased record whose check depends on [used] is named" {
+  sources = ["constant", "0+1", "all_a", "all_b", "spare"]
+  var counts = Map<Text, Int>()
+  for seed in 0..1000 {
+    var rng = random.new(seed)
+    picks = [rng.below(sources.size), rng.below(sources.size)]
+    edited = List.filled_by(12, _ => [u8(0), 1, 200, 0xff, 0xff][rng.below(5)])
+    suspects = [2, 4, 6, 8][..].filter(
+      at => edited[at] == 0xff and edited[at + 1] != 0xff and picks[at / 6] >= 2
+    )
+    answer = blamed(seeded((sources[picks[0]], sources[picks[1]])), edited)
+    is_record = answer.starts_with("0x")
+    expect not is_record or suspects.any(at => answer == "{Span { start: at, end: at + 2 }}")
+    counts.increment(if is_record { "a record" } else { answer })
+  }
+
+  expect counts.size == 4 and counts.all((_, count) => count >= 50)
+}
+
+test "a total is in doubt by way of the fields that it covers, and by no others" {
+  (inputs, expected) = each(("spare, constant", "0x08..0x0a"), ("all_a, constant", "outer"))
+  layout = seeded(("constant", "all_b, 0+1"), "outer at 12+1 = total of {inputs}")
+  expect blamed(layout, [0, 0, 2, 0, 3, 0, 0, 0, 0xff, 1, 0, 0xff, 0]) == expected
+}
+
+test "a record leaves no doubt if it's empty, or has a check that's sure not to be blank" {
+  expect blamed(seeded(("all_b", "all_b")), [0, 0, 0xff, 0xff, 0xff, 0xff, 200, 0, 200, 0, 0, 0])
+    == "all_b"
+
+  layout = parse_layout("""
+    all at 0+1 = total of t[used].count
+    t at 1+3 times 2 with blank=0xff
+    t[].count at 0+1
+    t[].check at 1+1 = xor of all
+    t[].own at 2+1 = xor of 0+1 with invert
+    """)
+  expect blamed(layout, [0, 5, 0, 0, 0xff, 0, 0]) == "all"
 }

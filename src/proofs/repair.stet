@@ -9,6 +9,22 @@ spec fn are_right(layout: Layout, edited: [u8], empties: [Bool], count: Int, blo
   }
 }
 
+// The same, but a total may have no value that fits.
+spec fn are_right_or_unfit(
+  layout: Layout,
+  edited: [u8],
+  empties: [Bool],
+  count: Int,
+  block: [u8],
+) -> Bool {
+  every position in 0..min(count, layout.order.size) {
+    field = layout.fields[layout.order[position]]
+    if is_in_use(layout, field, edited) {
+      is_right(field, block, empties) or value_in(field, block, empties) is none
+    }
+  }
+}
+
 proof fn stays_right(field: Field, first: [u8], second: [u8], empties: [Bool]) {
   require fits(field, first.size)
     and is_right(field, first, empties)
@@ -35,7 +51,7 @@ proof fn write_keeps_the_earlier_right(
   second: [u8],
 ) {
   require 0 <= position < layout.order.size and all_fit(layout, first.size)
-  require are_right(layout, edited, empties, position, first)
+  require are_right_or_unfit(layout, edited, empties, position, first)
 
   spec written = layout.fields[layout.order[position]]
 
@@ -43,15 +59,18 @@ proof fn write_keeps_the_earlier_right(
   require value_in(written, first, empties) is some(bytes)
     and written.place.within(second) == bytes[..]
 
-  claim are_right(layout, edited, empties, position + 1, second)
+  claim are_right_or_unfit(layout, edited, empties, position + 1, second)
+  claim if are_right(layout, edited, empties, position, first) {
+    are_right(layout, edited, empties, position + 1, second)
+  }
 
   reads_only_inputs(written, first, second, empties)
   prove every earlier in 0..position {
-    if is_in_use(layout, layout.fields[layout.order[earlier]], edited) {
-      is_right(layout.fields[layout.order[earlier]], second, empties)
-    }
+    field = layout.fields[layout.order[earlier]]
+    value_in(field, first, empties) == value_in(field, second, empties)
+      and not is_changed(field.place, first, second)
   } by {
-    stays_right(layout.fields[layout.order[earlier]], first, second, empties)
+    reads_only_inputs(layout.fields[layout.order[earlier]], first, second, empties)
   }
 }
 
