@@ -5,6 +5,7 @@ import binascii
 import hashlib
 import os
 import random
+import re
 import subprocess
 import sys
 import time
@@ -184,6 +185,47 @@ def used_or_every(count):
         assert counted(count, size, "used", sum_count) < 2 * counted(count, size, "*", sum_count) + 0.5
 
 
+PAGE_OF_SLOTS = bytes.fromhex("07000000 02000005 05000002").ljust(256, b"\xff")
+HALF_ERASED_PAGE = PAGE_OF_SLOTS[:8] + b"\xff\xff\xff" + PAGE_OF_SLOTS[11:]
+
+
+def page_tables(count):
+    """Each page has a table, whose checks cover its total."""
+    return [
+        line
+        for page in range(count)
+        for line in (
+            f"s{page} at {256 * page + 4}+4 times 63 with blank=0xff",
+            f"s{page}[].count at 0+2",
+            f"s{page}[].check at 3+1 = xor of 0..3, all{page}",
+            f"all{page} at {256 * page}+4 = total of s{page}[used].count with item=2",
+        )
+    ]
+
+
+def unsettled(label, layout, edited, original=None):
+    """Returns the start of the record that the repair names, which shouldn't take long to find."""
+    Path("layout").write_text("\n".join(layout))
+    Path("block").write_bytes(edited)
+    command = [os.environ["PROGRAM"], "repair", "layout", "block"]
+    if original:
+        Path("original").write_bytes(original)
+        command += ["--original", "original"]
+
+    start = time.monotonic()
+    stop = subprocess.run(command, capture_output=True, text=True, timeout=30)
+    print(f"{label}: stopped in {time.monotonic() - start:.2f} s")
+    assert stop.returncode == 1 and Path("block").read_bytes() == edited
+    return int(re.search(r"can't settle whether the record at (0x\w+)", stop.stderr)[1], 16)
+
+
+def unsettled_pages(count):
+    """A record that can't be settled doesn't cost a pass for each table."""
+    layout, original = page_tables(count), PAGE_OF_SLOTS * count
+    assert unsettled(f"one of {count} pages", layout, HALF_ERASED_PAGE + original[256:], original) == 8
+    assert unsettled(f"all {count} pages", layout, HALF_ERASED_PAGE * count, original) % 256 == 8
+
+
 scale = int(sys.argv[1]) if len(sys.argv) > 1 else 1
 flash_image(64 * scale)
 chain(200_000 * scale)
@@ -194,3 +236,4 @@ largest_table()
 wide_record(100_000)
 used_or_every(200_000)
 counted(1_000_000, 16, "used", 1)
+unsettled_pages(16_384)
