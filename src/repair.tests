@@ -275,3 +275,57 @@ test "a record leaves no doubt if it's empty, or has a check that's sure not to 
     """)
   expect blamed(layout, [0, 5, 0, 0, 0xff, 0, 0]) == "all"
 }
+
+// Makes a pass for each table, and one more, with no way to give up sooner. Returns the block and
+// the number of passes, if that settles it.
+fn patiently_settled(layout: Layout, edited: [u8]) -> (List<u8>, Int)? {
+  var empties = layout.empties(edited)
+  for passes in 1..=layout.tables.size + 1 {
+    block = recalculate(layout, edited, empties, :unknown).0
+    if layout.empties(block) == empties { return (block, passes) }
+    empties = layout.empties(block)
+  }
+
+  none
+}
+
+// Makes small tables whose checks often come out blank, and cover the next table's xor, and
+// sometimes another's.
+fn webbed(edit rng: random.Rng, count: Size) -> Layout {
+  var text = ""
+  for number in 0..count {
+    var seeds: Text = "{["of", "copy"][rng.below(2)]}{(number + 1) % count}"
+    if rng.below(3) == 0 { seeds.add(", of{rng.below(count)}") }
+    text.add("""
+      of{number} at {6 * number}+1 = xor of t{number}[used].data
+      copy{number} at {6 * number + 1}+1 = xor of of{number}
+      t{number} at {6 * number + 2}+2 times {1 + rng.below(2)} with blank=1
+      t{number}[].data at 0+1
+      t{number}[].check at 1+1 = xor of {seeds} with init={rng.below(2)}
+
+      """)
+  }
+
+  // These only allow more passes.
+  for number in 0..rng.below(12) { text.add("idle{number} at 0+1 times 1\n") }
+  parse_layout(text)
+}
+
+test "a repair only gives up on a block that a pass for each table wouldn't settle" {
+  var counts = Map<Int, Int>()
+  for seed in 0..3000 {
+    var rng = random.new(seed)
+    count = 1 + rng.below(9)
+    layout = webbed(edit rng, count)
+    edited = List.filled_by(6 * count, at => u8(rng.below(4) < if at % 2 == 0 { 3 } else { 1 }))
+    if patiently_settled(layout, edited) is some((block, passes)) {
+      expect repair(layout, edited, :unknown) == block
+      counts.increment(min(passes, 6))
+    } else {
+      expect repair(layout, edited, :unknown) fails Unsettled { .. }
+      counts.increment(0)
+    }
+  }
+
+  expect counts.size == 7 and counts.all((_, count) => count >= 20)
+}

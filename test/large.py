@@ -226,6 +226,34 @@ def unsettled_pages(count):
     assert unsettled(f"all {count} pages", layout, HALF_ERASED_PAGE * count, original) % 256 == 8
 
 
+def ring(start, length):
+    """Tables of one record, each of which comes out empty if the one before it was, but for the first,
+    which does the opposite. So they repeat after twice as many passes as there are tables."""
+    places = range(start, start + 3 * length, 3)
+    return [
+        line
+        for number, at in enumerate(places)
+        for line in (
+            f"r{at} at {at}+2 times 1 with blank=1",
+            f"r{at}[].data at 0+1",
+            f"r{at}[].check at 1+1 = xor of of{places[number - 1]} with init={min(number, 1)}",
+            f"of{at} at {at + 2}+1 = sum of r{at}[used].data",
+        )
+    ]
+
+
+def unsettled_rings(count):
+    """Nor do other records make it wait until they all repeat at once, even under the same seal."""
+    for lengths in [(3,), (11, 7, 5, 3, 13, 4)]:
+        layout, block = page_tables(count), PAGE_OF_SLOTS * count
+        for length in lengths:
+            layout += ring(len(block), length)
+            block += b"\1\0\0" * length
+
+        layout.append(f"seal at {len(block)}+4 = crc32 of 0..{len(block)}")
+        assert unsettled(f"rings of {lengths} after {count} pages", layout, block + bytes(4)) >= 256 * count
+
+
 scale = int(sys.argv[1]) if len(sys.argv) > 1 else 1
 flash_image(64 * scale)
 chain(200_000 * scale)
@@ -237,3 +265,4 @@ wide_record(100_000)
 used_or_every(200_000)
 counted(1_000_000, 16, "used", 1)
 unsettled_pages(16_384)
+unsettled_rings(16_384)
