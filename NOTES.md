@@ -38,6 +38,7 @@
 - In a record that was empty, a mirror's source or copy counts as edited if any of its bytes is no longer blank. So an edit of only an inverted copy may make the two agree. It still stops the repair if that would undo it.
 - If a record's other bytes are all the blank byte, its checks may come out as that byte too. The repair writes them, with no warning, and the record is empty from then on. So `[used]` leaves it out in that same repair.
 - The order and the cycles of `[used]` are those of `[*]`. So a report may show a total before the check that emptied one of its records.
+- A repair starts again when other records come out empty than it supposed, at most once for each table in the layout. It names a record if that doesn't settle them, or sooner if one is seen to go round in a circle. If several can't be settled, any one of them is named.
 - A half-erased record is named in place of a total that doesn't fit only if that total depends on it, and it's blank apart from derived parts that depend, by `[used]`, on a half-erased record. That may be itself. It's named even if the total wouldn't fit either way, or another total is sure not to.
 - A record may be erased or filled with no change in the part that `[used]` reads. The record's other changes are then given as causes, after those in the field's inputs.
 - Without a `size` line, a block may be longer than its layout. The original has to be as long as the block.

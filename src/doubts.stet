@@ -1,5 +1,5 @@
-// Follows what depends on a half-erased record: one that isn't empty, but whose data is blank. Only
-// its derived parts say whether it ends up empty, and they may depend on that.
+// Follows the dependencies of a half-erased record: one that isn't empty, but whose data is blank.
+// Only its derived parts say whether it ends up empty, and they may depend on that.
 part of repair
 
 // Takes a pass that came out with the empty slots that it supposed. Returns a slot that might have
@@ -140,4 +140,27 @@ fn marked_source(layout: Layout, field: Field, is_marked: [Bool], sources: [Size
   }
 
   none
+}
+
+// Whether two passes suppose the same of this slot, and of every slot that its fields depend on,
+// however indirectly. They then go on to do the same with all of those.
+fn has_same_causes(layout: Layout, slot: Size, first: [Bool], second: [Bool]) -> Bool {
+  if first[slot] != second[slot] { return false }
+
+  var is_seen = List.filled(layout.fields.size, false)
+  var ranges: List<Span> = [layout.slots[slot].place]
+  while ranges.pop() is some(range) {
+    (start, end) = fields_in(layout.fields, range)
+    for index in start..end {
+      if replace(edit is_seen[index], true) { continue }
+      for input in layout.fields[index].inputs {
+        if input.is_skipped(first) != input.is_skipped(second) { return false }
+
+        // All of a record's fields have a say in whether `[used]` takes it.
+        ranges.push(if input.slot is some(other) { layout.slots[other].place } else { input.range })
+      }
+    }
+  }
+
+  true
 }

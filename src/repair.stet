@@ -212,7 +212,11 @@ fn settle(layout: Layout, edited: [u8], history: History) -> List<u8> fails Over
 
   // Each pass settles one more table, unless a record's emptiness depends on itself.
   var empties = layout.empties(edited), retries: Size = 0
+
+  // A slot that an earlier pass supposed wrongly, and all that it supposed.
+  var watched: Size = 0, earlier = List<Bool>()
   loop {
+    invariant retries == 0 or has_only_derived_data(layout, edited, layout.slots[watched].place)
     invariant every index, slot in layout.slots {
       if empties[index] { could_be_emptied(layout, edited, slot) }
     }
@@ -230,7 +234,15 @@ fn settle(layout: Layout, edited: [u8], history: History) -> List<u8> fails Over
     }
 
     if retries == layout.tables.size { fail Unsettled { record: layout.slots[index].place } }
-    (empties, retries) = (found, retries + 1)
+
+    // If the watched slot comes back to where it was, it will go round forever. It's chosen afresh
+    // after 1, 2, 4, 8 … passes, so that's noticed however long the round is.
+    retries += 1
+    if retries.is_power_of_two() { (watched, earlier) = (index, empties) }
+    empties = found
+    if has_same_causes(layout, watched, earlier, empties) {
+      fail Unsettled { record: layout.slots[watched].place }
+    }
   }
 }
 

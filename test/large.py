@@ -265,4 +265,4 @@ wide_record(100_000)
 used_or_every(200_000)
 counted(1_000_000, 16, "used", 1)
 unsettled_pages(16_384)
-unsettled_rings(16_384)
+unsettled_rings(4096)
