@@ -24,7 +24,7 @@
 - If the original already breaks the layout, the repair stops and lists the fields.
 - The report is printed after the result is saved. If it's lost, as with `| head`, the repair stays saved, the message says so and the exit code is 3. A kill between the two loses it too, and a second run can't bring it back.
 - A mirror is compared as a whole, so edits to different bytes of its two copies are a conflict.
-- A copy that an earlier repair changed counts as edited. After a second edit, the original has to be that repair's result, or the second repair stops.
+- A copy that an earlier repair changed counts as edited. After a second edit, the original has to be that repair's result, or the second repair may stop. If that edit only put the copy back, it looks like the first edit, and is overwritten.
 - A total or a checksum that was edited by hand to a wrong value is recalculated. Only a mirror's copy stops the repair.
 - Two derived fields can't share a byte, and a layout needs at least one derived field.
 - A cycle is refused even if the edit doesn't reach it. If there are several, one is shown.

@@ -757,3 +757,38 @@ test "a total doesn't fit, unless a half-erased record's check depends on [used]
     }
   })
 }
+
+const pages_with_sums = "page at 0+4 times 2\nsums[].sum at 0+1 = sum of page[]\n"
+
+test "a record of nothing but a check is empty once that comes out blank" with scenarios {
+  with_tool(() => {
+    write_file("layout", pages_with_sums + "sums at 8+1 times 2 with blank=0xff")
+    write_file("block", [0xff, 0, 0, 0, 1, 1, 1, 1, 0, 0])
+    expect run_command("repair layout block").exit_code == 0
+    expect read_file_bytes("block") == [0xff, 0, 0, 0, 1, 1, 1, 1, 0xff, 4]
+
+    write_file("block", [0xff, 0, 0, 9, 1, 1, 1, 1, 0xff, 4])
+    expect run_command("check layout block").exit_code == 0
+  })
+}
+
+test "each of the README's ways keeps such a page guarded" with scenarios {
+  with_tool(() => {
+    write_file(
+      "layout",
+      pages_with_sums + each(
+        "sums at 8+1 times 2",
+        "sums at 8+2 times 2 with blank=0xff",
+        "sums at 8+1 times 2 with blank=0xff\nall at 10+4 = crc32 of page",
+      ),
+    )
+    write_file("block", [0xff, 0, 0, 0, 1, 1, 1, 1, 0, 0, 0, 0, 0, 0])
+    expect run_command("repair layout block").exit_code == 0
+
+    var block = read_file_bytes("block") else panic("the block was saved")
+    expect block[8] == 0xff
+    block[3] = 9
+    write_file("block", block)
+    expect run_command("check layout block").exit_code == 1
+  })
+}
