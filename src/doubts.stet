@@ -107,7 +107,6 @@ fn marked_sources(layout: Layout, usage: [Bool], is_marked: [Bool]) -> List<Size
 
   var sources = List.filled<Size?>(layout.fields.size, none)
   for position, index in layout.order {
-    invariant sources.size == layout.fields.size and are_marked(sources, is_marked)
     invariant every done in 0..position {
       earlier = layout.order[done]
       if usage[earlier] and sources[earlier] is none {

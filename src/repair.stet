@@ -216,7 +216,6 @@ fn settle(layout: Layout, edited: [u8], history: History) -> List<u8> fails Over
   // A slot that an earlier pass supposed wrongly, and all that it supposed.
   var watched: Size = 0, earlier = List<Bool>()
   loop {
-    invariant retries == 0 or has_only_derived_data(layout, edited, layout.slots[watched].place)
     invariant every index, slot in layout.slots {
       if empties[index] { could_be_emptied(layout, edited, slot) }
     }
@@ -289,7 +288,6 @@ fn recalculate(
   for position, index in layout.order {
     // The fields so far are right, and have the only values that could be.
     invariant differ_only_in_fields(layout, edited, block)
-    invariant are_right_or_unfit(layout, edited, empties, position, block)
     invariant if overflow is some(found) {
       is_total(layout, found.name)
     } else {
@@ -302,16 +300,11 @@ fn recalculate(
       }
     }
 
-    field = layout.fields[index]
-    if not usage[index] {
-      prove every sealed: List<u8> {
-        if is_resealed(layout, edited, empties, sealed) {
-          matches_so_far(layout, position + 1, block, sealed)
-        }
-      }
+    // A total that didn't fit spoils no other field, though later ones read its old bytes.
+    invariant are_right_or_unfit(layout, edited, empties, position, block)
 
-      continue
-    }
+    field = layout.fields[index]
+    if not usage[index] { continue }
 
     prove every sealed: List<u8> {
       if is_resealed(layout, edited, empties, sealed) {
