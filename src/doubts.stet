@@ -106,6 +106,7 @@ fn marked_sources(layout: Layout, usage: [Bool], is_marked: [Bool]) -> List<Size
   }
 
   var sources = List.filled<Size?>(layout.fields.size, none)
+  if not is_marked.has(true) { return sources }
   for position, index in layout.order {
     invariant every done in 0..position {
       earlier = layout.order[done]
