@@ -67,6 +67,38 @@ test "check lists each wrong field" with scenarios {
   })
 }
 
+test "check gives each method's bytes, in the layout's byte order or the field's" with scenarios {
+  with_tool(() => {
+    write_file(
+      "layout",
+      """
+        size 19
+        endian big
+        digits at 0..9
+        net at 9+2 = internet of digits
+        own at 11+2 = crc of digits with poly=0x1021 init=0xffff
+        neg at 13+1 = sum of digits with negate
+        pairs at 14+3 = total of 0..8 with item=2 endian=little
+        flip at 17+2 = mirror of 0+2 with invert
+        """,
+    )
+    write_file("block", "123456789xxxx#xxxxx")
+    expected = """
+      net at 0x09..0x0b = internet of digits
+        0x09: has 78 78, but its inputs give f6 2a
+      own at 0x0b..0x0d = crc of digits
+        0x0b: has 78 78, but its inputs give 29 b1
+      pairs at 0x0e..0x11 = total of 0..8
+        0x0e: has 78 78 78, but its inputs give d0 d4 00
+      flip at 0x11..0x13 = mirror of 0+2
+        0x11: has 78 78, but its inputs give ce cd
+      Wrong fields: 4 of 5.
+
+      """
+    expect run_command("check layout block") == CommandResult { exit_code: 1, stdout: expected }
+  })
+}
+
 test "order lists the fields after those that they cover" with scenarios {
   with_tool(() => {
     write_file("nested", "outer at 0+1 = sum of 1..4\ninner at 3+1 = xor of 1..3")

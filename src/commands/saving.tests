@@ -1,5 +1,4 @@
-// Which files a repair reads and saves, with what mode, and what failures and other runs do to
-// them.
+// Which files a repair reads and saves, with what mode, and how it bears failures and other runs.
 import file_details
 import server/scenarios {
   check_all_or_nothing, check_concurrent, main_host, read_file_bytes, run_command, write_file,

@@ -218,3 +218,27 @@ test "a total doesn't fit, unless a half-erased record's check depends on [used]
     }
   })
 }
+
+test "check counts a half-erased record as it stands" with scenarios {
+  with_tool(() => {
+    write_file(
+      "layout",
+      """
+        slot at 1+3 times 3 with blank=0x7e
+        slot[].count at 0+1
+        slot[].check at 2+1 = xor of 0..2, all
+        all at 0+1 = total of slot[used].count with signed
+        """,
+    )
+    write_file("block", "x?a&?b%~~c")
+    expected = """
+      all at 0x00..0x01 = total of slot[used].count
+        the total 252 doesn't fit in 1 byte
+      slot[2].check at 0x09..0x0a = xor of 0x07..0x09, all
+        0x09: has 63, but its inputs give 78
+      Wrong fields: 2 of 4.
+
+      """
+    expect run_command("check layout block") == CommandResult { exit_code: 1, stdout: expected }
+  })
+}
