@@ -2,11 +2,11 @@
 //
 // The changes are found by comparing the blocks, so a report can't differ from what's saved.
 import ./difference
-import ./field { Field, depends, is_right, reads_only_inputs, reads_only_its_slots }
+import ./field { Field, depends, is_right, reads_only_inputs, reads_only_its_records }
 import ./input { Input }
 import ./layout { Layout, all_fit, empties_in, first_field_from }
 import ./span { Span, is_changed }
-import ./tables { Slot, is_empty_slot }
+import ./tables { Erasable, is_empty_in }
 
 // A change among the bytes that a field covers. A number is another field's index.
 pub type Cause = edited_bytes(Span) | edited_field(Size) | recalculated_field(Size)
@@ -61,7 +61,7 @@ pub fn Comparison.causes(self, index: Size, limit: Size) -> List<Cause> {
   }
 
   // Nor is a record that `[used]` took in or left out.
-  claim if result.size < limit and is_outside_slots(@layout, reader) {
+  claim if result.size < limit and is_outside_its_records(@layout, reader) {
     every input in reader.inputs { @is_switch_listed(input, result) }
   }
 
@@ -69,7 +69,7 @@ pub fn Comparison.causes(self, index: Size, limit: Size) -> List<Cause> {
   claim if result.is_empty()
       and is_changed(reader.place, @edited, @repaired)
       and is_right(reader, @repaired, empties_in(@layout, @repaired))
-      and is_outside_slots(@layout, reader) {
+      and is_outside_its_records(@layout, reader) {
     is_changed(reader.place, @earliest, @edited)
       or not is_right(reader, @earliest, empties_in(@layout, @earliest))
   }
@@ -89,30 +89,32 @@ pub fn Comparison.causes(self, index: Size, limit: Size) -> List<Cause> {
   for number, input in field.inputs {
     invariant every cause in causes { @is_cause(field, cause) }
 
-    invariant if is_outside_slots(@layout, field) {
+    invariant if is_outside_its_records(@layout, field) {
       every done in field.inputs[..number] { @is_switch_listed(done, causes) }
     }
 
-    record = @switched_record(input) else continue
+    record = @switched_place(input) else continue
     if causes.any(cause => @place_of(cause).overlaps(record)) { continue }
     @add_causes(edit causes, index, record, limit)
     if causes.size == limit { return causes }
   }
 
-  proof if causes.is_empty() and is_outside_slots(@layout, field) {
-    reads_only_its_slots(field, @earliest, @earliest_empties, @repaired_empties)
+  proof if causes.is_empty() and is_outside_its_records(@layout, field) {
+    reads_only_its_records(field, @earliest, @earliest_empties, @repaired_empties)
     reads_only_inputs(field, @earliest, @repaired, empties_in(@layout, @repaired))
   }
 
   causes
 }
 
-// Returns the input's record, if `[used]` leaves it out of just one of the first and last blocks.
-fn Comparison.switched_record(self, input: Input) -> Span? {
-  claim result == @switched_slot(input)?.place
+// Returns where the input's record is, if `[used]` leaves it out of just one of the first and last
+// blocks.
+fn Comparison.switched_place(self, input: Input) -> Span? {
+  claim result == @switched_record(input)?.place
 
-  slot = try input.slot
-  if @earliest_empties[slot] == @repaired_empties[slot] { none } else { @layout.slots[slot].place }
+  index = try input.record
+  if @earliest_empties[index] == @repaired_empties[index] { return none }
+  @layout.skippable[index].place
 }
 
 // Adds the changes in a range that aren't the field's own, until there are `limit` causes.
@@ -219,7 +221,7 @@ spec fn Comparison.differs_outside(self, field: Field, at: Int) -> Bool {
 pub spec fn Comparison.is_cause(self, field: Field, cause: Cause) -> Bool {
   any input in field.inputs {
     @is_cause_in(field, input.range, cause)
-      or (@switched_slot(input) is some(slot) and @is_cause_in(field, slot.place, cause))
+      or (@switched_record(input) is some(record) and @is_cause_in(field, record.place, cause))
   }
 }
 
@@ -229,26 +231,26 @@ spec fn Comparison.is_cause_in(self, field: Field, range: Span, cause: Cause) ->
     and any at in range.start..range.end { @has(cause, at) and @differs_outside(field, at) }
 }
 
-// The input's slot, if that was empty at first or is at last, but not both.
-spec fn Comparison.switched_slot(self, input: Input) -> Slot? {
-  slot = try @layout.slots.get(try input.slot)
-  if is_empty_slot(slot, @earliest) == is_empty_slot(slot, @repaired) { none } else { slot }
+// The input's record, if that was empty at first or is at last, but not both.
+spec fn Comparison.switched_record(self, input: Input) -> Erasable? {
+  record = try @layout.skippable.get(try input.record)
+  if is_empty_in(record, @earliest) == is_empty_in(record, @repaired) { none } else { record }
 }
 
 // If the input's record was filled or emptied, one of the causes has a byte of it.
 spec fn Comparison.is_switch_listed(self, input: Input, causes: [Cause]) -> Bool {
-  if @switched_slot(input) is some(slot) {
+  if @switched_record(input) is some(record) {
     any cause in causes {
-      any at in slot.place.start..slot.place.end { @has(cause, at) }
+      any at in record.place.start..record.place.end { @has(cause, at) }
     }
   }
 }
 
-// A layout is refused if a field that has `[used]` overlaps a slot.
-spec fn is_outside_slots(layout: Layout, field: Field) -> Bool {
+// A layout is refused if a field that has `[used]` overlaps a record that it reads so.
+spec fn is_outside_its_records(layout: Layout, field: Field) -> Bool {
   every input in field.inputs {
-    if input.slot is some(index) and layout.slots.get(index) is some(slot) {
-      not slot.place.overlaps(field.place)
+    if input.record is some(index) and layout.skippable.get(index) is some(record) {
+      not record.place.overlaps(field.place)
     }
   }
 }

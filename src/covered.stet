@@ -13,7 +13,7 @@ data Part { before: [u8], zero_count: Size = 0, after: [u8] = [] }
 // It has no other part of the block, so a check's result can't depend on one.
 pub type Covered { parts: List<Part> }
 
-// The bytes of `block` in each of `inputs` in turn, apart from those of the slots that `empties`
+// The bytes of `block` in each of `inputs` in turn, apart from those of the records that `empties`
 // marks. Those in `zeroed` are read as zero.
 pub fn Covered.new(
   block: [u8],

@@ -1,6 +1,6 @@
 // The model's layouts with tables. Each has its text, and the rules that it stands for.
 import random
-import ./rules { Rule, Slot, block_size, coin, random_byte, random_rule }
+import ./rules { Rule, Erasable, block_size, coin, random_byte, random_rule }
 
 pub data Grid { name: Text, start: Size, size: Size, count: Size, stride: Size, blank: u8? }
 
@@ -8,9 +8,9 @@ pub fn Grid.record(self, number: Size) -> (Size, Size) {
   (@start + number * @stride, @start + number * @stride + @size)
 }
 
-fn Grid.slot(self, number: Size) -> Slot? {
+fn Grid.erasable(self, number: Size) -> Erasable? {
   (start, end) = @record(number)
-  Slot { name: "{@name}[{number}]", start, end, blank: try @blank }
+  Erasable { name: "{@name}[{number}]", start, end, blank: try @blank }
 }
 
 // If it keeps zeros, its blank is 0, and so is each check of zeros. A repair can then empty a
@@ -24,20 +24,23 @@ pub data Draft {
 
 pub fn Draft.text(self) -> Text { @lines.join("\n") }
 
-pub fn Draft.slots(self) -> List<Slot> {
+pub fn Draft.erasables(self) -> List<Erasable> {
   @grids.flat_map(
-    grid => List.filled_by(grid.count, number => number).filter_map(number => grid.slot(number))
+    grid => List.filled_by(grid.count, number => number).filter_map(number => grid.erasable(number))
   )
 }
 
-// Whether a rule has a byte of a slot that isn't its own, or mirrors one from outside its own.
+// Whether a rule has a byte of an erasable record that isn't its own, or mirrors one from outside
+// its own.
 pub fn Draft.breaks_blank_rules(self, rule: Rule) -> Bool {
-  if rule.kind is :mirror and rule.slot is some(own) {
+  if rule.kind is :mirror and rule.record is some(own) {
     if rule.inputs[0].0 < own.start or rule.inputs[0].1 > own.end { return true }
   }
 
-  @slots().any(
-    slot => rule.slot != slot and rule.start < slot.end and slot.start < rule.start + rule.size
+  @erasables().any(
+    record => rule.record != record
+      and rule.start < record.end
+      and record.start < rule.start + rule.size
   )
 }
 
@@ -46,7 +49,7 @@ data Input {
   word: Text,
   shown: List<Text>,
   ranges: List<List<(Size, Size)>>,
-  slots: List<Slot?>? = none,
+  records: List<Erasable?>? = none,
 }
 
 fn constant(word: Str, ranges: [(Size, Size)], count: Size) -> Input {
@@ -97,8 +100,8 @@ fn random_input(
   }
 
   if own is none and grid.blank is not none and rng.below(4) > 0 {
-    slots = List.filled_by(grid.count, number => grid.slot(number))
-    return Input { ..constant("{grid.name}[used]{part}", ranges, count), slots }
+    records = List.filled_by(grid.count, number => grid.erasable(number))
+    return Input { ..constant("{grid.name}[used]{part}", ranges, count), records }
   }
 
   if own is none and coin(edit rng) { return constant("{grid.name}[*]{part}", ranges, count) }
@@ -127,7 +130,7 @@ fn Draft.with_random_line(self, edit rng: random.Rng) -> Draft? {
   sizes = inputs.flat_map(input => input.ranges[0].map(((start, end)) => end - start))
   if sizes.any(size => size % rule.item != 0) { return none }
   if rule.kind is :mirror and sizes != [rule.size] { return none }
-  if rule.kind is :mirror and inputs[0].slots is not none { return none }
+  if rule.kind is :mirror and inputs[0].records is not none { return none }
 
   (offset, name) = (rng.below(room - rule.size + 1), "x{lines.size}")
   formula = "{rule.kind.name} of {inputs.map(input => copy input.word).join(", ")}"
@@ -140,8 +143,8 @@ fn Draft.with_random_line(self, edit rng: random.Rng) -> Draft? {
     inputs: inputs.flat_map(input => copy input.ranges[number]),
     shown_name: if own is some(grid) { "{grid.name}[{number}].{name}" } else { name },
     shown_formula: "{rule.kind.name} of {inputs.map(input => copy input.shown[number]).join(", ")}",
-    slot: if own is some(grid) { grid.slot(number) } else { none },
-    input_slots: inputs.flat_map(input => input.slots else input.ranges[number].map(_ => none)),
+    record: if own is some(grid) { grid.erasable(number) } else { none },
+    input_records: inputs.flat_map(input => input.records else input.ranges[number].map(_ => none)),
   })
 
   Draft { grids: @grids, keeps_zeros: @keeps_zeros, lines, rules: @rules + added }

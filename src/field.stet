@@ -32,7 +32,7 @@ pub data Field {
   formula: Text = "",          // The method and the inputs in the layout's own words, for reports.
 }
   where not inputs.is_empty(),
-    method is not :mirror(_) or (not is_self_zero and inputs[0].slot is none)
+    method is not :mirror(_) or (not is_self_zero and inputs[0].record is none)
 
 // A total that its field is too small to hold.
 pub data Overflow { name: Text, size: Size, total: i128 }
@@ -67,7 +67,7 @@ pub fn Field.end(self) -> Size {
 }
 
 // Returns the bytes that the field should hold, given the rest of the block, and which of the
-// layout's slots are empty.
+// layout's skippable records are empty.
 pub fn Field.calculate(self, block: [u8], empties: [Bool]) -> List<u8> fails Overflow {
   claim value_in(self, block, empties) == if succeeds { result } else { none }
   claim if fails found { @method is :total(_, _) and found.name == @name }
@@ -173,8 +173,8 @@ pub proof fn reads_only_inputs(field: Field, first: [u8], second: [u8], empties:
   covered.ignores_other_bytes(first, second, field.inputs, empties, field.zeroed())
 }
 
-// Nor does it depend on any slots but those of its inputs.
-pub proof fn reads_only_its_slots(field: Field, block: [u8], first: [Bool], second: [Bool]) {
+// Nor does it depend on any records but those of its inputs.
+pub proof fn reads_only_its_records(field: Field, block: [u8], first: [Bool], second: [Bool]) {
   require leave_out_the_same(field.inputs, first, second)
   claim value_in(field, block, first) == value_in(field, block, second)
 }

@@ -6,15 +6,15 @@ part proofs/layout
 import graph
 import ./field { Field, depends, fits, is_right }
 import ./span { Span }
-import ./tables { Slot, Table, is_empty_slot, meets_empty_record, record_end }
+import ./tables { Erasable, Table, is_empty_in, meets_empty_record, record_end }
 
 pub type Layout {
   pub readonly fields: List<Field>,  // In order of address. No two overlap.
-  pub readonly order: List<u32>,     // Indexes of all the fields, each after those it depends on.
-  pub readonly block_size: Size?,    // The block's exact size, if the layout gives one.
+  pub readonly order: List<u32>,  // Indexes of all the fields, each after those it depends on.
+  pub readonly block_size: Size?,  // The block's exact size, if the layout gives one.
   pub readonly tables: List<Table>,  // Their derived parts are among the fields.
-  pub readonly slots: List<Slot>,    // The records that `[used]` may leave out.
-  pub readonly named: List<Named>,   // Every name but a part's, in the order of their lines.
+  pub readonly skippable: List<Erasable>,  // The records that `[used]` reads, unless they're empty.
+  pub readonly named: List<Named>,  // Every name but a part's, in the order of their lines.
 }
   claim are_apart(@fields)
   claim is_order(@fields, @order)
@@ -69,7 +69,7 @@ pub fn Layout.new(
   take fields: List<Field>,
   block_size: Size? = none,
   take tables: List<Table> = [],
-  take slots: List<Slot> = [],
+  take skippable: List<Erasable> = [],
   take named: List<Named> = [],
 ) -> Layout fails Overlap | Cycle {
   // No field is lost, changed or made up.
@@ -77,7 +77,7 @@ pub fn Layout.new(
     is_permutation(result.fields, old fields)
       and result.block_size == block_size
       and result.tables == old tables
-      and result.slots == old slots
+      and result.skippable == old skippable
       and result.named == old named
   }
 
@@ -115,7 +115,7 @@ pub fn Layout.new(
     order_rules_out_cycle(fields, order, ring)
   }
 
-  Layout { fields, order, block_size, tables, slots, named }
+  Layout { fields, order, block_size, tables, skippable, named }
 }
 
 pub fn Layout.misfit(self, size: Size, original_size: Size? = none) -> Misfit? {
@@ -171,21 +171,22 @@ fn Layout.clear_empty_records(self, records: Table, block: [u8], edit usage: [Bo
   }
 
   for number in 0..records.count {
-    if not records.is_empty(number, block) { continue }
-    (first, end) = fields_in(@fields, records.record(number))
-    for index in first..end { usage[index] = false }
+    if records.erasable(number) is some(record) and record.is_empty(block) {
+      (first, end) = fields_in(@fields, record.place)
+      for index in first..end { usage[index] = false }
+    }
   }
 }
 
-// Returns whether each slot is empty. It's read just once, however many inputs it has.
+// Returns whether each skippable record is empty. It's read just once, however many inputs it has.
 pub fn Layout.empties(self, block: [u8]) -> List<Bool> {
   claim result == empties_in(self, block)
 
-  @slots.map(slot => slot.is_empty(block))
+  @skippable.map(record => record.is_empty(block))
 }
 
 pub spec fn empties_in(layout: Layout, block: [u8]) -> [Bool] {
-  layout.slots.map(slot => is_empty_slot(slot, block))
+  layout.skippable.map(record => is_empty_in(record, block))
 }
 
 // Every relationship holds in this block, apart from those of its empty records.

@@ -153,7 +153,10 @@ fn check_size(what: Str, size: Size, least: Size, greatest: Size? = none) fails 
 pub fn check_inputs(method: Method, size: Size, inputs: [Input]) fails Mistake {
   match method {
     :mirror(_) => {
-      if inputs.any(input => input.slot is not none) { fail mistake("a mirror can't have [used]") }
+      if inputs.any(input => input.record is not none) {
+        fail mistake("a mirror can't have [used]")
+      }
+
       [source] = inputs else fail mistake("a mirror copies just one range")
       check_size("a mirror of {source.range}", size, source.range.size())
     }

@@ -10,7 +10,7 @@ import ./parse { InvalidLine, parse_layout }
 import ./repair { BrokenOriginal, History, Unsettled }
 import ./report
 import ./rules {
-  Kind, Rule, Slot, block_size, coin, layout_text, random_byte, random_rules, used_in,
+  Kind, Rule, Erasable, block_size, coin, layout_text, random_byte, random_rules, used_in,
 }
 import ./wording
 
@@ -82,7 +82,7 @@ fn starts(layout: Layout, indexes: [Size]) -> List<Size> {
 }
 
 fn depends_on_used(rules: [Rule], rule: Rule) -> Bool {
-  not rule.used_slots().is_empty()
+  not rule.used_records().is_empty()
     or rules.any(
       other => other.start != rule.start and rule.covers(other) and depends_on_used(rules, other)
     )
@@ -99,10 +99,10 @@ fn real_outcome(rules: [Rule], layout: Layout, history: History, edited: [u8]) -
       }
       Unsettled(found) => {
         // No record's emptiness depends on itself here, so this can only stand for an overflow.
-        parts = used_in(rules, edited).filter(rule => rule.slot?.start == found.record.start)
+        parts = used_in(rules, edited).filter(rule => rule.record?.start == found.record.start)
         expect parts.any(part => depends_on_used(rules, part))
         for at in found.record.start..found.record.end {
-          expect parts.any(part => part.has(at) or edited[at] == part.slot?.blank)
+          expect parts.any(part => part.has(at) or edited[at] == part.record?.blank)
         }
 
         :overflow
@@ -239,28 +239,28 @@ fn compare_with_model(seed: Int) -> List<Text> {
   var rng = random.new(seed)
   rules = random_rules(edit rng)
   layout = parse_layout(layout_text(rules, is_usually_big: coin(edit rng)))
-  (original, edited) = random_blocks(edit rng, rules, slots: [])
+  (original, edited) = random_blocks(edit rng, rules, records: [])
   compare_repairs(rules, layout, original, edited)
 }
 
 fn compare_tables_with_model(seed: Int) -> List<Text> {
   var rng = random.new(seed)
   draft = random_draft(edit rng)
-  (original, edited) = random_blocks(edit rng, draft.rules, draft.slots())
+  (original, edited) = random_blocks(edit rng, draft.rules, draft.erasables())
   layout = parse_layout(draft.text())
   var reached = compare_repairs(draft.rules, layout, original, edited)
   repaired = repair.repair(layout, edited, :original(original)) catch _ { return reached }
 
   expect layout.broken_fields(repaired).is_empty()
-  for slot in draft.slots() {
-    expect slot.is_empty(repaired) or not slot.is_empty(edited)
-    if draft.rules.any(rule => rule.slot == slot) {
-      reached.push("empty {slot.is_empty(original)}, and then {slot.is_empty(edited)}")
+  for record in draft.erasables() {
+    expect record.is_empty(repaired) or not record.is_empty(edited)
+    if draft.rules.any(rule => rule.record == record) {
+      reached.push("empty {record.is_empty(original)}, and then {record.is_empty(edited)}")
     }
 
-    if draft.rules.any(rule => rule.used_slots().has(slot)) {
+    if draft.rules.any(rule => rule.used_records().has(record)) {
       reached.push(
-        "[used] {slot.is_empty(original)} {slot.is_empty(edited)} {slot.is_empty(repaired)}"
+        "[used] {record.is_empty(original)} {record.is_empty(edited)} {record.is_empty(repaired)}"
       )
     }
   }
@@ -269,10 +269,10 @@ fn compare_tables_with_model(seed: Int) -> List<Text> {
 }
 
 // Returns an original, which is nearly always sealed, and an edit of it.
-fn random_blocks(edit rng: random.Rng, rules: [Rule], slots: [Slot]) -> (List<u8>, List<u8>) {
+fn random_blocks(edit rng: random.Rng, rules: [Rule], records: [Erasable]) -> (List<u8>, List<u8>) {
   var original = List.filled_by(block_size, _ => random_byte(edit rng))
-  for slot in slots {
-    if coin(edit rng) { original[slot.start..slot.end].fill(slot.blank) }
+  for record in records {
+    if coin(edit rng) { original[record.start..record.end].fill(record.blank) }
   }
 
   original = settled(rules, original)
@@ -286,15 +286,15 @@ fn random_blocks(edit rng: random.Rng, rules: [Rule], slots: [Slot]) -> (List<u8
   }
 
   // Some records are erased, and some get a byte, which adds them if they were empty.
-  for slot in slots {
-    if rng.below(3) == 0 { edited[slot.start..slot.end].fill(slot.blank) }
+  for record in records {
+    if rng.below(3) == 0 { edited[record.start..record.end].fill(record.blank) }
     if rng.below(3) == 0 {
-      edited[slot.start + rng.below(slot.end - slot.start)] = random_byte(edit rng)
+      edited[record.start + rng.below(record.end - record.start)] = random_byte(edit rng)
     }
 
     // Some are erased apart from a field, which the repair may leave blank too.
-    if rules.first_where(rule => rule.slot == slot) is some(kept) and rng.below(4) == 0 {
-      edited[slot.start..slot.end].fill(slot.blank)
+    if rules.first_where(rule => rule.record == record) is some(kept) and rng.below(4) == 0 {
+      edited[record.start..record.end].fill(record.blank)
       edited[kept.start..kept.start + kept.size].fill(random_byte(edit rng))
     }
   }

@@ -1,15 +1,15 @@
 // The names that a layout declares, and the bytes that an input stands for.
 import ./input { Input }
 import ./span { Span }
-import ./tables { Slot, Table }
+import ./tables { Erasable, Table }
 import ./words { Mistake, mistake }
 
 pub type Names {
   pub readonly places: Map<Text, Span>,  // A table's place is its extent.
   pub readonly tables: Map<Text, Table>,
-  pub readonly parts: Map<Text, Span>,   // By TABLE[].PART, and counted from a record's start.
-  pub readonly slots: List<Slot> = [],   // The records of each table that has had `[used]`.
-  first_slots: Map<Text, Size> = Map(),  // Where each of those tables begins among them.
+  pub readonly parts: Map<Text, Span>,  // By TABLE[].PART, and counted from a record's start.
+  pub readonly skippable: List<Erasable> = [],  // The records of each table that has had `[used]`.
+  skippable_starts: Map<Text, Size> = Map(),  // Where each of those tables begins among them.
 }
 
 // The same bytes of each of a table's records, counted from its start.
@@ -99,22 +99,28 @@ pub fn Names.add_input(edit self, word: Str, edit inputs: List<Input>) fails Mis
     "" => fail mistake("{word} can only be used on a part's line")
     "*" => for number in 0..column.records.count { inputs.push(Input { range: column.at(number) }) }
     "used" => {
-      first = @first_slot(column.records)
+      first = @first_skippable(column.records)
       for number in 0..column.records.count {
-        inputs.push(Input { range: column.at(number), slot: first + number })
+        inputs.push(Input { range: column.at(number), record: first + number })
       }
     }
     number => inputs.push(Input { range: column.at(record_number(column.records, number)) })
   }
 }
 
-// Returns where a table's records begin among the slots, and adds them if they aren't there.
-fn Names.first_slot(edit self, records: Table) -> Size fails Mistake {
-  if @first_slots.get(records.name) is some(known) { return known }
-  blank = records.blank else fail mistake("{records.name} can't have [used], since it has no blank")
-  first = @slots.size
-  for number in 0..records.count { @slots.push(Slot { place: records.record(number), blank }) }
-  @first_slots[records.name] = first
+// Returns where a table's records begin among the skippable ones, and adds them if they aren't
+// there.
+fn Names.first_skippable(edit self, records: Table) -> Size fails Mistake {
+  if @skippable_starts.get(records.name) is some(known) { return known }
+  first = @skippable.size
+  for number in 0..records.count {
+    @skippable.push(
+      records.erasable(number)
+        else fail mistake("{records.name} can't have [used], since it has no blank")
+    )
+  }
+
+  @skippable_starts[records.name] = first
   first
 }
 

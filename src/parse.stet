@@ -61,7 +61,7 @@ pub fn parse_layout(text: Str) -> Layout {
   }
 
   named = declared.names.places.map((name, place) => Named { name, place })
-  Layout(fields, declared.size, all_tables, declared.names.slots, named)
+  Layout(fields, declared.size, all_tables, declared.names.skippable, named)
 }
 
 // Passes on each line's number and words, and adds that number to any mistake in them.

@@ -6,13 +6,13 @@ part repair/doubts, repair/pass, repair/settle, repair/terms, proofs/doubts, pro
 
 import ./field {
   Field, Overflow, depends, fits, has_defined_number, have_same_inputs, input_bytes, is_right,
-  reads_only_inputs, reads_only_its_slots, value_in,
+  reads_only_inputs, reads_only_its_records, value_in,
 }
 import ./input { is_left_out, leave_out_the_same }
 import ./layout { Layout, all_fit, empties_in, fields_in, is_in_use, is_sealed, lists }
 import ./mirrors { Conflicts, copies_differ, is_undone, were_edited_differently }
 import ./span { Span, is_changed }
-import ./tables { Slot, is_empty_record, is_empty_slot, record_end, record_start }
+import ./tables { Erasable, is_empty_record, is_empty_in, record_end, record_start }
 
 // What's known about the block before the edit.
 pub type History =
@@ -78,8 +78,8 @@ pub fn repair(layout: Layout, edited: [u8], history: History) -> List<u8> {
     succeeds and result == edited
   }
 
-  // A fair edit is repaired: if any values of the derived fields seal the block, and empty no slot,
-  // it gets those.
+  // A fair edit is repaired: if any values of the derived fields seal the block, and empty no
+  // record that `[used]` reads, it gets those.
   claim every sealed: List<u8> {
     if is_simply_resealed(layout, edited, sealed) and is_fair(layout, history, edited, sealed) {
       succeeds and result == sealed

@@ -103,7 +103,7 @@ test "with no original, copies that differ are only overwritten if their sources
 }
 
 // Two records that each have a value, its inverted copy and a total, and then a backup of each.
-const slots = """
+const backed_up = """
   slot at 0+3 times 2 with blank=0xff
   slot[].copy at 1+1 = mirror of 0+1 with invert
   slot[].total at 2+1 = total of 0..2
@@ -117,11 +117,11 @@ const erased: List<u8> = [0xff, 0xff, 0xff]
 test "an erased record isn't written, can't overflow or conflict, and is backed up as it is" {
   original = full + full + full + full
   history = each(History.original(original), History.sources_are_right)
-  expect repair(parse_layout(slots), full + erased + full + full, history)
+  expect repair(parse_layout(backed_up), full + erased + full + full, history)
     == full + erased + full + erased
 
-  sealed_slots = full + erased + full + erased
-  expect repair(parse_layout(slots), sealed_slots, :unknown) == sealed_slots
+  half_full = full + erased + full + erased
+  expect repair(parse_layout(backed_up), half_full, :unknown) == half_full
 }
 
 test "a record that's added gets the fields whose inputs are still blank" {

@@ -7,10 +7,10 @@ pub const block_size = 96
 
 pub type Kind = mirror | total | sum | xor | crc | internet | sha256
 
-// A record that may be empty.
-pub data Slot { name: Text, start: Size, end: Size, blank: u8 }
+// A record that can be empty, since its table has `blank`.
+pub data Erasable { name: Text, start: Size, end: Size, blank: u8 }
 
-pub fn Slot.is_empty(self, block: [u8]) -> Bool {
+pub fn Erasable.is_empty(self, block: [u8]) -> Bool {
   block[@start..@end].count(byte => byte == @blank) == @end - @start
 }
 
@@ -32,15 +32,15 @@ pub data Rule {
   xorout: i128,
   shown_name: Text? = none,  // How reports show it, if it wasn't written out by hand.
   shown_formula: Text? = none,
-  slot: Slot? = none,
-  input_slots: List<Slot?> = [],  // The record of each input that came from [used].
+  record: Erasable? = none,
+  input_records: List<Erasable?> = [],  // The record of each input that came from [used].
 }
 
 pub fn Rule.name(self) -> Text { @shown_name else "f{@start}" }
 
 // Leaves out the rules of the block's empty records.
 pub fn used_in(rules: [Rule], block: [u8]) -> List<Rule> {
-  rules.filter(rule => rule.slot?.is_empty(block) != true)
+  rules.filter(rule => rule.record?.is_empty(block) != true)
 }
 
 pub fn Rule.has(self, at: Int) -> Bool { @start <= at < @start + @size }
@@ -50,7 +50,7 @@ pub fn Rule.own(self, block: [u8]) -> [u8] { block[@start..@start + @size] }
 pub fn Rule.covered(self, block: [u8]) -> List<u8> {
   var bytes = List<u8>()
   for index, (start, end) in @inputs {
-    if @input_slots.get(index) is some(some(slot)) and slot.is_empty(block) { continue }
+    if @input_records.get(index) is some(some(record)) and record.is_empty(block) { continue }
     for at in start..end {
       bytes.push(if @has(at) { 0 } else { block[at] })
     }
@@ -246,10 +246,14 @@ pub fn Rule.covers(self, other: Rule) -> Bool {
   @inputs.any(((start, end)) => start < other.start + other.size and other.start < end)
 }
 
-pub fn Rule.used_slots(self) -> List<Slot> { @input_slots.filter_map(slot => copy slot) }
+pub fn Rule.used_records(self) -> List<Erasable> {
+  @input_records.filter_map(record => copy record)
+}
 
 // Whether the other's bytes may decide which inputs this one leaves out.
-pub fn Rule.watches(self, other: Rule) -> Bool { @used_slots().any(slot => other.slot == slot) }
+pub fn Rule.watches(self, other: Rule) -> Bool {
+  @used_records().any(record => other.record == record)
+}
 
 // Makes rules without a cycle, since none is placed where an earlier one reads. They're then
 // shuffled.

@@ -27,10 +27,25 @@ pub fn Table.record(self, number: Size) -> Span { @part(number, @whole()) }
 // From the first record's start to the last one's end.
 pub fn Table.extent(self) -> Span { Span { start: @first.start, end: @record(@count - 1).end } }
 
-pub fn Table.is_empty(self, number: Size, block: [u8]) -> Bool {
-  claim result == is_empty_record(self, number, block)
+// A record that can be empty, since its table has `blank`.
+pub data Erasable { place: Span, blank: u8 }
 
-  @blank is some(blank) and @record(number).within(block).all(byte => byte == blank)
+pub fn Table.erasable(self, number: Size) -> Erasable? {
+  Erasable { blank: try @blank, place: @record(number) }
+}
+
+pub fn Erasable.is_empty(self, block: [u8]) -> Bool {
+  claim result == is_empty_in(self, block)
+
+  @place.within(block).all(byte => byte == @blank)
+}
+
+spec fn is_all_blank(block: [u8], start: Int, end: Int, blank: u8) -> Bool {
+  every at in start..end { block.get(at) == blank }
+}
+
+pub spec fn is_empty_in(record: Erasable, block: [u8]) -> Bool {
+  is_all_blank(block, record.place.start, record.place.end, record.blank)
 }
 
 pub spec fn record_start(records: Table, number: Int) -> Int {
@@ -41,11 +56,10 @@ pub spec fn record_end(records: Table, number: Int) -> Int {
   records.first.end + number * records.stride
 }
 
+// The same for a table's record, whose place is worked out apart from the code.
 pub spec fn is_empty_record(records: Table, number: Int, block: [u8]) -> Bool {
   records.blank is some(blank)
-    and every at in record_start(records, number)..record_end(records, number) {
-      block.get(at) == blank
-    }
+    and is_all_blank(block, record_start(records, number), record_end(records, number), blank)
 }
 
 // Whether any of these bytes are in an empty one of the table's first `count` records.
@@ -57,22 +71,9 @@ pub spec fn meets_empty_record(records: Table, count: Int, place: Span, block: [
   }
 }
 
-// A record of a table that has `[used]`.
-pub data Slot { place: Span, blank: u8 }
-
-pub fn Slot.is_empty(self, block: [u8]) -> Bool {
-  claim result == is_empty_slot(self, block)
-
-  @place.within(block).all(byte => byte == @blank)
-}
-
-pub spec fn is_empty_slot(slot: Slot, block: [u8]) -> Bool {
-  every at in slot.place.start..slot.place.end { block.get(at) == slot.blank }
-}
-
 test "a table has the gaps between its records, but none after the last" {
-  slots = Table { name: "slot", first: Span { start: 8, end: 12 }, count: 3, stride: 6 }
-  expect slots.record(0) == slots.first and slots.record(2) == Span { start: 20, end: 24 }
-  expect slots.part(1, Span { start: 1, end: 3 }) == Span { start: 15, end: 17 }
-  expect slots.extent() == Span { start: 8, end: 24 }
+  spaced = Table { name: "slot", first: Span { start: 8, end: 12 }, count: 3, stride: 6 }
+  expect spaced.record(0) == spaced.first and spaced.record(2) == Span { start: 20, end: 24 }
+  expect spaced.part(1, Span { start: 1, end: 3 }) == Span { start: 15, end: 17 }
+  expect spaced.extent() == Span { start: 8, end: 24 }
 }

@@ -42,12 +42,12 @@ fn first_runs(offsets: [Int], describe: fn(Int, Int) -> Text) -> Text {
 fn causes(rules: [Rule], rule: Rule, earliest: [u8], edited: [u8], repaired: [u8]) -> List<Text> {
   var ranges = copy rule.inputs
   changed = differing_offsets(earliest, repaired)
-  for slot in rule.used_slots() {
+  for record in rule.used_records() {
     is_explained = changed.any(
-      at => slot.start <= at < slot.end and ranges.any(((start, end)) => start <= at < end)
+      at => record.start <= at < record.end and ranges.any(((start, end)) => start <= at < end)
     )
-    if slot.is_empty(earliest) != slot.is_empty(repaired) and not is_explained {
-      ranges.push((slot.start, slot.end))
+    if record.is_empty(earliest) != record.is_empty(repaired) and not is_explained {
+      ranges.push((record.start, record.end))
     }
   }
 
@@ -94,8 +94,8 @@ pub fn change(rules: [Rule], rule: Rule, original: [u8]?, edited: [u8], repaired
   all = causes(rules, rule, original else edited, edited, repaired)
   reason: Text = if not all.is_empty() {
     all.first_items(3).join(", ") + if all.size > 3 { ", and more" } else { "" }
-  } else if original is some(block) and rule.slot is some(slot) and slot.is_empty(block) {
-    "{slot.name} is no longer empty"
+  } else if original is some(block) and rule.record is some(record) and record.is_empty(block) {
+    "{record.name} is no longer empty"
   } else if original is some(block) {
     expect rule.own(block) != before
     "it was edited itself"

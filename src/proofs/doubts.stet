@@ -1,4 +1,4 @@
-// Why a field that depends on no slot in doubt has the same value however the block is sealed.
+// Why a field that depends on no record in doubt has the same value however the block is sealed.
 part of repair
 
 // Two blocks differ in nothing but the marked fields.
@@ -14,19 +14,20 @@ spec fn differ_only_in_marked(
   }
 }
 
-// Two lists of empty slots differ in nothing but the marked ones.
+// Two lists of empty records differ in nothing but the marked ones.
 spec fn agree_unless_marked(is_marked: [Bool], first: [Bool], second: [Bool]) -> Bool {
-  first.size == second.size
-    and every slot in 0..first.size { is_marked.get(slot) == true or first[slot] == second[slot] }
+  first.size == second.size and every record in 0..first.size {
+    is_marked.get(record) == true or first[record] == second[record]
+  }
 }
 
 spec fn are_marked(sources: [Size?], is_marked: [Bool]) -> Bool {
   every source in sources {
-    if source is some(slot) { is_marked.get(slot) == true }
+    if source is some(record) { is_marked.get(record) == true }
   }
 }
 
-// The field has no marked slot among its inputs, and covers no field that has a source.
+// The field has no marked record among its inputs, and covers no field that has a source.
 spec fn reads_no_marked(layout: Layout, field: Field, is_marked: [Bool], sources: [Size?]) -> Bool {
   (every input in field.inputs { not is_left_out(input, is_marked) })
     and every index in 0..min(sources.size, layout.fields.size) {
@@ -88,7 +89,7 @@ proof fn sourceless_are_sure(
       }
 
       reads_only_inputs(field, block, sealed, empties_in(layout, block))
-      reads_only_its_slots(field, sealed, empties_in(layout, block), empties_in(layout, sealed))
+      reads_only_its_records(field, sealed, empties_in(layout, block), empties_in(layout, sealed))
     }
   }
 }

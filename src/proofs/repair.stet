@@ -124,7 +124,7 @@ proof fn unreached_are_unchanged(
     if is_in_use(layout, field, edited)
         and not is_reached(layout, history, edited, empties, count - 1) {
       if history is :original(before) {
-        reads_only_its_slots(field, before, empties_in(layout, before), empties)
+        reads_only_its_records(field, before, empties_in(layout, before), empties)
         stays_right(field, before, edited, empties)
       }
 

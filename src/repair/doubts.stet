@@ -2,12 +2,12 @@
 // Only its derived parts say whether it ends up empty, and they may depend on that.
 part of repair
 
-// Takes a pass that came out with the empty slots that it supposed. Returns a slot that might have
-// come out the other way, if a total that didn't fit depends on one.
-fn slot_in_doubt(layout: Layout, edited: [u8], block: [u8]) -> Size? {
+// Takes a pass that came out with the empty records that it supposed. Returns a record that might
+// have come out the other way, if a total that didn't fit depends on one.
+fn record_in_doubt(layout: Layout, edited: [u8], block: [u8]) -> Size? {
   proved require all_fit(layout, edited.size) and differ_only_in_fields(layout, edited, block)
   claim if result is some(found) {
-    found < layout.slots.size and could_be_emptied(layout, edited, layout.slots[found])
+    found < layout.skippable.size and could_be_emptied(layout, edited, layout.skippable[found])
   }
 
   // Otherwise every total fitted, or one of them never could.
@@ -15,12 +15,13 @@ fn slot_in_doubt(layout: Layout, edited: [u8], block: [u8]) -> Size? {
     is_resealed(layout, edited, empties_in(layout, block), block) or is_unsealable(layout, edited)
   }
 
-  // A half-erased slot is only in doubt by those of its fields that depend on a half-erased slot.
+  // A half-erased record is only in doubt by those of its fields that depend on a half-erased
+  // record.
   usage = layout.usage(edited)
-  half_erased = slots_decided_by(layout, block, usage)
+  half_erased = records_decided_by(layout, block, usage)
   first_sources = marked_sources(layout, usage, half_erased)
   is_unsure = first_sources.map(source => source is not none)
-  in_doubt = slots_decided_by(layout, block, is_unsure)
+  in_doubt = records_decided_by(layout, block, is_unsure)
   sources = marked_sources(layout, usage, in_doubt)
 
   prove every sealed: List<u8> {
@@ -45,12 +46,12 @@ fn slot_in_doubt(layout: Layout, edited: [u8], block: [u8]) -> Size? {
   none
 }
 
-// Returns whether each slot has some of the marked fields, and is blank outside them.
-fn slots_decided_by(layout: Layout, block: [u8], is_marked: [Bool]) -> List<Bool> {
+// Returns whether each record has some of the marked fields, and is blank outside them.
+fn records_decided_by(layout: Layout, block: [u8], is_marked: [Bool]) -> List<Bool> {
   proved require is_marked.size == layout.fields.size
-  claim result.size == layout.slots.size
-  claim every index, slot in layout.slots {
-    if result[index] { could_be_emptied(layout, block, slot) }
+  claim result.size == layout.skippable.size
+  claim every index, record in layout.skippable {
+    if result[index] { could_be_emptied(layout, block, record) }
   }
 
   claim every other: List<u8> {
@@ -59,27 +60,27 @@ fn slots_decided_by(layout: Layout, block: [u8], is_marked: [Bool]) -> List<Bool
     }
   }
 
-  layout.slots.map(slot => is_decided_by(layout, block, is_marked, slot))
+  layout.skippable.map(record => is_decided_by(layout, block, is_marked, record))
 }
 
-fn is_decided_by(layout: Layout, block: [u8], is_marked: [Bool], slot: Slot) -> Bool {
+fn is_decided_by(layout: Layout, block: [u8], is_marked: [Bool], record: Erasable) -> Bool {
   proved require is_marked.size == layout.fields.size
   claim if result {
-    could_be_emptied(layout, block, slot)
+    could_be_emptied(layout, block, record)
   } else {
     every other: List<u8> {
       if differ_only_in_marked(layout, is_marked, block, other) {
-        is_empty_slot(slot, block) == is_empty_slot(slot, other)
+        is_empty_in(record, block) == is_empty_in(record, other)
       }
     }
   }
 
-  for at in slot.place.start..slot.place.end {
+  for at in record.place.start..record.place.end {
     byte = Span { start: at, end: at + 1 }
-    if block[at] != slot.blank and not has_marked(layout, is_marked, byte) { return false }
+    if block[at] != record.blank and not has_marked(layout, is_marked, byte) { return false }
   }
 
-  has_marked(layout, is_marked, slot.place)
+  has_marked(layout, is_marked, record.place)
 }
 
 // Whether a marked field has any of these bytes.
@@ -96,7 +97,7 @@ fn has_marked(layout: Layout, is_marked: [Bool], range: Span) -> Bool {
   false
 }
 
-// Returns, for each field in use, a marked slot that it reads by `[used]`, itself or through the
+// Returns, for each field in use, a marked record that it reads by `[used]`, itself or through the
 // fields that it covers.
 fn marked_sources(layout: Layout, usage: [Bool], is_marked: [Bool]) -> List<Size?> {
   proved require usage.size == layout.fields.size
@@ -125,14 +126,14 @@ fn marked_sources(layout: Layout, usage: [Bool], is_marked: [Bool]) -> List<Size
 
 fn marked_source(layout: Layout, field: Field, is_marked: [Bool], sources: [Size?]) -> Size? {
   proved require sources.size == layout.fields.size and are_marked(sources, is_marked)
-  claim if result is some(slot) {
-    is_marked.get(slot) == true
+  claim if result is some(record) {
+    is_marked.get(record) == true
   } else {
     reads_no_marked(layout, field, is_marked, sources)
   }
 
   for input in field.inputs {
-    if input.slot is some(slot) and is_marked[slot] { return slot }
+    if input.record is some(record) and is_marked[record] { return record }
     (first, end) = fields_in(layout.fields, input.range)
     for other in first..end {
       if sources[other] is not none { return sources[other] }
@@ -142,13 +143,13 @@ fn marked_source(layout: Layout, field: Field, is_marked: [Bool], sources: [Size
   none
 }
 
-// Whether two passes suppose the same of this slot, and of every slot that its fields depend on,
-// however indirectly. They then go on to do the same with all of those.
-fn has_same_causes(layout: Layout, slot: Size, first: [Bool], second: [Bool]) -> Bool {
-  if first[slot] != second[slot] { return false }
+// Whether two passes suppose the same of this record, and of every record that its fields depend
+// on, however indirectly. They then go on to do the same with all of those.
+fn has_same_causes(layout: Layout, record: Size, first: [Bool], second: [Bool]) -> Bool {
+  if first[record] != second[record] { return false }
 
   var is_seen = List.filled(layout.fields.size, false)
-  var ranges: List<Span> = [layout.slots[slot].place]
+  var ranges: List<Span> = [layout.skippable[record].place]
   while ranges.pop() is some(range) {
     (start, end) = fields_in(layout.fields, range)
     for index in start..end {
@@ -157,7 +158,9 @@ fn has_same_causes(layout: Layout, slot: Size, first: [Bool], second: [Bool]) ->
         if input.is_skipped(first) != input.is_skipped(second) { return false }
 
         // All of a record's fields have a say in whether `[used]` takes it.
-        ranges.push(if input.slot is some(other) { layout.slots[other].place } else { input.range })
+        ranges.push(
+          if input.record is some(other) { layout.skippable[other].place } else { input.range }
+        )
       }
     }
   }

@@ -1,9 +1,9 @@
 // One pass over the fields, in the layout's order.
 part of repair
 
-// Makes one pass, in which `[used]` leaves out the slots that `empties` marks. It goes on past a
-// total that doesn't fit, since that may have counted a slot that comes out empty, and returns the
-// first.
+// Makes one pass, in which `[used]` leaves out the records that `empties` marks. It goes on past a
+// total that doesn't fit, since that may have counted a record that comes out empty, and returns
+// the first.
 fn recalculate(
   layout: Layout,
   edited: [u8],
@@ -61,7 +61,7 @@ fn recalculate(
         and field.inputs.all(
           input => input.is_skipped(earlier_empties) == input.is_skipped(empties)
         ) {
-      proof reads_only_its_slots(field, before, earlier_empties, empties)
+      proof reads_only_its_records(field, before, earlier_empties, empties)
       proof stays_right(field, before, block, empties)
       continue
     }

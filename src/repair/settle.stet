@@ -6,7 +6,7 @@ part of repair
 pub data Unsettled { record: Span }
 
 // A repair may leave a record all blank, and `[used]` then has to leave it out. So the repair
-// starts again with the slots that came out empty, until those are the ones that it left out.
+// starts again with the records that came out empty, until those are the ones that it left out.
 fn settle(layout: Layout, edited: [u8], history: History) -> List<u8> fails Overflow | Unsettled {
   proved require can_repair(layout, edited, history)
   proved require if history is :original(before) { is_sealed(layout, before) }
@@ -28,14 +28,14 @@ fn settle(layout: Layout, edited: [u8], history: History) -> List<u8> fails Over
   // Each pass settles one more table, unless a record's emptiness depends on itself.
   var empties = layout.empties(edited), retries: Size = 0
 
-  // A slot that an earlier pass supposed wrongly, and all that it supposed.
+  // A record that an earlier pass supposed wrongly, and all that it supposed.
   var watched: Size = 0, earlier = List<Bool>()
   loop {
-    invariant every index, slot in layout.slots {
-      if empties[index] { could_be_emptied(layout, edited, slot) }
+    invariant every index, record in layout.skippable {
+      if empties[index] { could_be_emptied(layout, edited, record) }
     }
 
-    // Only the first pass is needed, if the block can be sealed without emptying a slot.
+    // Only the first pass is needed, if the block can be sealed without emptying a record.
     invariant empties == empties_in(layout, edited)
       or every sealed: List<u8> { not is_simply_resealed(layout, edited, sealed) }
 
@@ -43,19 +43,19 @@ fn settle(layout: Layout, edited: [u8], history: History) -> List<u8> fails Over
     found = layout.empties(block)
     index = first_mismatch(empties, found) else {
       total = overflow else return block
-      doubted = slot_in_doubt(layout, edited, block) else fail total
-      fail Unsettled { record: layout.slots[doubted].place }
+      doubted = record_in_doubt(layout, edited, block) else fail total
+      fail Unsettled { record: layout.skippable[doubted].place }
     }
 
-    if retries == layout.tables.size { fail Unsettled { record: layout.slots[index].place } }
+    if retries == layout.tables.size { fail Unsettled { record: layout.skippable[index].place } }
 
-    // If the watched slot comes back to where it was, it will go round forever. It's chosen afresh
-    // after 1, 2, 4, 8 … passes, so that's noticed however long the round is.
+    // If the watched record comes back to where it was, it will go round forever. It's chosen
+    // afresh after 1, 2, 4, 8 … passes, so that's noticed however long the round is.
     retries += 1
     if retries.is_power_of_two() { (watched, earlier) = (index, empties) }
     empties = found
     if has_same_causes(layout, watched, earlier, empties) {
-      fail Unsettled { record: layout.slots[watched].place }
+      fail Unsettled { record: layout.skippable[watched].place }
     }
   }
 }

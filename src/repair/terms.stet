@@ -14,19 +14,19 @@ spec fn are_used_fields_right(layout: Layout, edited: [u8], empties: [Bool], blo
 }
 
 // `sealed` is the edited block with other values in the fields that it uses, and every one is
-// right if `[used]` leaves out these slots.
+// right if `[used]` leaves out these records.
 spec fn is_resealed(layout: Layout, edited: [u8], empties: [Bool], sealed: [u8]) -> Bool {
   differ_only_in_fields(layout, edited, sealed)
     and are_used_fields_right(layout, edited, empties, sealed)
 }
 
-// It also has the same empty slots, as every block does if the layout has no `[used]`.
+// It also has the same skippable records empty, as every block does if the layout has no `[used]`.
 spec fn is_simply_resealed(layout: Layout, edited: [u8], sealed: [u8]) -> Bool {
   empties_in(layout, sealed) == empties_in(layout, edited)
     and is_resealed(layout, edited, empties_in(layout, edited), sealed)
 }
 
-// No values make those fields right, whichever slots they leave empty.
+// No values make those fields right, whichever records they leave empty.
 spec fn is_unsealable(layout: Layout, edited: [u8]) -> Bool {
   every sealed: List<u8> {
     not is_resealed(layout, edited, empties_in(layout, sealed), sealed)
@@ -43,16 +43,16 @@ spec fn is_total(layout: Layout, name: Text) -> Bool {
   any field in layout.fields { field.method is :total(_, _) and field.name == name }
 }
 
-// The record is a slot, and each of its bytes is blank or is in a derived field.
-spec fn has_only_derived_data(layout: Layout, block: [u8], record: Span) -> Bool {
-  any slot in layout.slots {
-    slot.place == record and could_be_emptied(layout, block, slot)
+// `[used]` reads the record at this place, and each of its bytes is blank or is in a derived field.
+spec fn has_only_derived_data(layout: Layout, block: [u8], place: Span) -> Bool {
+  any record in layout.skippable {
+    record.place == place and could_be_emptied(layout, block, record)
   }
 }
 
-spec fn could_be_emptied(layout: Layout, block: [u8], slot: Slot) -> Bool {
-  every at in slot.place.start..slot.place.end {
-    block.get(at) == slot.blank or any field in layout.fields { field.place.has(at) }
+spec fn could_be_emptied(layout: Layout, block: [u8], record: Erasable) -> Bool {
+  every at in record.place.start..record.place.end {
+    block.get(at) == record.blank or any field in layout.fields { field.place.has(at) }
   }
 }
 
@@ -70,7 +70,7 @@ spec fn is_fair(layout: Layout, history: History, edited: [u8], sealed: [u8]) ->
 
 // Whether the edit reaches the field at this position in the order. It does if it changed a byte
 // that the field has or reads, filled its empty record, or reaches a field that this one covers.
-// It does too if other slots of its inputs were empty than those that end up so, which are
+// It does too if other records of its inputs were empty than those that end up so, which are
 // `empties`. With no original, an edit is only known by the fields that it left wrong.
 spec fn is_reached(
   layout: Layout,
