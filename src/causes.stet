@@ -6,7 +6,7 @@ import ./field { Field, depends, is_right, reads_only_inputs, reads_only_its_rec
 import ./input { Input }
 import ./layout { Layout, all_fit, empties_in, first_field_from }
 import ./span { Span, is_changed }
-import ./tables { Erasable, is_empty_in }
+import ./tables { Erasable, RecordSet, is_empty_in }
 
 // A change among the bytes that a field covers. A number is another field's index.
 pub type Cause = edited_bytes(Span) | edited_field(Size) | recalculated_field(Size)
@@ -17,8 +17,8 @@ pub type Comparison {
   pub readonly earliest: [u8],  // The original, or else the edited block.
   pub readonly edited: [u8],
   pub readonly repaired: [u8],
-  earliest_empties: List<Bool>,
-  repaired_empties: List<Bool>,
+  earliest_empties: RecordSet,
+  repaired_empties: RecordSet,
 }
   claim all_fit(@layout, @repaired.size) and @earliest.size == @edited.size == @repaired.size
   claim @earliest_empties == empties_in(@layout, @earliest)
@@ -32,8 +32,8 @@ pub fn Comparison.new(layout: Layout, earliest: [u8], edited: [u8], repaired: [u
     earliest,
     edited,
     repaired,
-    earliest_empties: layout.empties(earliest),
-    repaired_empties: layout.empties(repaired),
+    earliest_empties: layout.empty_records(earliest),
+    repaired_empties: layout.empty_records(repaired),
   }
 }
 
@@ -113,7 +113,7 @@ fn Comparison.switched_place(self, input: Input) -> Span? {
   claim result == @switched_record(input)?.place
 
   index = try input.record
-  if @earliest_empties[index] == @repaired_empties[index] { return none }
+  if @earliest_empties.has(index) == @repaired_empties.has(index) { return none }
   @layout.skippable[index].place
 }
 

@@ -1,6 +1,7 @@
 // The bytes that a check reads, as one stream that's never copied out of the block.
 import ./input { Input, is_left_out }
 import ./span { Span }
+import ./tables { RecordSet, no_records }
 
 // The most bytes that can be read as zero, which is the size of the widest check.
 pub const max_zeroed = 32
@@ -13,12 +14,12 @@ data Part { before: [u8], zero_count: Size = 0, after: [u8] = [] }
 // It has no other part of the block, so a check's result can't depend on one.
 pub type Covered { parts: List<Part> }
 
-// The bytes of `block` in each of `inputs` in turn, apart from those of the records that `empties`
-// marks. Those in `zeroed` are read as zero.
+// The bytes of `block` in each of `inputs` in turn, apart from those of the records in `empties`.
+// Those in `zeroed` are read as zero.
 pub fn Covered.new(
   block: [u8],
   inputs: [Input],
-  empties: [Bool] = [],
+  empties: RecordSet = no_records,
   zeroed: Span? = none,
 ) -> Covered {
   claim identical(result, covered_bytes(block, inputs, empties, zeroed))
@@ -26,7 +27,7 @@ pub fn Covered.new(
   Covered { parts: inputs.map(input => part(block, input, empties, zeroed)) }
 }
 
-fn part(block: [u8], input: Input, empties: [Bool], zeroed: Span?) -> Part {
+fn part(block: [u8], input: Input, empties: RecordSet, zeroed: Span?) -> Part {
   claim identical(result, part_in(block, input, empties, zeroed))
 
   if input.is_skipped(empties) { return Part { before: [] } }
@@ -69,11 +70,16 @@ spec fn bytes_of(each: Part) -> [u8] {
 }
 
 // What `Covered.new` returns, but with a value for ranges that are outside the block too.
-pub spec fn covered_bytes(block: [u8], inputs: [Input], empties: [Bool], zeroed: Span?) -> Covered {
+pub spec fn covered_bytes(
+  block: [u8],
+  inputs: [Input],
+  empties: RecordSet,
+  zeroed: Span?,
+) -> Covered {
   Covered { parts: inputs.map(input => part_in(block, input, empties, zeroed)) }
 }
 
-spec fn part_in(block: [u8], input: Input, empties: [Bool], zeroed: Span?) -> Part {
+spec fn part_in(block: [u8], input: Input, empties: RecordSet, zeroed: Span?) -> Part {
   if is_left_out(input, empties) { return Part { before: [] } }
   range = input.range
   if zeroed is some(hole) and hole.overlaps(range) {
@@ -89,14 +95,14 @@ spec fn part_in(block: [u8], input: Input, empties: [Bool], zeroed: Span?) -> Pa
 }
 
 // One input's bytes, a byte at a time.
-pub spec fn bytes_read(block: [u8], input: Input, empties: [Bool], zeroed: Span?) -> [u8] {
+pub spec fn bytes_read(block: [u8], input: Input, empties: RecordSet, zeroed: Span?) -> [u8] {
   if is_left_out(input, empties) { return [] }
   range_list(input.range.start, input.range.end).map(at => {
     if zeroed is some(hole) and hole.start <= at < hole.end { 0 } else { block.get(at) else 0 }
   })
 }
 
-pub proof fn has_the_blocks_bytes(block: [u8], inputs: [Input], empties: [Bool], zeroed: Span?) {
+pub proof fn has_the_blocks_bytes(block: [u8], inputs: [Input], empties: RecordSet, zeroed: Span?) {
   require every input in inputs { input.range.end <= block.size }
   claim covered_bytes(block, inputs, empties, zeroed).bytes()
     == inputs.flat_map(input => bytes_read(block, input, empties, zeroed))
@@ -112,7 +118,7 @@ pub proof fn ignores_other_bytes(
   first: [u8],
   second: [u8],
   inputs: [Input],
-  empties: [Bool],
+  empties: RecordSet,
   zeroed: Span?,
 ) {
   require first.size == second.size and every input in inputs { input.range.end <= first.size }

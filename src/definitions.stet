@@ -2,7 +2,7 @@
 part of field
 
 // The bytes of each input that isn't left out, with the field's own as zero if it reads them so.
-pub spec fn input_bytes(field: Field, block: [u8], empties: [Bool]) -> [u8] {
+pub spec fn input_bytes(field: Field, block: [u8], empties: RecordSet) -> [u8] {
   own: Span? = if field.is_self_zero { field.place } else { none }
   field.inputs.flat_map(input => bytes_read(block, input, empties, own))
 }
@@ -43,7 +43,7 @@ pub spec fn is_out_of_range(number: Int, size: Int, is_signed: Bool) -> Bool {
 }
 
 // A field that's right has the number that its method defines.
-pub proof fn right_is_as_defined(field: Field, block: [u8], empties: [Bool]) {
+pub proof fn right_is_as_defined(field: Field, block: [u8], empties: RecordSet) {
   about is_right(field, block, empties), input_bytes(field, block, empties)
   claim if fits(field, block.size) and is_right(field, block, empties) {
     has_defined_number(field, input_bytes(field, block, empties), field.place.within(block))

@@ -1,6 +1,6 @@
 // Explains a repair: each change that it made and why, or the conflicts that stopped it.
 import ./causes { Cause, Comparison }
-import ./field { Field }
+import ./field { Field, FieldSet }
 import ./layout { Layout, all_fit }
 import ./mirrors { Conflicts, Reason }
 import ./names
@@ -28,14 +28,19 @@ pub fn changes(layout: Layout, original: [u8]?, edited: [u8], repaired: [u8]) ->
 
   comparison = Comparison(layout, original else edited, edited, repaired)
   changed = comparison.changed_fields()
-  earlier_usage: List<Bool>? = if original is some(before) { layout.usage(before) } else { none }
+  earlier_in_use: FieldSet? = if original is some(before) {
+    layout.fields_in_use(before)
+  } else {
+    none
+  }
+
   var text = ""
   for position, index in changed {
     invariant every done in changed[..position] {
       if heading(layout.fields[done]) returns line { text.contains(line) }
     }
 
-    was_in_use: Bool? = if earlier_usage is some(usage) { usage[index] } else { none }
+    was_in_use: Bool? = if earlier_in_use is some(in_use) { in_use.has(index) } else { none }
     add_change(edit text, comparison, index, was_in_use)
   }
 
@@ -121,11 +126,11 @@ fn conflicts(layout: Layout, indexes: [Size], original: [u8]?, edited: [u8]) -> 
 }
 
 fn conflict(mirror: Field, original: [u8]?, edited: [u8]) -> Text {
-  expected = mirror.calculate(edited, empties: []) catch _ { panic("only a total can overflow") }
+  expected = mirror.expected_copy(edited)
   var text = heading(mirror)
   if original is some(before) and mirror.place.size() > max_whole_size {
     // In a record that was empty, an edit of just the copy may have made the two agree.
-    if mirror.holds(edited, empties: []) {
+    if mirror.matches_source(edited) {
       return text + disagreements(mirror, mirror.place.within(before), original, edited)
     }
 

@@ -6,7 +6,9 @@ import ./covered { Covered, bytes_read, covered_bytes, is_read }
 import ./crcs
 import ./input { Input, leave_out_the_same }
 import ./span { Span }
+import ./subset { Subset }
 import ./sums { Endian, Items, internet_of, number_in, total_of, xor_of }
+import ./tables { RecordSet, no_records }
 
 // What's done to a sum or an exclusive or before it's stored.
 pub type Finish = plain | invert | negate
@@ -33,6 +35,9 @@ pub data Field {
 }
   where not inputs.is_empty(),
     method is not :mirror(_) or (not is_self_zero and inputs[0].record is none)
+
+// Some of a layout's fields.
+pub type FieldSet = Subset<Field>
 
 // A total that its field is too small to hold.
 pub data Overflow { name: Text, size: Size, total: i128 }
@@ -68,7 +73,7 @@ pub fn Field.end(self) -> Size {
 
 // Returns the bytes that the field should hold, given the rest of the block, and which of the
 // layout's skippable records are empty.
-pub fn Field.calculate(self, block: [u8], empties: [Bool]) -> List<u8> fails Overflow {
+pub fn Field.calculate(self, block: [u8], empties: RecordSet) -> List<u8> fails Overflow {
   claim value_in(self, block, empties) == if succeeds { result } else { none }
   claim if fails found { @method is :total(_, _) and found.name == @name }
 
@@ -112,7 +117,7 @@ fn Field.value_of(self, covered: Covered) -> List<u8> fails Overflow {
 }
 
 // Whether the field's relationship to the rest of the block holds.
-pub fn Field.holds(self, block: [u8], empties: [Bool]) -> Bool {
+pub fn Field.holds(self, block: [u8], empties: RecordSet) -> Bool {
   claim result == is_right(self, block, empties)
   claim if @method is :mirror(_) and fits(self, block.size) { result == copies_agree(self, block) }
 
@@ -120,8 +125,24 @@ pub fn Field.holds(self, block: [u8], empties: [Bool]) -> Bool {
   @place.within(block) == expected[..]
 }
 
+// Returns the bytes that a mirror's copy should hold. A mirror can't have `[used]`, so it doesn't
+// matter which records are empty.
+pub fn Field.expected_copy(self, block: [u8]) -> List<u8> {
+  require @is_mirror()
+  claim value_in(self, block, no_records) == result
+
+  @calculate(block, no_records) catch _ { panic("only a total can overflow") }
+}
+
+pub fn Field.matches_source(self, block: [u8]) -> Bool {
+  require @is_mirror()
+  claim if fits(self, block.size) { result == copies_agree(self, block) }
+
+  @place.within(block) == @expected_copy(block)[..]
+}
+
 // The bytes that the field should hold, or none for a total that doesn't fit.
-pub spec fn value_in(field: Field, block: [u8], empties: [Bool]) -> List<u8>? {
+pub spec fn value_in(field: Field, block: [u8], empties: RecordSet) -> List<u8>? {
   field.value_if_any(covered_bytes(block, field.inputs, empties, field.zeroed()))
 }
 
@@ -130,7 +151,7 @@ fn Field.value_if_any(self, covered: Covered) -> List<u8>? {
   @value_of(covered) catch _ { none }
 }
 
-pub spec fn is_right(field: Field, block: [u8], empties: [Bool]) -> Bool {
+pub spec fn is_right(field: Field, block: [u8], empties: RecordSet) -> Bool {
   value_in(field, block, empties) is some(bytes)
     and block.slice(field.place.start, field.place.end) == bytes[..]
 }
@@ -146,7 +167,7 @@ pub spec fn copies_agree(mirror: Field, block: [u8]) -> Bool {
 pub proof fn mirror_is_right(mirror: Field, block: [u8]) {
   about copies_agree(mirror, block)
   claim if mirror.method is :mirror(_) and fits(mirror, block.size) {
-    every empties: List<Bool> {
+    every empties: RecordSet {
       is_right(mirror, block, empties) == copies_agree(mirror, block)
     }
   }
@@ -165,7 +186,7 @@ pub spec fn have_same_inputs(field: Field, first: [u8], second: [u8]) -> Bool {
 }
 
 // What a field should hold depends on nothing but the bytes that it covers.
-pub proof fn reads_only_inputs(field: Field, first: [u8], second: [u8], empties: [Bool]) {
+pub proof fn reads_only_inputs(field: Field, first: [u8], second: [u8], empties: RecordSet) {
   require fits(field, first.size) and have_same_inputs(field, first, second)
   claim value_in(field, first, empties) == value_in(field, second, empties)
 
@@ -174,7 +195,12 @@ pub proof fn reads_only_inputs(field: Field, first: [u8], second: [u8], empties:
 }
 
 // Nor does it depend on any records but those of its inputs.
-pub proof fn reads_only_its_records(field: Field, block: [u8], first: [Bool], second: [Bool]) {
+pub proof fn reads_only_its_records(
+  field: Field,
+  block: [u8],
+  first: RecordSet,
+  second: RecordSet,
+) {
   require leave_out_the_same(field.inputs, first, second)
   claim value_in(field, block, first) == value_in(field, block, second)
 }

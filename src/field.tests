@@ -10,7 +10,7 @@ fn calculated(take method: Method, size: Size, input: [u8]) -> Text {
     inputs: [Input { range: Span { start: 0, end: input.size } }],
   }
 
-  codec.hex(field.calculate(concat([input, List.filled(size, u8(0))]), empties: []))
+  codec.hex(field.calculate(concat([input, List.filled(size, u8(0))]), no_records))
 }
 
 test "a mirror copies or inverts its source" {
@@ -64,6 +64,6 @@ test "a check can read its own bytes as zero" {
     is_self_zero: true,
   }
 
-  expect field.calculate([1, 99, 2], empties: []) == [3]
-  expect field.holds([1, 3, 2], empties: []) and not field.holds([1, 99, 2], empties: [])
+  expect field.calculate([1, 99, 2], no_records) == [3]
+  expect field.holds([1, 3, 2], no_records) and not field.holds([1, 99, 2], no_records)
 }

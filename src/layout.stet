@@ -4,9 +4,10 @@
 part proofs/layout
 
 import graph
-import ./field { Field, depends, fits, is_right }
+import ./field { Field, FieldSet, depends, fits, is_right }
 import ./span { Span }
-import ./tables { Erasable, Table, is_empty_in, meets_empty_record, record_end }
+import ./subset { is_member, is_subset_of }
+import ./tables { Erasable, RecordSet, Table, is_empty_in, meets_empty_record, record_end }
 
 pub type Layout {
   pub readonly fields: List<Field>,  // In order of address. No two overlap.
@@ -150,43 +151,51 @@ pub spec fn is_in_use(layout: Layout, field: Field, block: [u8]) -> Bool {
   every each in layout.tables { not meets_empty_record(each, each.count, field.place, block) }
 }
 
-// Returns whether each field is in use. A record is read just once, however many fields it has.
-pub fn Layout.usage(self, block: [u8]) -> List<Bool> {
-  claim result.size == @fields.size
-  claim every index, field in @fields { result[index] == is_in_use(self, field, block) }
+// A record is read just once, however many fields it has.
+pub fn Layout.fields_in_use(self, block: [u8]) -> FieldSet {
+  claim is_subset_of(result, @fields)
+  claim every index, field in @fields { is_member(index, result) == is_in_use(self, field, block) }
 
-  var usage = List.filled(@fields.size, true)
+  var in_use = FieldSet { flags: List.filled(@fields.size, true) }
   for each in @tables {
-    if each.blank is not none { @clear_empty_records(each, block, edit usage) }
+    if each.blank is not none { @remove_empty_records(each, block, edit in_use) }
   }
 
-  usage
+  in_use
 }
 
-fn Layout.clear_empty_records(self, records: Table, block: [u8], edit usage: [Bool]) {
-  proved require usage.size == @fields.size
+fn Layout.remove_empty_records(self, records: Table, block: [u8], edit in_use: FieldSet) {
+  proved require is_subset_of(in_use, @fields)
+  claim is_subset_of(in_use, @fields)
   claim every index, field in @fields {
-    usage[index]
-      == ((old usage)[index] and not meets_empty_record(records, records.count, field.place, block))
+    is_member(index, in_use)
+      == (is_member(index, old in_use)
+        and not meets_empty_record(records, records.count, field.place, block))
   }
 
   for number in 0..records.count {
+    invariant is_subset_of(in_use, @fields) and every index, field in @fields {
+      is_member(index, in_use)
+        == (is_member(index, old in_use)
+          and not meets_empty_record(records, number, field.place, block))
+    }
+
     if records.erasable(number) is some(record) and record.is_empty(block) {
       (first, end) = fields_in(@fields, record.place)
-      for index in first..end { usage[index] = false }
+      in_use.remove_range(first, end)
     }
   }
 }
 
-// Returns whether each skippable record is empty. It's read just once, however many inputs it has.
-pub fn Layout.empties(self, block: [u8]) -> List<Bool> {
+// Returns the skippable records that are empty. Each is read just once, however many inputs it has.
+pub fn Layout.empty_records(self, block: [u8]) -> RecordSet {
   claim result == empties_in(self, block)
 
-  @skippable.map(record => record.is_empty(block))
+  RecordSet { flags: @skippable.map(record => record.is_empty(block)) }
 }
 
-pub spec fn empties_in(layout: Layout, block: [u8]) -> [Bool] {
-  layout.skippable.map(record => is_empty_in(record, block))
+pub spec fn empties_in(layout: Layout, block: [u8]) -> RecordSet {
+  RecordSet { flags: layout.skippable.map(record => is_empty_in(record, block)) }
 }
 
 // Every relationship holds in this block, apart from those of its empty records.
@@ -205,16 +214,16 @@ pub fn Layout.broken_fields(self, block: [u8]) -> List<Size> {
     field => is_in_use(self, field, block) and not is_right(field, block, empties_in(self, block)),
   )
 
-  empties = @empties(block)
+  empties = @empty_records(block)
   @used_fields_where(block, field => not field.holds(block, empties))
 }
 
 // Returns the indexes of the fields that are in use in this block, and pass a test.
 pub fn Layout.used_fields_where(self, block: [u8], passes: fn(Field) -> Bool) -> List<Size> {
-  usage = @usage(block)
+  in_use = @fields_in_use(block)
   var indexes = List<Size>()
   for index, field in @fields {
-    if usage[index] and passes(field) { indexes.push(index) }
+    if in_use.has(index) and passes(field) { indexes.push(index) }
   }
 
   indexes

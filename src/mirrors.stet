@@ -30,7 +30,7 @@ pub fn refuse_different_edits(layout: Layout, original: [u8], edited: [u8]) fail
   refuse(layout, edited, :both_edited, mirror => {
     mirror.place.differs(original, edited)
       and mirror.source().differs(original, edited)
-      and not mirror.holds(edited, empties: [])
+      and not mirror.matches_source(edited)
   })
 }
 
@@ -56,7 +56,7 @@ pub fn refuse_any_difference(layout: Layout, edited: [u8]) fails Conflicts {
       and lists(layout, found.fields, field => copies_differ(layout, field, edited))
   }
 
-  refuse(layout, edited, :unknown, mirror => not mirror.holds(edited, empties: []))
+  refuse(layout, edited, :unknown, mirror => not mirror.matches_source(edited))
 }
 
 // Returns the indexes of the mirrors whose copy was edited, but whose source wasn't.

@@ -473,7 +473,7 @@ test "if checks cover the sums of the used records, a repair seals the block or 
 
     expect is_tangle_sealed(text.lines(), edited, repaired)
     expect repair.repair(layout, repaired, :unknown) == repaired
-    counts.increment("emptied {layout.empties(edited) != layout.empties(repaired)}")
+    counts.increment("emptied {layout.empty_records(edited) != layout.empty_records(repaired)}")
   }
 
   expect counts.size == 3 and counts.all((_, count) => count >= 50)

@@ -1,3 +1,5 @@
+import ./tables { no_records }
+
 const drive: Str = embed "../examples/drive.layout"
 
 test "the example's fields are read, and put in order" {
@@ -13,7 +15,7 @@ test "a name or a byte order may be declared after it's used" {
   expect field.inputs.map(input => input.range)
     == [Span { start: 0, end: 2 }, Span { start: 4, end: 6 }]
   expect field.is_self_zero and field.formula == "sum of late, 0x4+2"
-  expect field.calculate([1, 2, 0, 0, 3, 4, 0, 0, 0, 0], empties: []) == [0, 10]
+  expect field.calculate([1, 2, 0, 0, 3, 4, 0, 0, 0, 0], no_records) == [0, 10]
 }
 
 expect parse_layout("# nothing\na at 0+1\n") fails NoFields {}

@@ -5,14 +5,15 @@
 part repair/doubts, repair/pass, repair/settle, repair/terms, proofs/doubts, proofs/repair
 
 import ./field {
-  Field, Overflow, depends, fits, has_defined_number, have_same_inputs, input_bytes, is_right,
-  reads_only_inputs, reads_only_its_records, value_in,
+  Field, FieldSet, Overflow, depends, fits, has_defined_number, have_same_inputs, input_bytes,
+  is_right, reads_only_inputs, reads_only_its_records, value_in,
 }
 import ./input { is_left_out, leave_out_the_same }
 import ./layout { Layout, all_fit, empties_in, fields_in, is_in_use, is_sealed, lists }
 import ./mirrors { Conflicts, copies_differ, is_undone, were_edited_differently }
 import ./span { Span, is_changed }
-import ./tables { Erasable, is_empty_record, is_empty_in, record_end, record_start }
+import ./subset { is_member, is_subset_of }
+import ./tables { Erasable, RecordSet, is_empty_record, is_empty_in, record_end, record_start }
 
 // What's known about the block before the edit.
 pub type History =

@@ -279,11 +279,11 @@ test "a record leaves no doubt if it's empty, or has a check that's sure not to 
 // Makes a pass for each table, and one more, with no way to give up sooner. Returns the block and
 // the number of passes, if that settles it.
 fn patiently_settled(layout: Layout, edited: [u8]) -> (List<u8>, Int)? {
-  var empties = layout.empties(edited)
+  var empties = layout.empty_records(edited)
   for passes in 1..=layout.tables.size + 1 {
     block = recalculate(layout, edited, empties, :unknown).0
-    if layout.empties(block) == empties { return (block, passes) }
-    empties = layout.empties(block)
+    if layout.empty_records(block) == empties { return (block, passes) }
+    empties = layout.empty_records(block)
   }
 
   none

@@ -60,7 +60,7 @@ pub fn unsettled(record: Span) -> Text {
 
 // Lists the fields that don't hold in this block, and what their inputs give.
 pub fn broken(layout: Layout, indexes: [Size], block: [u8]) -> Text {
-  empties = layout.empties(block)
+  empties = layout.empty_records(block)
   var output = ""
   for index in indexes {
     field = layout.fields[index]

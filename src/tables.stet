@@ -1,5 +1,6 @@
 // Tables: records of one size, whose starts are the same distance apart.
 import ./span { Span }
+import ./subset { Subset }
 
 pub const max_count = 1_000_000
 
@@ -29,6 +30,12 @@ pub fn Table.extent(self) -> Span { Span { start: @first.start, end: @record(@co
 
 // A record that can be empty, since its table has `blank`.
 pub data Erasable { place: Span, blank: u8 }
+
+// Some of a layout's skippable records, which are those that `[used]` reads.
+pub type RecordSet = Subset<Erasable>
+
+// The empty records, for a field that has no `[used]` and so never asks about one.
+pub const no_records = RecordSet { flags: [] }
 
 pub fn Table.erasable(self, number: Size) -> Erasable? {
   Erasable { blank: try @blank, place: @record(number) }

@@ -2,34 +2,34 @@
 part of repair
 
 // Two blocks differ in nothing but the marked fields.
-spec fn differ_only_in_marked(
-  layout: Layout,
-  is_marked: [Bool],
-  first: [u8],
-  second: [u8],
-) -> Bool {
+spec fn differ_only_in_marked(layout: Layout, fields: FieldSet, first: [u8], second: [u8]) -> Bool {
   first.size == second.size and every at in 0..first.size {
     first[at] == second[at]
-      or any index, field in layout.fields { is_marked.get(index) == true and field.place.has(at) }
+      or any index, field in layout.fields { is_member(index, fields) and field.place.has(at) }
   }
 }
 
 // Two lists of empty records differ in nothing but the marked ones.
-spec fn agree_unless_marked(is_marked: [Bool], first: [Bool], second: [Bool]) -> Bool {
-  first.size == second.size and every record in 0..first.size {
-    is_marked.get(record) == true or first[record] == second[record]
+spec fn agree_unless_marked(records: RecordSet, first: RecordSet, second: RecordSet) -> Bool {
+  first.flags.size == second.flags.size and every record in 0..first.flags.size {
+    is_member(record, records) or is_member(record, first) == is_member(record, second)
   }
 }
 
-spec fn are_marked(sources: [Size?], is_marked: [Bool]) -> Bool {
+spec fn are_marked(sources: [Size?], records: RecordSet) -> Bool {
   every source in sources {
-    if source is some(record) { is_marked.get(record) == true }
+    if source is some(record) { is_member(record, records) }
   }
 }
 
 // The field has no marked record among its inputs, and covers no field that has a source.
-spec fn reads_no_marked(layout: Layout, field: Field, is_marked: [Bool], sources: [Size?]) -> Bool {
-  (every input in field.inputs { not is_left_out(input, is_marked) })
+spec fn reads_no_marked(
+  layout: Layout,
+  field: Field,
+  records: RecordSet,
+  sources: [Size?],
+) -> Bool {
+  (every input in field.inputs { not is_left_out(input, records) })
     and every index in 0..min(sources.size, layout.fields.size) {
       if depends(field, layout.fields[index]) { sources[index] is none }
     }
@@ -59,7 +59,7 @@ spec fn are_sure(
 proof fn sourceless_are_sure(
   layout: Layout,
   edited: [u8],
-  is_marked: [Bool],
+  records: RecordSet,
   sources: [Size?],
   count: Int,
   block: [u8],
@@ -67,10 +67,10 @@ proof fn sourceless_are_sure(
 ) {
   require all_fit(layout, edited.size) and is_pass(layout, edited, block)
   require is_resealed(layout, edited, empties_in(layout, sealed), sealed)
-  require agree_unless_marked(is_marked, empties_in(layout, block), empties_in(layout, sealed))
+  require agree_unless_marked(records, empties_in(layout, block), empties_in(layout, sealed))
   require sources.size == layout.fields.size and every index, field in layout.fields {
     if is_in_use(layout, field, edited) and sources[index] is none {
-      reads_no_marked(layout, field, is_marked, sources)
+      reads_no_marked(layout, field, records, sources)
     }
   }
 
@@ -79,7 +79,7 @@ proof fn sourceless_are_sure(
   claim are_sure(layout, edited, sources, count, block, sealed)
 
   if count > 0 {
-    sourceless_are_sure(layout, edited, is_marked, sources, count - 1, block, sealed)
+    sourceless_are_sure(layout, edited, records, sources, count - 1, block, sealed)
     field = layout.fields[layout.order[count - 1]]
     if sources[layout.order[count - 1]] is none and is_in_use(layout, field, edited) {
       prove every other in layout.fields {

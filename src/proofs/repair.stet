@@ -2,7 +2,13 @@
 part of repair
 
 // The first `count` fields in the order are right, if the edited block uses them.
-spec fn are_right(layout: Layout, edited: [u8], empties: [Bool], count: Int, block: [u8]) -> Bool {
+spec fn are_right(
+  layout: Layout,
+  edited: [u8],
+  empties: RecordSet,
+  count: Int,
+  block: [u8],
+) -> Bool {
   every position in 0..min(count, layout.order.size) {
     field = layout.fields[layout.order[position]]
     if is_in_use(layout, field, edited) { is_right(field, block, empties) }
@@ -13,7 +19,7 @@ spec fn are_right(layout: Layout, edited: [u8], empties: [Bool], count: Int, blo
 spec fn are_right_or_unfit(
   layout: Layout,
   edited: [u8],
-  empties: [Bool],
+  empties: RecordSet,
   count: Int,
   block: [u8],
 ) -> Bool {
@@ -25,7 +31,7 @@ spec fn are_right_or_unfit(
   }
 }
 
-proof fn stays_right(field: Field, first: [u8], second: [u8], empties: [Bool]) {
+proof fn stays_right(field: Field, first: [u8], second: [u8], empties: RecordSet) {
   require fits(field, first.size)
     and is_right(field, first, empties)
     and is_untouched(field, first, second)
@@ -45,7 +51,7 @@ spec fn differ_only_in(field: Field, first: [u8], second: [u8]) -> Bool {
 proof fn write_keeps_the_earlier_right(
   layout: Layout,
   edited: [u8],
-  empties: [Bool],
+  empties: RecordSet,
   position: Int,
   first: [u8],
   second: [u8],
@@ -86,7 +92,7 @@ spec fn matches_so_far(layout: Layout, count: Int, block: [u8], sealed: [u8]) ->
 // The next field reads none of those that are still to come.
 proof fn has_final_inputs(
   layout: Layout,
-  empties: [Bool],
+  empties: RecordSet,
   position: Int,
   block: [u8],
   sealed: [u8],
@@ -105,7 +111,7 @@ proof fn unreached_are_unchanged(
   layout: Layout,
   history: History,
   edited: [u8],
-  empties: [Bool],
+  empties: RecordSet,
   sealed: [u8],
   count: Int,
 ) {

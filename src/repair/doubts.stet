@@ -17,12 +17,12 @@ fn record_in_doubt(layout: Layout, edited: [u8], block: [u8]) -> Size? {
 
   // A half-erased record is only in doubt by those of its fields that depend on a half-erased
   // record.
-  usage = layout.usage(edited)
-  half_erased = records_decided_by(layout, block, usage)
-  first_sources = marked_sources(layout, usage, half_erased)
-  is_unsure = first_sources.map(source => source is not none)
+  in_use = layout.fields_in_use(edited)
+  half_erased = records_decided_by(layout, block, in_use)
+  first_sources = marked_sources(layout, in_use, half_erased)
+  is_unsure = FieldSet { flags: first_sources.map(source => source is not none) }
   in_doubt = records_decided_by(layout, block, is_unsure)
-  sources = marked_sources(layout, usage, in_doubt)
+  sources = marked_sources(layout, in_use, in_doubt)
 
   prove every sealed: List<u8> {
     if is_pass(layout, edited, block)
@@ -30,7 +30,7 @@ fn record_in_doubt(layout: Layout, edited: [u8], block: [u8]) -> Size? {
       are_sure(layout, edited, sources, layout.order.size, block, sealed)
     }
   } by {
-    prove differ_only_in_marked(layout, usage, block, sealed)
+    prove differ_only_in_marked(layout, in_use, block, sealed)
     sourceless_are_sure(
       layout, edited, half_erased, first_sources, layout.order.size, block, sealed,
     )
@@ -38,7 +38,7 @@ fn record_in_doubt(layout: Layout, edited: [u8], block: [u8]) -> Size? {
     sourceless_are_sure(layout, edited, in_doubt, sources, layout.order.size, block, sealed)
   }
 
-  empties = layout.empties(block)
+  empties = layout.empty_records(block)
   for index, field in layout.fields {
     if sources[index] is not none and not field.holds(block, empties) { return sources[index] }
   }
@@ -47,29 +47,29 @@ fn record_in_doubt(layout: Layout, edited: [u8], block: [u8]) -> Size? {
 }
 
 // Returns whether each record has some of the marked fields, and is blank outside them.
-fn records_decided_by(layout: Layout, block: [u8], is_marked: [Bool]) -> List<Bool> {
-  proved require is_marked.size == layout.fields.size
-  claim result.size == layout.skippable.size
+fn records_decided_by(layout: Layout, block: [u8], fields: FieldSet) -> RecordSet {
+  proved require is_subset_of(fields, layout.fields)
+  claim is_subset_of(result, layout.skippable)
   claim every index, record in layout.skippable {
-    if result[index] { could_be_emptied(layout, block, record) }
+    if is_member(index, result) { could_be_emptied(layout, block, record) }
   }
 
   claim every other: List<u8> {
-    if differ_only_in_marked(layout, is_marked, block, other) {
+    if differ_only_in_marked(layout, fields, block, other) {
       agree_unless_marked(result, empties_in(layout, block), empties_in(layout, other))
     }
   }
 
-  layout.skippable.map(record => is_decided_by(layout, block, is_marked, record))
+  RecordSet { flags: layout.skippable.map(record => is_decided_by(layout, block, fields, record)) }
 }
 
-fn is_decided_by(layout: Layout, block: [u8], is_marked: [Bool], record: Erasable) -> Bool {
-  proved require is_marked.size == layout.fields.size
+fn is_decided_by(layout: Layout, block: [u8], fields: FieldSet, record: Erasable) -> Bool {
+  proved require is_subset_of(fields, layout.fields)
   claim if result {
     could_be_emptied(layout, block, record)
   } else {
     every other: List<u8> {
-      if differ_only_in_marked(layout, is_marked, block, other) {
+      if differ_only_in_marked(layout, fields, block, other) {
         is_empty_in(record, block) == is_empty_in(record, other)
       }
     }
@@ -77,21 +77,22 @@ fn is_decided_by(layout: Layout, block: [u8], is_marked: [Bool], record: Erasabl
 
   for at in record.place.start..record.place.end {
     byte = Span { start: at, end: at + 1 }
-    if block[at] != record.blank and not has_marked(layout, is_marked, byte) { return false }
+    if block[at] != record.blank and not has_marked(layout, fields, byte) { return false }
   }
 
-  has_marked(layout, is_marked, record.place)
+  has_marked(layout, fields, record.place)
 }
 
 // Whether a marked field has any of these bytes.
-fn has_marked(layout: Layout, is_marked: [Bool], range: Span) -> Bool {
-  proved require is_marked.size == layout.fields.size
-  claim result
-    == any index, field in layout.fields { is_marked[index] and field.place.overlaps(range) }
+fn has_marked(layout: Layout, fields: FieldSet, range: Span) -> Bool {
+  proved require is_subset_of(fields, layout.fields)
+  claim result == any index, field in layout.fields {
+    is_member(index, fields) and field.place.overlaps(range)
+  }
 
   (first, end) = fields_in(layout.fields, range)
   for index in first..end {
-    if is_marked[index] { return true }
+    if fields.has(index) { return true }
   }
 
   false
@@ -99,41 +100,43 @@ fn has_marked(layout: Layout, is_marked: [Bool], range: Span) -> Bool {
 
 // Returns, for each field in use, a marked record that it reads by `[used]`, itself or through the
 // fields that it covers.
-fn marked_sources(layout: Layout, usage: [Bool], is_marked: [Bool]) -> List<Size?> {
-  proved require usage.size == layout.fields.size
-  claim result.size == layout.fields.size and are_marked(result, is_marked)
+fn marked_sources(layout: Layout, in_use: FieldSet, records: RecordSet) -> List<Size?> {
+  proved require is_subset_of(in_use, layout.fields)
+  claim result.size == layout.fields.size and are_marked(result, records)
   claim every index, field in layout.fields {
-    if usage[index] and result[index] is none { reads_no_marked(layout, field, is_marked, result) }
+    if is_member(index, in_use) and result[index] is none {
+      reads_no_marked(layout, field, records, result)
+    }
   }
 
   var sources = List.filled<Size?>(layout.fields.size, none)
-  if not is_marked.has(true) { return sources }
+  if records.is_empty() { return sources }
   for position, index in layout.order {
     invariant every done in 0..position {
       earlier = layout.order[done]
-      if usage[earlier] and sources[earlier] is none {
-        reads_no_marked(layout, layout.fields[earlier], is_marked, sources)
+      if is_member(earlier, in_use) and sources[earlier] is none {
+        reads_no_marked(layout, layout.fields[earlier], records, sources)
       }
     }
 
-    if usage[index] {
-      sources[index] = marked_source(layout, layout.fields[index], is_marked, sources)
+    if in_use.has(index) {
+      sources[index] = marked_source(layout, layout.fields[index], records, sources)
     }
   }
 
   sources
 }
 
-fn marked_source(layout: Layout, field: Field, is_marked: [Bool], sources: [Size?]) -> Size? {
-  proved require sources.size == layout.fields.size and are_marked(sources, is_marked)
+fn marked_source(layout: Layout, field: Field, records: RecordSet, sources: [Size?]) -> Size? {
+  proved require sources.size == layout.fields.size and are_marked(sources, records)
   claim if result is some(record) {
-    is_marked.get(record) == true
+    is_member(record, records)
   } else {
-    reads_no_marked(layout, field, is_marked, sources)
+    reads_no_marked(layout, field, records, sources)
   }
 
   for input in field.inputs {
-    if input.record is some(record) and is_marked[record] { return record }
+    if input.record is some(record) and records.has(record) { return record }
     (first, end) = fields_in(layout.fields, input.range)
     for other in first..end {
       if sources[other] is not none { return sources[other] }
@@ -145,8 +148,8 @@ fn marked_source(layout: Layout, field: Field, is_marked: [Bool], sources: [Size
 
 // Whether two passes suppose the same of this record, and of every record that its fields depend
 // on, however indirectly. They then go on to do the same with all of those.
-fn has_same_causes(layout: Layout, record: Size, first: [Bool], second: [Bool]) -> Bool {
-  if first[record] != second[record] { return false }
+fn has_same_causes(layout: Layout, record: Size, first: RecordSet, second: RecordSet) -> Bool {
+  if first.has(record) != second.has(record) { return false }
 
   var is_seen = List.filled(layout.fields.size, false)
   var ranges: List<Span> = [layout.skippable[record].place]

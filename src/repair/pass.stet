@@ -1,13 +1,13 @@
 // One pass over the fields, in the layout's order.
 part of repair
 
-// Makes one pass, in which `[used]` leaves out the records that `empties` marks. It goes on past a
+// Makes one pass, in which `[used]` leaves out the records in `empties`. It goes on past a
 // total that doesn't fit, since that may have counted a record that comes out empty, and returns
 // the first.
 fn recalculate(
   layout: Layout,
   edited: [u8],
-  empties: [Bool],
+  empties: RecordSet,
   history: History,
 ) -> (List<u8>, Overflow?) {
   proved require can_repair(layout, edited, history)
@@ -22,9 +22,19 @@ fn recalculate(
   claim if result.1 is some(found) { is_total(layout, found.name) }
 
   // The records are judged as they were given, since one may pass for empty while it's rewritten.
-  usage = layout.usage(edited)
-  earlier_usage = if history is :original(before) { layout.usage(before) } else { List<Bool>() }
-  earlier_empties = if history is :original(before) { layout.empties(before) } else { List<Bool>() }
+  in_use = layout.fields_in_use(edited)
+  earlier_in_use = if history is :original(before) {
+    layout.fields_in_use(before)
+  } else {
+    FieldSet { flags: [] }
+  }
+
+  earlier_empties = if history is :original(before) {
+    layout.empty_records(before)
+  } else {
+    RecordSet { flags: [] }
+  }
+
   var block = copy edited, overflow: Overflow? = none
   for position, index in layout.order {
     // The fields so far are right, and have the only values that could be.
@@ -45,7 +55,7 @@ fn recalculate(
     invariant are_right_or_unfit(layout, edited, empties, position, block)
 
     field = layout.fields[index]
-    if not usage[index] { continue }
+    if not in_use.has(index) { continue }
 
     prove every sealed: List<u8> {
       if is_resealed(layout, edited, empties, sealed) {
@@ -56,7 +66,7 @@ fn recalculate(
     }
 
     if history is :original(before)
-        and earlier_usage[index]
+        and earlier_in_use.has(index)
         and not is_affected(field, before, block)
         and field.inputs.all(
           input => input.is_skipped(earlier_empties) == input.is_skipped(empties)

@@ -26,13 +26,13 @@ fn settle(layout: Layout, edited: [u8], history: History) -> List<u8> fails Over
   claim if fails Unsettled(found) { has_only_derived_data(layout, edited, found.record) }
 
   // Each pass settles one more table, unless a record's emptiness depends on itself.
-  var empties = layout.empties(edited), retries: Size = 0
+  var empties = layout.empty_records(edited), retries: Size = 0
 
   // A record that an earlier pass supposed wrongly, and all that it supposed.
-  var watched: Size = 0, earlier = List<Bool>()
+  var watched: Size = 0, earlier = RecordSet { flags: [] }
   loop {
     invariant every index, record in layout.skippable {
-      if empties[index] { could_be_emptied(layout, edited, record) }
+      if is_member(index, empties) { could_be_emptied(layout, edited, record) }
     }
 
     // Only the first pass is needed, if the block can be sealed without emptying a record.
@@ -40,8 +40,8 @@ fn settle(layout: Layout, edited: [u8], history: History) -> List<u8> fails Over
       or every sealed: List<u8> { not is_simply_resealed(layout, edited, sealed) }
 
     (block, overflow) = recalculate(layout, edited, empties, history)
-    found = layout.empties(block)
-    index = first_mismatch(empties, found) else {
+    found = layout.empty_records(block)
+    index = empties.first_difference(found) else {
       total = overflow else return block
       doubted = record_in_doubt(layout, edited, block) else fail total
       fail Unsettled { record: layout.skippable[doubted].place }
@@ -58,19 +58,4 @@ fn settle(layout: Layout, edited: [u8], history: History) -> List<u8> fails Over
       fail Unsettled { record: layout.skippable[watched].place }
     }
   }
-}
-
-fn first_mismatch(first: [Bool], second: [Bool]) -> Size? {
-  proved require first.size == second.size
-  claim if result is some(found) {
-    found < first.size and first[found] != second[found]
-  } else {
-    first == second
-  }
-
-  for index, flag in first {
-    if flag != second[index] { return index }
-  }
-
-  none
 }

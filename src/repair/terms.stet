@@ -7,7 +7,12 @@ pub spec fn can_repair(layout: Layout, edited: [u8], history: History) -> Bool {
 }
 
 // Each field that's in use in the edited block is right in the other.
-spec fn are_used_fields_right(layout: Layout, edited: [u8], empties: [Bool], block: [u8]) -> Bool {
+spec fn are_used_fields_right(
+  layout: Layout,
+  edited: [u8],
+  empties: RecordSet,
+  block: [u8],
+) -> Bool {
   every field in layout.fields {
     if is_in_use(layout, field, edited) { is_right(field, block, empties) }
   }
@@ -15,7 +20,7 @@ spec fn are_used_fields_right(layout: Layout, edited: [u8], empties: [Bool], blo
 
 // `sealed` is the edited block with other values in the fields that it uses, and every one is
 // right if `[used]` leaves out these records.
-spec fn is_resealed(layout: Layout, edited: [u8], empties: [Bool], sealed: [u8]) -> Bool {
+spec fn is_resealed(layout: Layout, edited: [u8], empties: RecordSet, sealed: [u8]) -> Bool {
   differ_only_in_fields(layout, edited, sealed)
     and are_used_fields_right(layout, edited, empties, sealed)
 }
@@ -76,7 +81,7 @@ spec fn is_reached(
   layout: Layout,
   history: History,
   edited: [u8],
-  empties: [Bool],
+  empties: RecordSet,
   position: Int,
 ) -> Bool {
   decreases max(position, 0)
