@@ -1,5 +1,7 @@
-// Follows the dependencies of a half-erased record: one that isn't empty, but whose data is blank.
-// Only its derived parts say whether it ends up empty, and they may depend on that.
+// Finds out whether a half-erased record leaves it in doubt that a total doesn't fit.
+//
+// Some fields decide a record if it has any of them, and is blank outside them. So a half-erased
+// record is one that's decided by the fields in use.
 part of repair
 
 // Takes a pass that came out with the empty records that it supposed. Returns a record that might
@@ -15,38 +17,73 @@ fn record_in_doubt(layout: Layout, edited: [u8], block: [u8]) -> Size? {
     is_resealed(layout, edited, empties_in(layout, block), block) or is_unsealable(layout, edited)
   }
 
-  // A half-erased record is only in doubt by those of its fields that depend on a half-erased
-  // record.
+  // A field's value is sure unless it depends on a half-erased record. So a record is only in doubt
+  // if it's decided by the fields that do.
   in_use = layout.fields_in_use(edited)
-  half_erased = records_decided_by(layout, block, in_use)
-  first_sources = marked_sources(layout, in_use, half_erased)
-  is_unsure = FieldSet { flags: first_sources.map(source => source is not none) }
-  in_doubt = records_decided_by(layout, block, is_unsure)
-  sources = marked_sources(layout, in_use, in_doubt)
+  on_half_erased = dependents_of_decided(layout, block, in_use, deciding: in_use)
+  on_doubtful = dependents_of_decided(layout, block, in_use, deciding: on_half_erased.fields())
 
   prove every sealed: List<u8> {
     if is_pass(layout, edited, block)
         and is_resealed(layout, edited, empties_in(layout, sealed), sealed) {
-      are_sure(layout, edited, sources, layout.order.size, block, sealed)
+      are_others_sure(layout, edited, on_doubtful, layout.order.size, block, sealed)
     }
   } by {
-    prove differ_only_in_marked(layout, in_use, block, sealed)
-    sourceless_are_sure(
-      layout, edited, half_erased, first_sources, layout.order.size, block, sealed,
-    )
-    prove differ_only_in_marked(layout, is_unsure, block, sealed)
-    sourceless_are_sure(layout, edited, in_doubt, sources, layout.order.size, block, sealed)
+    prove differ_only_among(layout, in_use, block, sealed)
+    others_are_sure(layout, edited, in_use, on_half_erased, layout.order.size, block, sealed)
+    prove differ_only_among(layout, on_half_erased.fields(), block, sealed)
+    others_are_sure(layout, edited, in_use, on_doubtful, layout.order.size, block, sealed)
   }
 
+  // After a pass, the only fields that don't hold are the totals that don't fit.
   empties = layout.empty_records(block)
   for index, field in layout.fields {
-    if sources[index] is not none and not field.holds(block, empties) { return sources[index] }
+    record = on_doubtful.record_of[index] else continue
+    if not field.holds(block, empties) { return record }
   }
 
   none
 }
 
-// Returns whether each record has some of the marked fields, and is blank outside them.
+// The fields in use that read some records by `[used]`, themselves or through the fields that they
+// cover. For each of the layout's fields, it has one such record or none.
+data Dependents { record_of: List<Size?> }
+
+fn Dependents.fields(self) -> FieldSet {
+  FieldSet { flags: @record_of.map(record => record is not none) }
+}
+
+// Returns the fields that depend on a record which is decided by the `deciding` ones.
+fn dependents_of_decided(
+  layout: Layout,
+  block: [u8],
+  in_use: FieldSet,
+  deciding: FieldSet,
+) -> Dependents {
+  proved require is_subset_of(in_use, layout.fields) and is_subset_of(deciding, layout.fields)
+  claim result.record_of.size == layout.fields.size
+  claim every found in result.record_of {
+    if found is some(index) {
+      index < layout.skippable.size and could_be_emptied(layout, block, layout.skippable[index])
+    }
+  }
+
+  // Whatever values the deciding fields had, the rest would take in the same records.
+  claim every other: List<u8> {
+    if differ_only_among(layout, deciding, block, other) {
+      are_others_independent(
+        layout,
+        in_use,
+        result,
+        empties_in(layout, block),
+        empties_in(layout, other),
+      )
+    }
+  }
+
+  dependents_of(layout, in_use, records_decided_by(layout, block, deciding))
+}
+
 fn records_decided_by(layout: Layout, block: [u8], fields: FieldSet) -> RecordSet {
   proved require is_subset_of(fields, layout.fields)
   claim is_subset_of(result, layout.skippable)
@@ -55,8 +92,8 @@ fn records_decided_by(layout: Layout, block: [u8], fields: FieldSet) -> RecordSe
   }
 
   claim every other: List<u8> {
-    if differ_only_in_marked(layout, fields, block, other) {
-      agree_unless_marked(result, empties_in(layout, block), empties_in(layout, other))
+    if differ_only_among(layout, fields, block, other) {
+      agree_outside(result, empties_in(layout, block), empties_in(layout, other))
     }
   }
 
@@ -69,7 +106,7 @@ fn is_decided_by(layout: Layout, block: [u8], fields: FieldSet, record: Erasable
     could_be_emptied(layout, block, record)
   } else {
     every other: List<u8> {
-      if differ_only_in_marked(layout, fields, block, other) {
+      if differ_only_among(layout, fields, block, other) {
         is_empty_in(record, block) == is_empty_in(record, other)
       }
     }
@@ -77,14 +114,14 @@ fn is_decided_by(layout: Layout, block: [u8], fields: FieldSet, record: Erasable
 
   for at in record.place.start..record.place.end {
     byte = Span { start: at, end: at + 1 }
-    if block[at] != record.blank and not has_marked(layout, fields, byte) { return false }
+    if block[at] != record.blank and not any_overlaps(layout, fields, byte) { return false }
   }
 
-  has_marked(layout, fields, record.place)
+  any_overlaps(layout, fields, record.place)
 }
 
-// Whether a marked field has any of these bytes.
-fn has_marked(layout: Layout, fields: FieldSet, range: Span) -> Bool {
+// Whether one of the fields has any of these bytes.
+fn any_overlaps(layout: Layout, fields: FieldSet, range: Span) -> Bool {
   proved require is_subset_of(fields, layout.fields)
   claim result == any index, field in layout.fields {
     is_member(index, fields) and field.place.overlaps(range)
@@ -98,48 +135,48 @@ fn has_marked(layout: Layout, fields: FieldSet, range: Span) -> Bool {
   false
 }
 
-// Returns, for each field in use, a marked record that it reads by `[used]`, itself or through the
-// fields that it covers.
-fn marked_sources(layout: Layout, in_use: FieldSet, records: RecordSet) -> List<Size?> {
+fn dependents_of(layout: Layout, in_use: FieldSet, records: RecordSet) -> Dependents {
   proved require is_subset_of(in_use, layout.fields)
-  claim result.size == layout.fields.size and are_marked(result, records)
+  claim result.record_of.size == layout.fields.size and are_among(result.record_of, records)
   claim every index, field in layout.fields {
-    if is_member(index, in_use) and result[index] is none {
-      reads_no_marked(layout, field, records, result)
+    if is_member(index, in_use) and result.record_of[index] is none {
+      reads_none_of(layout, field, records, result.record_of)
     }
   }
 
-  var sources = List.filled<Size?>(layout.fields.size, none)
-  if records.is_empty() { return sources }
+  var record_of = List.filled<Size?>(layout.fields.size, none)
+  if records.is_empty() { return Dependents { record_of } }
   for position, index in layout.order {
     invariant every done in 0..position {
       earlier = layout.order[done]
-      if is_member(earlier, in_use) and sources[earlier] is none {
-        reads_no_marked(layout, layout.fields[earlier], records, sources)
+      if is_member(earlier, in_use) and record_of[earlier] is none {
+        reads_none_of(layout, layout.fields[earlier], records, record_of)
       }
     }
 
     if in_use.has(index) {
-      sources[index] = marked_source(layout, layout.fields[index], records, sources)
+      record_of[index] = record_read_by(layout, layout.fields[index], records, record_of)
     }
   }
 
-  sources
+  Dependents { record_of }
 }
 
-fn marked_source(layout: Layout, field: Field, records: RecordSet, sources: [Size?]) -> Size? {
-  proved require sources.size == layout.fields.size and are_marked(sources, records)
+// Returns one of the records that the field depends on. `record_of` has the answer for each field
+// that it covers.
+fn record_read_by(layout: Layout, field: Field, records: RecordSet, record_of: [Size?]) -> Size? {
+  proved require record_of.size == layout.fields.size and are_among(record_of, records)
   claim if result is some(record) {
     is_member(record, records)
   } else {
-    reads_no_marked(layout, field, records, sources)
+    reads_none_of(layout, field, records, record_of)
   }
 
   for input in field.inputs {
     if input.record is some(record) and records.has(record) { return record }
     (first, end) = fields_in(layout.fields, input.range)
     for other in first..end {
-      if sources[other] is not none { return sources[other] }
+      if record_of[other] is not none { return record_of[other] }
     }
   }
 
