@@ -2,7 +2,13 @@
 //
 // This file has what a repair promises, in the words that repair/terms defines. The work is done by
 // one or more passes (repair/pass), until it's settled which records are empty (repair/settle).
-part repair/doubts, repair/pass, repair/settle, repair/terms, proofs/doubts, proofs/repair
+part repair/doubts
+part repair/pass
+part repair/retries
+part repair/settle
+part repair/terms
+part proofs/doubts
+part proofs/repair
 
 import ./field {
   Field, FieldSet, Overflow, depends, fits, has_defined_number, have_same_inputs, input_bytes,

@@ -329,3 +329,26 @@ test "a repair only gives up on a block that a pass for each table wouldn't sett
 
   expect counts.size == 7 and counts.all((_, count) => count >= 20)
 }
+
+// Returns why the repair gives up on a half-erased record, whose check is its table's summary.
+fn reason_for_giving_up(method: Str, other_count: u8, more: Str) -> UnsettledReason? {
+  layout = parse_layout("""
+    all at 0+1 = {method} of t[used].count
+    t at 1+2 times 2 with blank=0xff
+    t[].count at 0+1
+    t[].check at 1+1 = xor of all
+    {more}
+    """)
+  _ = repair(layout, [0, other_count, 0, 0xff, 1], :unknown) catch Unsettled(found) {
+    return found.reason
+  }
+
+  none
+}
+
+test reason_for_giving_up {
+  "sum", 0, ""   => :out_of_passes
+  "sum", 0, "idle at 0+1 times 1\nspare at 0+1 times 1" => :in_a_circle
+  "total", 5, "" => :total_in_doubt
+  "sum", 5, ""   => none
+}

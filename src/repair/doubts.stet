@@ -182,28 +182,3 @@ fn record_read_by(layout: Layout, field: Field, records: RecordSet, record_of: [
 
   none
 }
-
-// Whether two passes suppose the same of this record, and of every record that its fields depend
-// on, however indirectly. They then go on to do the same with all of those.
-fn has_same_causes(layout: Layout, record: Size, first: RecordSet, second: RecordSet) -> Bool {
-  if first.has(record) != second.has(record) { return false }
-
-  var is_seen = List.filled(layout.fields.size, false)
-  var ranges: List<Span> = [layout.skippable[record].place]
-  while ranges.pop() is some(range) {
-    (start, end) = fields_in(layout.fields, range)
-    for index in start..end {
-      if replace(edit is_seen[index], true) { continue }
-      for input in layout.fields[index].inputs {
-        if input.is_skipped(first) != input.is_skipped(second) { return false }
-
-        // All of a record's fields have a say in whether `[used]` takes it.
-        ranges.push(
-          if input.record is some(other) { layout.skippable[other].place } else { input.range }
-        )
-      }
-    }
-  }
-
-  true
-}

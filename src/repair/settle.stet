@@ -1,12 +1,23 @@
 // Settles which records a repair leaves empty.
+//
+// A record is half erased if it isn't empty, but its data is blank. Only its derived parts say
+// whether it ends up empty, and by way of `[used]` they may depend on that.
 part of repair
 
-// A record whose fields depend on which records are in use, so that the repair couldn't settle
-// whether it's empty.
-pub data Unsettled { record: Span }
+// A half-erased record that the repair gave up on.
+pub data Unsettled { record: Span, reason: UnsettledReason }
 
-// A repair may leave a record all blank, and `[used]` then has to leave it out. So the repair
-// starts again with the records that came out empty, until those are the ones that it left out.
+pub type UnsettledReason =
+  | out_of_passes   // It still came out other than supposed, after a retry for each table.
+  | in_a_circle     // The passes came back to an earlier mistake about it, so more wouldn't help.
+  | total_in_doubt  // A total doesn't fit, but it might if the record came out the other way.
+
+fn unsettled(layout: Layout, record: Size, reason: UnsettledReason) -> Unsettled {
+  Unsettled { record: layout.skippable[record].place, reason }
+}
+
+// A pass may leave a record all blank, and `[used]` then has to leave it out. So the repair starts
+// again with the records that came out empty, until those are the ones that it supposed.
 fn settle(layout: Layout, edited: [u8], history: History) -> List<u8> fails Overflow | Unsettled {
   proved require can_repair(layout, edited, history)
   proved require if history is :original(before) { is_sealed(layout, before) }
@@ -25,37 +36,38 @@ fn settle(layout: Layout, edited: [u8], history: History) -> List<u8> fails Over
 
   claim if fails Unsettled(found) { has_only_derived_data(layout, edited, found.record) }
 
-  // Each pass settles one more table, unless a record's emptiness depends on itself.
-  var empties = layout.empty_records(edited), retries: Size = 0
-
-  // A record that an earlier pass supposed wrongly, and all that it supposed.
-  var watched: Size = 0, earlier = RecordSet { flags: [] }
+  var supposed = layout.empty_records(edited), retries = Retries {}
   loop {
-    invariant every index, record in layout.skippable {
-      if is_member(index, empties) { could_be_emptied(layout, edited, record) }
+    // Only a record that has no data to lose is ever supposed empty, or watched.
+    invariant is_subset_of(supposed, layout.skippable) and every index, record in layout.skippable {
+      if is_member(index, supposed) or retries.watch?.record == index {
+        could_be_emptied(layout, edited, record)
+      }
     }
 
     // Only the first pass is needed, if the block can be sealed without emptying a record.
-    invariant empties == empties_in(layout, edited)
+    invariant supposed == empties_in(layout, edited)
       or every sealed: List<u8> { not is_simply_resealed(layout, edited, sealed) }
 
-    (block, overflow) = recalculate(layout, edited, empties, history)
+    (block, overflow) = recalculate(layout, edited, supposed, history)
     found = layout.empty_records(block)
-    index = empties.first_difference(found) else {
-      total = overflow else return block
-      doubted = record_in_doubt(layout, edited, block) else fail total
-      fail Unsettled { record: layout.skippable[doubted].place }
+    mistaken = supposed.first_difference(found) else {
+      refuse_overflow(layout, edited, block, overflow)
+      return block
     }
 
-    if retries == layout.tables.size { fail Unsettled { record: layout.skippable[index].place } }
-
-    // If the watched record comes back to where it was, it will go round forever. It's chosen
-    // afresh after 1, 2, 4, 8 … passes, so that's noticed however long the round is.
-    retries += 1
-    if retries.is_power_of_two() { (watched, earlier) = (index, empties) }
-    empties = found
-    if has_same_causes(layout, watched, earlier, empties) {
-      fail Unsettled { record: layout.skippable[watched].place }
-    }
+    retries.add(layout, mistaken, supposed, found)
+    supposed = found
   }
+}
+
+// Stops the repair if the last pass had a total that didn't fit. If a record leaves that in doubt,
+// it's named instead.
+fn refuse_overflow(layout: Layout, edited: [u8], block: [u8], overflow: Overflow?)
+    fails Overflow | Unsettled {
+  proved require all_fit(layout, edited.size) and differ_only_in_fields(layout, edited, block)
+
+  total = overflow else return
+  doubted = record_in_doubt(layout, edited, block) else fail total
+  fail unsettled(layout, doubted, :total_in_doubt)
 }
