@@ -1,6 +1,7 @@
 // Explains a repair: each change that it made and why, or the conflicts that stopped it.
 import ./causes { Cause, Comparison }
-import ./field { Field, FieldSet }
+import ./field { Field }
+import ./history { History }
 import ./layout { Layout, all_fit }
 import ./mirrors { Conflicts, Reason }
 import ./names
@@ -12,9 +13,9 @@ const max_causes_shown = 3
 pub data Explanation { text: Text, changed_count: Size }
 
 // Lists the changed fields in the order that they were calculated.
-pub fn changes(layout: Layout, original: [u8]?, edited: [u8], repaired: [u8]) -> Explanation {
+pub fn changes(layout: Layout, history: History, edited: [u8], repaired: [u8]) -> Explanation {
   proved require all_fit(layout, repaired.size)
-  proved require (original else edited).size == edited.size == repaired.size
+  proved require history.earliest(edited).size == edited.size == repaired.size
 
   // Every changed field is in the report.
   claim every field in layout.fields {
@@ -26,28 +27,47 @@ pub fn changes(layout: Layout, original: [u8]?, edited: [u8], repaired: [u8]) ->
   claim result.changed_count
     == layout.order.count(index => is_changed(layout.fields[index].place, edited, repaired))
 
-  comparison = Comparison(layout, original else edited, edited, repaired)
+  comparison = Comparison(layout, history.earliest(edited), edited, repaired)
   changed = comparison.changed_fields()
-  earlier_in_use: FieldSet? = if original is some(before) {
-    layout.fields_in_use(before)
-  } else {
-    none
-  }
-
-  var text = ""
-  for position, index in changed {
-    invariant every done in changed[..position] {
-      if heading(layout.fields[done]) returns line { text.contains(line) }
+  text = match history {
+    :original(before) => {
+      was_in_use = layout.fields_in_use(before)
+      list_changes(comparison, changed, index => {
+        if was_in_use.has(index) { "it was edited itself" } else { filled(layout, index) }
+      })
     }
-
-    was_in_use: Bool? = if earlier_in_use is some(in_use) { in_use.has(index) } else { none }
-    add_change(edit text, comparison, index, was_in_use)
+    :unknown | :sources_are_right =>
+      list_changes(comparison, changed, _ => "it didn't match its inputs")
   }
 
   Explanation { text, changed_count: changed.size }
 }
 
-fn add_change(edit text: Text, comparison: Comparison, index: Size, was_in_use: Bool?) {
+fn filled(layout: Layout, index: Size) -> Text {
+  "{names.record_of(layout.fields[index].name)} is no longer empty"
+}
+
+// `own_fault` says why the field with an index changed, if its inputs didn't.
+fn list_changes(comparison: Comparison, changed: [u32], own_fault: fn(Size) -> Text) -> Text {
+  spec fields = comparison.layout.fields
+  proved require every index in changed { index < fields.size }
+  claim every index in changed {
+    if heading(fields[index]) returns line { result.contains(line) }
+  }
+
+  var text = ""
+  for position, index in changed {
+    invariant every done in changed[..position] {
+      if heading(fields[done]) returns line { text.contains(line) }
+    }
+
+    add_change(edit text, comparison, index, own_fault)
+  }
+
+  text
+}
+
+fn add_change(edit text: Text, comparison: Comparison, index: Size, own_fault: fn(Size) -> Text) {
   proved require index < comparison.layout.fields.size
   claim text.starts_with(old text) and text.contains(heading(comparison.layout.fields[index]))
 
@@ -61,7 +81,7 @@ fn add_change(edit text: Text, comparison: Comparison, index: Size, was_in_use: 
 
   found = comparison.causes(index, limit: max_causes_shown + 1)
   text.add("  because ")
-  if found.is_empty() { text.add(own_fault(field, was_in_use)) }
+  if found.is_empty() { text.add(own_fault(index)) }
   for position, cause in found {
     if position > 0 { text.add(", ") }
     text.add(
@@ -76,15 +96,6 @@ fn add_change(edit text: Text, comparison: Comparison, index: Size, was_in_use: 
   text.push('\n')
 }
 
-// Why a field changed though its inputs didn't. `was_in_use` is none if there's no original.
-fn own_fault(field: Field, was_in_use: Bool?) -> Text {
-  match was_in_use {
-    none => "it didn't match its inputs"
-    some(true) => "it was edited itself"
-    some(false) => "{names.record_of(field.name)} is no longer empty"
-  }
-}
-
 fn describe_cause(layout: Layout, cause: Cause) -> Text {
   match cause {
     :edited_bytes(run) => "{if run.size() == 1 { address(run.start) } else { "{run}" }} was edited"
@@ -94,14 +105,14 @@ fn describe_cause(layout: Layout, cause: Cause) -> Text {
 }
 
 // Says why the mirrors stopped a repair, shows them, and says what to do next.
-pub fn refusal(layout: Layout, found: Conflicts, original: [u8]?, edited: [u8]) -> Text {
-  var text = "{problem(found.reason)}:\n{conflicts(layout, found.fields, original, edited)}"
-  if found.reason is :both_edited and original is some(before) {
+pub fn refusal(layout: Layout, found: Conflicts, history: History, edited: [u8]) -> Text {
+  var text = "{problem(found.reason)}:\n{conflicts(layout, found.fields, history, edited)}"
+  if found.reason is :both_edited and history is :original(before) {
     // The advice may overwrite these too.
     others = mirrors.edited_only_in_copy(layout, before, edited)
     if not others.is_empty() {
       text.add("These copies were edited too, but their sources weren't:\n")
-      text.add(conflicts(layout, others, original, edited))
+      text.add(conflicts(layout, others, history, edited))
     }
   }
 
@@ -121,26 +132,26 @@ table advice(reason: Reason) -> Str {
 }
 
 // Shows both copies of each mirror where they disagree, and what they were before.
-fn conflicts(layout: Layout, indexes: [Size], original: [u8]?, edited: [u8]) -> Text {
-  indexes.map(index => conflict(layout.fields[index], original, edited)).join("")
+fn conflicts(layout: Layout, indexes: [Size], history: History, edited: [u8]) -> Text {
+  indexes.map(index => conflict(layout.fields[index], history, edited)).join("")
 }
 
-fn conflict(mirror: Field, original: [u8]?, edited: [u8]) -> Text {
+fn conflict(mirror: Field, history: History, edited: [u8]) -> Text {
   expected = mirror.expected_copy(edited)
   var text = heading(mirror)
-  if original is some(before) and mirror.place.size() > max_whole_size {
+  if history is :original(before) and mirror.place.size() > max_whole_size {
     // In a record that was empty, an edit of just the copy may have made the two agree.
     if mirror.matches_source(edited) {
-      return text + disagreements(mirror, mirror.place.within(before), original, edited)
+      return text + disagreements(mirror, mirror.place.within(before), history, edited)
     }
 
     // Each kind of edit gets its own list, so that many of one kind can't crowd out another.
     for kind in EditKind.all {
       of_kind = expected_where(kind, mirror, expected, before, edited)
-      text.add(disagreements(mirror, of_kind, original, edited))
+      text.add(disagreements(mirror, of_kind, history, edited))
     }
   } else {
-    text.add(disagreements(mirror, expected, original, edited))
+    text.add(disagreements(mirror, expected, history, edited))
   }
 
   text
@@ -171,17 +182,17 @@ fn expected_where(
   })
 }
 
-fn disagreements(mirror: Field, expected: [u8], original: [u8]?, edited: [u8]) -> Text {
+fn disagreements(mirror: Field, expected: [u8], history: History, edited: [u8]) -> Text {
   differences(mirror.place.within(edited), expected, part => {
-    source = describe_part(mirror.source(), part, original, edited)
-    "  source {source}\n  copy   {describe_part(mirror.place, part, original, edited)}\n"
+    source = describe_part(mirror.source(), part, history, edited)
+    "  source {source}\n  copy   {describe_part(mirror.place, part, history, edited)}\n"
   })
 }
 
-fn describe_part(whole: Span, part: Span, original: [u8]?, edited: [u8]) -> Text {
+fn describe_part(whole: Span, part: Span, history: History, edited: [u8]) -> Text {
   span = Span { start: whole.start + part.start, end: whole.start + part.end }
   now = "{address(span.start)}: {hex(span.within(edited))}"
-  before = original else return now
+  :original(before) = history else return now
   if span.differs(before, edited) {
     "{now} (was {hex(span.within(before))})"
   } else {

@@ -11,7 +11,7 @@ fn explained(edits: [(Int, u8)], has_original: Bool = true) -> Text {
   var edited = copy original
   for (offset, byte) in edits { edited[offset] = byte }
   repaired = repair.repair(layout, edited, :original(original))
-  changes(layout, if has_original { original[..] } else { none }, edited, repaired).text
+  changes(layout, if has_original { :original(original) } else { :unknown }, edited, repaired).text
 }
 
 expect explained([]) == ""
@@ -43,7 +43,7 @@ test "a field isn't blamed for being recalculated in bytes that aren't covered" 
     backup at 2+2 = mirror of 0+2
     parity at 4+1 = xor of 2+1
     """)
-  expect changes(layout, [0, 0, 0, 0, 0], [5, 0, 5, 0, 0], [5, 5, 5, 5, 5]).text
+  expect changes(layout, :original([0, 0, 0, 0, 0]), [5, 0, 5, 0, 0], [5, 5, 5, 5, 5]).text
     .ends_with("parity at 0x04..0x05 = xor of 2+1\n  0x04: 00 -> 05\n  because backup was edited\n")
 }
 
@@ -62,7 +62,7 @@ test "a conflict in a long mirror shows just the bytes that disagree" {
   original = concat([List.filled(16, u8(0)), List.filled(16, u8(0xff))])
   var edited = copy original
   (edited[1], edited[17], edited[20]) = (1, 2, 3)
-  expect conflicts(layout, [0], original, edited) == """
+  expect conflicts(layout, [0], :original(original), edited) == """
     backup at 0x10..0x20 = mirror of 0+16
       source 0x01: 01 (was 00)
       copy   0x11: 02 (was ff)
@@ -77,7 +77,7 @@ fn refused(layout_text: Str, edited: [u8]) -> Text {
   layout = parse_layout(layout_text)
   original = List.filled(edited.size, u8(0))
   _ = repair.repair(layout, edited, :original(original)) catch Conflicts(found) {
-    return refusal(layout, found, original, edited)
+    return refusal(layout, found, :original(original), edited)
   }
 
   panic("the edit has a conflict")
@@ -155,10 +155,9 @@ fn reason_for_total(original: Str, edited: Str) -> Text {
     t[].copy at 2+1 = mirror of 1+1
     """)
   has_original = not original.is_empty()
-  history: repair.History = if has_original { :original(original) } else { :sources_are_right }
+  history: History = if has_original { :original(original.bytes) } else { :sources_are_right }
   repaired = repair.repair(layout, edited, history)
-  before: [u8]? = if has_original { original.bytes } else { none }
-  changes(layout, before, edited, repaired).text.lines()[2].trim()
+  changes(layout, history, edited, repaired).text.lines()[2].trim()
 }
 
 test "a record whose count changed is explained by just that" {

@@ -4,10 +4,11 @@ import file_details
 import io
 import ./explain { Explanation }
 import ./field { Overflow }
+import ./history { History }
 import ./layout { Cycle, Layout, Overlap, all_fit, is_sealed }
 import ./mirrors { Conflicts }
 import ./parse { InvalidLine, NoFields }
-import ./repair { BrokenOriginal, History, Unsettled }
+import ./repair { BrokenOriginal, Unsettled }
 import ./report
 
 // Only a repair writes a file, and only by way of the function that saves its result.
@@ -41,11 +42,8 @@ table Exit    | code: u8 {
 // Ends the run, with a message for standard error.
 data Stop { exit: Exit, message: Text }
 
-// A block from before the edit.
-data Original { path: Path, bytes: List<u8> }
-
-// What a repair needs, apart from the edited block's bytes.
-data Job { layout: Layout, path: Path, original: Original?, trusts_sources: Bool }
+// What a repair needs, apart from the edited block's bytes. The paths say which file to blame.
+data Job { layout: Layout, history: History, path: Path, original_path: Path? }
 
 fn stop(exit: Exit, path: Path, message: Str) -> Stop {
   Stop { exit, message: "{path.display()}: {message}" }
@@ -75,8 +73,8 @@ fn check_readable(path: Path) fails Stop {
   if stat?.kind is none | some(:file | :folder) { _ = read_file(path) }
 }
 
-fn check_size(layout: Layout, path: Path, block: [u8], original: [u8]? = none) fails Stop {
-  if layout.misfit(block.size, original?.size) is some(reason) {
+fn check_size(layout: Layout, path: Path, block: [u8], history: History = :unknown) fails Stop {
+  if layout.misfit(block.size, history.original_size()) is some(reason) {
     fail stop(:bad_input, path, report.misfit(reason, block.size))
   }
 }
@@ -115,40 +113,28 @@ fn Job.run(self, edited: [u8]) -> (List<u8>, Explanation) fails Stop {
       and explanation == result.1
   }
 
-  // Any original that either of them is given is the job's.
-  claim before repair.repair(_, _, history) {
-    if history is :original(given) { @original is some(original) and given == original.bytes[..] }
-  }
+  // Both are given the job's history.
+  claim before repair.repair(_, _, history) { history == @history }
+  claim before explain.changes(_, history, _, _) { history == @history }
 
-  claim before explain.changes(_, given, _, _) {
-    if @original is some(original) { given == original.bytes[..] } else { given is none }
-  }
-
-  before: [u8]? = if @original is some(original) { original.bytes[..] } else { none }
-  check_size(@layout, @path, edited, before)
-
-  history: History = match before {
-    some(bytes) => :original(bytes)
-    none => if @trusts_sources { :sources_are_right } else { :unknown }
-  }
-
-  repaired = repair.repair(@layout, edited, history) catch e {
+  check_size(@layout, @path, edited, @history)
+  repaired = repair.repair(@layout, edited, @history) catch e {
     fail match e {
       Overflow(found) => stop(:unsealed, @path, "{found.name}: {report.overflow(found)}")
       Unsettled(found) => stop(:unsealed, @path, report.unsettled(found.record))
-      Conflicts(found) => stop(:unsealed, @path, explain.refusal(@layout, found, before, edited))
+      Conflicts(found) => stop(:unsealed, @path, explain.refusal(@layout, found, @history, edited))
       BrokenOriginal(found) => {
-        original = @original else panic("only an original can be broken")
+        path = @original_path else panic("only an original can be broken")
         stop(
           :unsealed,
-          original.path,
-          report.broken_original(@layout, found.fields, original.bytes),
+          path,
+          report.broken_original(@layout, found.fields, @history.earliest(edited)),
         )
       }
     }
   }
 
-  explanation = explain.changes(@layout, before, edited, repaired)
+  explanation = explain.changes(@layout, @history, edited, repaired)
   (repaired, explanation)
 }
 
@@ -250,6 +236,15 @@ fn refuse_to_overwrite(target: Path, input: Path, role: Str) fails Stop {
   }
 }
 
+fn read_history(options: Repair, target: Path) -> History fails Stop {
+  file = options.original else {
+    return if options.trust_sources { :sources_are_right } else { :unknown }
+  }
+
+  refuse_to_overwrite(target, file.path(), "original")
+  :original(read_file(file.path()))
+}
+
 fn repair_file(layout_path: Path, path: Path, options: Repair) fails Stop {
   claim if options.dry_run { io.update never called and io.update_private never called }
 
@@ -276,7 +271,7 @@ fn repair_file(layout_path: Path, path: Path, options: Repair) fails Stop {
   // The original is what was read from the file that the options name.
   claim before repair.repair(_, _, history) {
     if history is :original(given) and options.original is some(file) {
-      any read_file(name) returned bytes { name == file.path() and given == bytes[..] }
+      any read_file(name) returned bytes { name == file.path() and given == bytes }
     }
   }
 
@@ -284,13 +279,8 @@ fn repair_file(layout_path: Path, path: Path, options: Repair) fails Stop {
   target = options.out?.path() else path
   refuse_to_overwrite(target, layout_path, "layout")
 
-  var original: Original? = none
-  if options.original is some(file) {
-    refuse_to_overwrite(target, file.path(), "original")
-    original = Original { path: file.path(), bytes: read_file(file.path()) }
-  }
-
-  job = Job { layout, path, original, trusts_sources: options.trust_sources }
+  history = read_history(options, target)
+  job = Job { layout, history, path, original_path: options.original?.path() }
   explanation = if options.dry_run {
     job.run(read_file(path)).1
   } else {

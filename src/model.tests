@@ -4,10 +4,11 @@ import random
 import ./drafts { random_draft }
 import ./explain
 import ./field { Overflow }
+import ./history { History }
 import ./layout { Cycle, Layout, Overlap }
 import ./mirrors { Conflicts }
 import ./parse { InvalidLine, parse_layout }
-import ./repair { BrokenOriginal, History, Unsettled }
+import ./repair { BrokenOriginal, Unsettled }
 import ./report
 import ./rules {
   Kind, Rule, Erasable, block_size, coin, layout_text, random_byte, random_rules, used_in,
@@ -171,7 +172,7 @@ fn compare_refusal(
       expected.add(wording.conflicts(rules_at(rules, others), original, edited))
     }
 
-    lines = explain.refusal(layout, found, original, edited).lines()
+    lines = explain.refusal(layout, found, history, edited).lines()
     expect lines[1..lines.size - 1].join("\n") + "\n" == expected
     return
   }
@@ -190,7 +191,7 @@ fn check_advice(
 ) -> Int {
   _ = repair.repair(layout, edited, history) catch e {
     Conflicts(found) = e else return 0
-    text = explain.refusal(layout, found, original_of(history), edited)
+    text = explain.refusal(layout, found, history, edited)
     if not text.contains("--trust-sources") { return 0 }
 
     trusted = settled(rules, edited)
@@ -210,9 +211,10 @@ fn check_advice(
 
 // Expects each changed field's bytes and causes, after those of the fields that it covers, and
 // nothing else. Returns the explanation.
-fn compare_explanation(rules: [Rule], layout: Layout, original: [u8]?, edited: [u8]) -> Text {
+fn compare_explanation(rules: [Rule], layout: Layout, history: History, edited: [u8]) -> Text {
+  original = original_of(history)
   repaired = settled(rules, edited)
-  explanation = explain.changes(layout, original, edited, repaired)
+  explanation = explain.changes(layout, history, edited, repaired)
   changed = rules
     .filter(rule => rule.own(repaired) != rule.own(edited))
     .sorted_by(rule => explanation.text.find_bytes("{rule.name()} at ") else 0)
@@ -314,7 +316,7 @@ fn compare_repairs(rules: [Rule], layout: Layout, original: [u8], edited: [u8]) 
 
     match outcome {
       :repaired(repaired) => {
-        text = compare_explanation(rules, layout, original_of(history), edited)
+        text = compare_explanation(rules, layout, history, edited)
         reached.extend(phrases.filter(phrase => text.contains(phrase)))
         if text.contains("is no longer empty") { reached.push("no longer empty") }
         for rule in rules.filter(each => each.own(repaired) != each.own(edited)) {

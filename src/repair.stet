@@ -14,18 +14,13 @@ import ./field {
   Field, FieldSet, Overflow, depends, fits, has_defined_number, have_same_inputs, input_bytes,
   is_right, reads_only_inputs, reads_only_its_records, value_in,
 }
+import ./history { History }
 import ./input { is_left_out, leave_out_the_same }
 import ./layout { Layout, all_fit, empties_in, fields_in, is_in_use, is_sealed, lists }
 import ./mirrors { Conflicts, copies_differ, is_undone, were_edited_differently }
 import ./span { Span, is_changed }
 import ./subset { is_member, is_subset_of }
 import ./tables { Erasable, RecordSet, is_empty_record, is_empty_in, record_end, record_start }
-
-// What's known about the block before the edit.
-pub type History =
-  | original([u8])
-  | unknown
-  | sources_are_right  // It's unknown, but any mirror's copy may be overwritten.
 
 // The indexes of the fields that were wrong before the edit.
 pub data BrokenOriginal { fields: List<Size> }

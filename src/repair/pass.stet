@@ -23,18 +23,7 @@ fn recalculate(
 
   // The records are judged as they were given, since one may pass for empty while it's rewritten.
   in_use = layout.fields_in_use(edited)
-  earlier_in_use = if history is :original(before) {
-    layout.fields_in_use(before)
-  } else {
-    FieldSet { flags: [] }
-  }
-
-  earlier_empties = if history is :original(before) {
-    layout.empty_records(before)
-  } else {
-    RecordSet { flags: [] }
-  }
-
+  baseline = Baseline.of(layout, history)
   var block = copy edited, overflow: Overflow? = none
   for position, index in layout.order {
     // The fields so far are right, and have the only values that could be.
@@ -65,14 +54,9 @@ fn recalculate(
       has_final_inputs(layout, empties, position, block, sealed)
     }
 
-    if history is :original(before)
-        and earlier_in_use.has(index)
-        and not is_affected(field, before, block)
-        and field.inputs.all(
-          input => input.is_skipped(earlier_empties) == input.is_skipped(empties)
-        ) {
-      proof reads_only_its_records(field, before, earlier_empties, empties)
-      proof stays_right(field, before, block, empties)
+    if baseline is some(original) and original.vouches_for(index, field, block, empties) {
+      proof reads_only_its_records(field, original.block, original.empties, empties)
+      proof stays_right(field, original.block, block, empties)
       continue
     }
 
@@ -89,8 +73,26 @@ fn recalculate(
   (block, overflow)
 }
 
+// An original that follows the layout. It spares a pass the fields that the edit didn't reach.
+data Baseline { block: [u8], in_use: FieldSet, empties: RecordSet }
+
+fn Baseline.of(layout: Layout, history: History) -> Baseline? {
+  :original(before) = history else return none
+  Baseline {
+    block: before,
+    in_use: layout.fields_in_use(before),
+    empties: layout.empty_records(before),
+  }
+}
+
 // A field that held in the original still does, unless a byte that it has or covers has changed,
 // or `[used]` now leaves out other inputs.
+fn Baseline.vouches_for(self, index: Size, field: Field, block: [u8], empties: RecordSet) -> Bool {
+  @in_use.has(index)
+    and not is_affected(field, @block, block)
+    and field.inputs.all(input => input.is_skipped(@empties) == input.is_skipped(empties))
+}
+
 fn is_affected(field: Field, original: [u8], block: [u8]) -> Bool {
   claim if not result and original.size == block.size { is_untouched(field, original, block) }
 
