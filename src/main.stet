@@ -148,73 +148,51 @@ fn is_private(path: Path) -> Bool fails Stop {
 // wait their turn, and a file that needs no change isn't replaced.
 fn Job.save(self, out: Path?) -> Explanation fails Stop {
   // Whether `out` is new is only known during a turn, and may change between two of them.
-  is_secret = out is not none and is_private(@path)
-  loop {
-    if is_secret and out is some(file) and @create_private(file) is some(created) { return created }
-    if @update(out, may_create: not is_secret) is some(updated) { return updated }
+  ways: List<Way> = if out is not none and is_private(@path) {
+    [:create_private, :replace_existing]
+  } else {
+    [:create_or_replace]
   }
+
+  loop {
+    for way in ways {
+      if @save_in_turn(out, way) is some(explanation) { return explanation }
+    }
+  }
+}
+
+// How a turn saves a file. One that's replaced keeps its mode, and a private one gets mode 600.
+table Way           | may_create: Bool | may_replace: Bool {
+  create_or_replace | true             | true
+  create_private    | true             | false
+  replace_existing  | false            | true
 }
 
 // Ends a turn with nothing saved.
 data Declined {}
 
-// Saves the result with mode 600, or returns none if `out` is already there.
-fn Job.create_private(self, out: Path) -> Explanation? fails Stop {
+// Returns none if the file is there and may not be replaced, or is missing and may not be created.
+fn Job.save_in_turn(self, out: Path?, way: Way) -> Explanation? fails Stop {
   var explanation: Explanation? = none
-  io.update_private(out, contents => {
-    claim if succeeds {
-      contents is none
-        and last repair.repair(_, given, _) returned repaired
-        and repaired == result
-        and last read_file returned bytes
-        and bytes == given
-    }
-
-    if contents is not none { fail Declined {} }
-    (repaired, changes) = @run(read_file(@path))
-    explanation = changes
-    repaired
-  }) catch e {
-    match e {
-      Declined(_) => return none
-      Stop(stopped) => fail stopped
-      io.Error(error) => fail io_stop(:not_written, error)
-    }
-  }
-
-  explanation else panic("an update that succeeds has made its change")
-}
-
-// Saves the result with the mode that the file has, or that any new one gets. Returns none if the
-// file is missing, and may not be created.
-fn Job.update(self, out: Path?, may_create: Bool) -> Explanation? fails Stop {
-  var explanation: Explanation? = none
-  io.update(out else @path, contents => {
-    claim if succeeds { may_create or contents is not none }
-
-    // A failure here leaves the file as it was.
-    claim if succeeds {
-      last repair.repair(_, given, _) returned repaired
-        and repaired == result
-        and if out is none {
-          contents == given
-        } else {
-          last read_file returned bytes and bytes == given
+  {
+    if way is :create_private {
+      io.update_private(out else @path, contents => {
+        claim if succeeds {
+          contents is none and is_repair_to_save(out, contents, result)
         }
-    }
 
-    if contents is none and not may_create { fail Declined {} }
-
-    // The block is read during the turn, since `out` may be another name for it.
-    (repaired, changes) = if out is none {
-      @run(contents else fail io_stop(:bad_input, io.error(@path, :missing)))
+        @new_contents(out, :create_private, contents, edit explanation)
+      })
     } else {
-      @run(read_file(@path))
-    }
+      io.update(out else @path, contents => {
+        claim if succeeds {
+          (way.may_create or contents is not none) and is_repair_to_save(out, contents, result)
+        }
 
-    explanation = changes
-    repaired
-  }) catch e {
+        @new_contents(out, way, contents, edit explanation)
+      })
+    }
+  } catch e {
     match e {
       Declined(_) => return none
       Stop(stopped) => fail stopped
@@ -227,6 +205,40 @@ fn Job.update(self, out: Path?, may_create: Bool) -> Explanation? fails Stop {
   }
 
   explanation else panic("an update that succeeds has made its change")
+}
+
+// Takes the file's contents during a turn, and returns what to save. A failure leaves the file as
+// it was.
+fn Job.new_contents(
+  self,
+  out: Path?,
+  way: Way,
+  contents: [u8]?,
+  edit explanation: Explanation?,
+) -> List<u8> fails Declined | Stop {
+  is_allowed = if contents is none { way.may_create } else { way.may_replace }
+  if not is_allowed { fail Declined {} }
+
+  // The block is read during the turn, since `out` may be another name for it.
+  (repaired, changes) = if out is none {
+    @run(contents else fail io_stop(:bad_input, io.error(@path, :missing)))
+  } else {
+    @run(read_file(@path))
+  }
+
+  explanation = changes
+  repaired
+}
+
+// The bytes are the latest repair's result, and its block was read during this turn.
+spec fn is_repair_to_save(out: Path?, contents: [u8]?, saved: [u8]) -> Bool {
+  last repair.repair(_, given, _) returned repaired
+    and repaired == saved
+    and if out is none {
+      contents == given
+    } else {
+      last read_file returned bytes and bytes == given
+    }
 }
 
 fn refuse_to_overwrite(target: Path, input: Path, role: Str) fails Stop {
