@@ -8,8 +8,9 @@ import ./history { History }
 import ./layout { Cycle, Layout, Overlap, all_fit, is_sealed }
 import ./mirrors { Conflicts }
 import ./parse { InvalidLine, NoFields }
-import ./repair { BrokenOriginal, Unsettled }
+import ./repair { BrokenOriginal, Unsettled, can_repair }
 import ./report
+import ./stops
 
 // Only a repair writes a file, and only by way of the function that saves its result.
 claim never uses files except [files.read, Job.save]
@@ -57,8 +58,8 @@ fn read_layout(path: Path) -> Layout fails Stop {
     fail stop(:bad_input, path, match e {
       InvalidLine(invalid) => "line {invalid.line_number}: {invalid.message}"
       NoFields(_) => "it declares no derived field"
-      Overlap(overlap) => report.overlap(overlap)
-      Cycle(cycle) => report.cycle(cycle)
+      Overlap(overlap) => stops.overlap(overlap)
+      Cycle(cycle) => stops.cycle(cycle)
     })
   }
 }
@@ -75,7 +76,7 @@ fn check_readable(path: Path) fails Stop {
 
 fn check_size(layout: Layout, path: Path, block: [u8], history: History = :unknown) fails Stop {
   if layout.misfit(block.size, history.original_size()) is some(reason) {
-    fail stop(:bad_input, path, report.misfit(reason, block.size))
+    fail stop(:bad_input, path, stops.misfit(reason, block.size))
   }
 }
 
@@ -118,24 +119,25 @@ fn Job.run(self, edited: [u8]) -> (List<u8>, Explanation) fails Stop {
   claim before explain.changes(_, history, _, _) { history == @history }
 
   check_size(@layout, @path, edited, @history)
-  repaired = repair.repair(@layout, edited, @history) catch e {
+  repaired = @repair_or_stop(edited)
+  (repaired, explain.changes(@layout, @history, edited, repaired))
+}
+
+fn Job.repair_or_stop(self, edited: [u8]) -> List<u8> fails Stop {
+  proved require can_repair(@layout, edited, @history)
+
+  repair.repair(@layout, edited, @history) catch e {
     fail match e {
-      Overflow(found) => stop(:unsealed, @path, "{found.name}: {report.overflow(found)}")
-      Unsettled(found) => stop(:unsealed, @path, report.unsettled(found.record))
-      Conflicts(found) => stop(:unsealed, @path, explain.refusal(@layout, found, @history, edited))
+      Overflow(found) => stop(:unsealed, @path, stops.overflow(found))
+      Unsettled(found) => stop(:unsealed, @path, stops.unsettled(found.record))
+      Conflicts(found) => stop(:unsealed, @path, stops.conflicts(@layout, found, @history, edited))
       BrokenOriginal(found) => {
-        path = @original_path else panic("only an original can be broken")
-        stop(
-          :unsealed,
-          path,
-          report.broken_original(@layout, found.fields, @history.earliest(edited)),
-        )
+        :original(before) = @history else panic("only an original can be broken")
+        path = @original_path else panic("an original was read from a file")
+        stop(:unsealed, path, stops.broken_original(@layout, found.fields, before))
       }
     }
   }
-
-  explanation = explain.changes(@layout, @history, edited, repaired)
-  (repaired, explanation)
 }
 
 // Whether this is a regular file whose mode doesn't let everyone read it.

@@ -13,6 +13,7 @@ import ./report
 import ./rules {
   Kind, Rule, Erasable, block_size, coin, layout_text, random_byte, random_rules, used_in,
 }
+import ./stops
 import ./wording
 
 // How a repair ends. Fields are named by their addresses, in order.
@@ -172,7 +173,7 @@ fn compare_refusal(
       expected.add(wording.conflicts(rules_at(rules, others), original, edited))
     }
 
-    lines = explain.refusal(layout, found, history, edited).lines()
+    lines = stops.conflicts(layout, found, history, edited).lines()
     expect lines[1..lines.size - 1].join("\n") + "\n" == expected
     return
   }
@@ -191,7 +192,7 @@ fn check_advice(
 ) -> Int {
   _ = repair.repair(layout, edited, history) catch e {
     Conflicts(found) = e else return 0
-    text = explain.refusal(layout, found, history, edited)
+    text = stops.conflicts(layout, found, history, edited)
     if not text.contains("--trust-sources") { return 0 }
 
     trusted = settled(rules, edited)

@@ -1,7 +1,7 @@
-// The words in which layouts, and the fields that break them, are shown.
+// How fields are shown: in their order, or with the bytes that are wrong.
 import ./difference
 import ./field { Field, Overflow }
-import ./layout { Cycle, Layout, Misfit, Overlap }
+import ./layout { Layout }
 import ./span { Span, address }
 
 // A field of up to this many bytes is shown whole, and a longer one only where it differs.
@@ -15,47 +15,8 @@ pub fn order(layout: Layout) -> Text {
   output
 }
 
-pub fn overlap(found: Overlap) -> Text {
-  "two fields would write the same bytes:\n{heading(found.first)}{heading(found.second)}"
-}
-
-pub fn cycle(found: Cycle) -> Text {
-  var output = "circular dependency:\n"
-  for index, field in found.fields {
-    next = found.fields[(index + 1) % found.fields.size]
-    input = field.inputs.first_where(each => each.range.overlaps(next.place)) else {
-      panic("each field in a cycle covers part of the next")
-    }
-
-    output.add("  {field.name} covers {input.range}, which overlaps {next.name} at {next.place}\n")
-  }
-
-  if found.fields is [only] and not only.is_mirror() {
-    output.add("If {only.name} treats its own bytes as zero, give it the option self=zero.\n")
-  }
-
-  output
-}
-
-pub fn misfit(reason: Misfit, size: Size) -> Text {
-  actual = "it has {size.with_noun("byte", "bytes")}"
-  match reason {
-    :wrong_size(expected) => "{actual}, but the layout's size is {expected}"
-    :too_short(needed, name) => "{actual}, but {name} needs {needed}"
-    :unlike_original(other) => "its size is {size}, but the original's is {other}"
-  }
-}
-
 pub fn overflow(found: Overflow) -> Text {
   "the total {found.total} doesn't fit in {found.size.with_noun("byte", "bytes")}"
-}
-
-pub fn unsettled(record: Span) -> Text {
-  """
-    the repair can't settle whether the record at {record} is empty:
-    its data is blank, and its derived parts depend on which records are in use.
-    Erase all of it, or write data into it.
-    """
 }
 
 // Lists the fields that don't hold in this block, and what their inputs give.
@@ -78,10 +39,6 @@ pub fn broken(layout: Layout, indexes: [Size], block: [u8]) -> Text {
   }
 
   output
-}
-
-pub fn broken_original(layout: Layout, indexes: [Size], original: [u8]) -> Text {
-  "the original doesn't follow the layout, so one of them is wrong:\n{broken(layout, indexes, original)}"
 }
 
 pub fn heading(field: Field) -> Text { "{field.name} at {field.place} = {field.formula}\n" }
