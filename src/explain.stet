@@ -1,9 +1,10 @@
 // Explains each change that a repair made, and why.
 import ./causes { Cause, Comparison }
+import ./excerpt { Excerpt, hex }
 import ./history { History }
 import ./layout { Layout, all_fit }
 import ./names
-import ./report { differences, heading, hex }
+import ./report { heading }
 import ./span { address, is_changed }
 
 const max_causes_shown = 3
@@ -72,7 +73,7 @@ fn add_change(edit text: Text, comparison: Comparison, index: Size, own_fault: f
   field = comparison.layout.fields[index]
   (before, after) = (field.place.within(comparison.edited), field.place.within(comparison.repaired))
   text.add(heading(field))
-  text.add(differences(before, after, part => {
+  text.add(Excerpt.of_differences(before, after).show(part => {
     at = address(field.place.start + part.start)
     "  {at}: {hex(part.within(before))} -> {hex(part.within(after))}\n"
   }))

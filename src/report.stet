@@ -1,13 +1,8 @@
 // How fields are shown: in their order, or with the bytes that are wrong.
-import ./difference
+import ./excerpt { Excerpt, hex }
 import ./field { Field, Overflow }
 import ./layout { Layout }
-import ./span { Span, address }
-
-// A field of up to this many bytes is shown whole, and a longer one only where it differs.
-pub const max_whole_size = 8
-const max_runs_shown = 8
-const max_bytes_shown = 32
+import ./span { address }
 
 pub fn order(layout: Layout) -> Text {
   var output = ""
@@ -32,7 +27,7 @@ pub fn broken(layout: Layout, indexes: [Size], block: [u8]) -> Text {
     }
 
     actual = field.place.within(block)
-    output.add(differences(actual, expected, part => {
+    output.add(Excerpt.of_differences(actual, expected).show(part => {
       at = address(field.place.start + part.start)
       "  {at}: has {hex(part.within(actual))}, but its inputs give {hex(part.within(expected))}\n"
     }))
@@ -42,35 +37,3 @@ pub fn broken(layout: Layout, indexes: [Size], block: [u8]) -> Text {
 }
 
 pub fn heading(field: Field) -> Text { "{field.name} at {field.place} = {field.formula}\n" }
-
-// Joins a description of each part in which two versions of a field differ.
-pub fn differences(first: [u8], second: [u8], describe: fn(Span) -> Text) -> Text {
-  if first.size <= max_whole_size { return describe(Span { start: 0, end: first.size }) }
-
-  var output = "", at: Size = 0
-  for _ in 0..max_runs_shown {
-    run = difference.next_run(first, second, at) else return output
-    output.add(describe(run))
-    at = run.end
-  }
-
-  var rest = 0
-  for offset in at..first.size { rest += Int(first[offset] != second[offset]) }
-  if rest > 0 {
-    output.add("  and {rest.with_noun("more byte", "more bytes")}\n")
-  }
-
-  output
-}
-
-pub fn hex(bytes: [u8]) -> Text {
-  shown = bytes.first_items(max_bytes_shown).map(byte => Int(byte).hex(2)).join(" ")
-  if bytes.size > max_bytes_shown { "{shown} ... ({bytes.size} bytes)" } else { shown }
-}
-
-test "a long field is shown by its first differences, and the rest are counted" {
-  striped = List.filled_by(21, offset => u8(offset % 2))
-  expect differences(List.filled(21, u8(0)), striped, part => "{part.start} ")
-    == "1 3 5 7 9 11 13 15   and 2 more bytes\n"
-  expect hex(List.filled(33, u8(0xab))) == "{"ab ".repeat(32)}... (33 bytes)"
-}

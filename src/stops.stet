@@ -1,9 +1,10 @@
 // The words in which a command says why it stopped: for its layout, its block or its repair.
+import ./excerpt { Excerpt, hex, max_whole_size }
 import ./field { Field, Overflow }
 import ./history { History }
 import ./layout { Cycle, Layout, Misfit, Overlap }
 import ./mirrors { Conflicts, Reason }
-import ./report { differences, heading, hex, max_whole_size }
+import ./report { heading }
 import ./span { Span, address }
 
 pub fn overlap(found: Overlap) -> Text {
@@ -84,24 +85,35 @@ fn show_mirrors(layout: Layout, indexes: [Size], history: History, edited: [u8])
 }
 
 fn show_mirror(mirror: Field, history: History, edited: [u8]) -> Text {
-  expected = mirror.expected_copy(edited)
   var text = heading(mirror)
-  if history is :original(before) and mirror.place.size() > max_whole_size {
-    // In a record that was empty, an edit of just the copy may have made the two agree.
-    if mirror.matches_source(edited) {
-      return text + disagreements(mirror, mirror.place.within(before), history, edited)
-    }
-
-    // Each kind of edit gets its own list, so that many of one kind can't crowd out another.
-    for kind in EditKind.all {
-      of_kind = expected_where(kind, mirror, expected, before, edited)
-      text.add(disagreements(mirror, of_kind, history, edited))
-    }
-  } else {
-    text.add(disagreements(mirror, expected, history, edited))
+  for excerpt in excerpts(mirror, history, edited) {
+    text.add(excerpt.show(part => {
+      source = describe_part(mirror.source(), part, history, edited)
+      "  source {source}\n  copy   {describe_part(mirror.place, part, history, edited)}\n"
+    }))
   }
 
   text
+}
+
+// Chooses which bytes of a mirror to show.
+fn excerpts(mirror: Field, history: History, edited: [u8]) -> List<Excerpt> {
+  (actual, expected) = (mirror.place.within(edited), mirror.expected_copy(edited))
+  if history is :original(before) and actual.size > max_whole_size {
+    if actual == expected[..] {
+      [edits_of_copy(mirror, before, edited)]
+    } else {
+      EditKind.all.map(kind => disagreements(kind, mirror, expected, before, edited))
+    }
+  } else {
+    [Excerpt.of_differences(actual, expected)]
+  }
+}
+
+// In a record that was empty, an edit of just the copy may have made the two agree. There's then
+// nothing to show but that edit.
+fn edits_of_copy(mirror: Field, original: [u8], edited: [u8]) -> Excerpt {
+  Excerpt.of_differences(mirror.place.within(original), mirror.place.within(edited))
 }
 
 // Where a byte of a mirror was edited. Copies can disagree where neither was, if their record was
@@ -113,26 +125,21 @@ table EditKind | is_in_source: Bool | is_in_copy: Bool {
   neither      | false              | false
 }
 
-// Returns the mirror's copy, with the expected bytes just where there's this kind of edit.
-fn expected_where(
+// Chooses where the copies disagree after this kind of edit. Each kind gets its own excerpt, so
+// that many of one kind can't crowd out another.
+fn disagreements(
   kind: EditKind,
   mirror: Field,
   expected: [u8],
   original: [u8],
   edited: [u8],
-) -> List<u8> {
-  List.filled_by(expected.size, offset => {
-    (source_at, copy_at) = (mirror.source().start + offset, mirror.place.start + offset)
-    is_of_kind = (original[source_at] != edited[source_at]) == kind.is_in_source
+) -> Excerpt {
+  (source_start, copy_start) = (mirror.source().start, mirror.place.start)
+  Excerpt.of_offsets(expected.size, offset => {
+    (source_at, copy_at) = (source_start + offset, copy_start + offset)
+    edited[copy_at] != expected[offset]
+      and (original[source_at] != edited[source_at]) == kind.is_in_source
       and (original[copy_at] != edited[copy_at]) == kind.is_in_copy
-    if is_of_kind { expected[offset] } else { edited[copy_at] }
-  })
-}
-
-fn disagreements(mirror: Field, expected: [u8], history: History, edited: [u8]) -> Text {
-  differences(mirror.place.within(edited), expected, part => {
-    source = describe_part(mirror.source(), part, history, edited)
-    "  source {source}\n  copy   {describe_part(mirror.place, part, history, edited)}\n"
   })
 }
 
