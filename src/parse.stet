@@ -13,8 +13,8 @@ import ./field { Field, Method }
 import ./input { Input }
 import ./layout { Layout, Named }
 import ./methods
-import ./names { Names, PartInput }
-import ./span { Span }
+import ./names { Names, Skippable }
+import ./selection { Selection, Target }
 import ./sums { Endian }
 import ./tables { Count, Table, max_count }
 import ./words { Mistake, mistake }
@@ -36,21 +36,20 @@ pub fn parse_layout(text: Str) -> Layout {
   // Each part is checked on its own line, before a line that uses it could be blamed.
   if not declared.names.parts.is_empty() {
     each_line(text, (_, line) => {
-      if line is [name, "at", ..] and names.is_part(name) { _ = declared.names.column(name) }
+      if line is [name, "at", ..] and names.is_part(name) { _ = declared.names.target(name) }
     })
   }
 
   var reader = methods.Reader(declared.endian else :little), fields = List<Field>()
+  var skippable = Skippable()
   var line_numbers = List<Int>()  // Where each field was declared.
   each_line(text, (line_number, line) => {
     [name, "at", _, "=", ..] = line else return
     formula = Formula(line[4..])
-    if names.is_part(name) {
-      fields.append(read_part(declared.names, name, formula, edit reader))
-    } else {
-      fields.push(read_field(edit declared.names, name, formula, edit reader))
-    }
-
+    target = declared.names.target(name)
+    selections =
+      formula.inputs.map(word => declared.names.selection(word, target.owner(), edit skippable))
+    add_fields(edit fields, target, formula, selections, edit reader)
     line_numbers.grow_to(fields.size, line_number)
   })
 
@@ -61,7 +60,7 @@ pub fn parse_layout(text: Str) -> Layout {
   }
 
   named = declared.names.places.map((name, place) => Named { name, place })
-  Layout(fields, declared.size, all_tables, declared.names.skippable, named)
+  Layout(fields, declared.size, all_tables, skippable.records, named)
 }
 
 // Passes on each line's number and words, and adds that number to any mistake in them.
@@ -138,66 +137,47 @@ fn Formula.new(line: [Str]) -> Formula fails Mistake {
   }
 }
 
-// Returns the method of a field with these bytes and inputs, and whether it reads itself as zero.
-fn Formula.read_method(
-  self,
-  place: Span,
-  inputs: [Input],
-  edit reader: methods.Reader,
-) -> (Method, Bool) fails Mistake {
+// Returns the method of a field of this size, and whether it reads itself as zero.
+fn Formula.read_method(self, size: Size, edit reader: methods.Reader) -> (Method, Bool)
+    fails Mistake {
   var options = methods.Options(@options)
-  method = reader.method(@method, place.size(), edit options)
+  method = reader.method(@method, size, edit options)
   is_self_zero = method is not :mirror(_) and options.is_self_zero()
   options.check_all_read(@method)
-  methods.check_inputs(method, place.size(), inputs)
   (method, is_self_zero)
 }
 
-fn read_field(
-  edit declared: Names,
-  name: Str,
+// Adds an ordinary line's field, or a derived part's field in each record.
+fn add_fields(
+  edit fields: List<Field>,
+  target: Target,
   formula: Formula,
+  selections: [Selection],
   edit reader: methods.Reader,
-) -> Field fails Mistake {
-  var inputs = List<Input>()
-  for word in formula.inputs { declared.add_input(word, edit inputs) }
+) fails Mistake {
+  size = target.place(0).size()
+  (method, is_self_zero) = formula.read_method(size, edit reader)
+  for number in 0..target.count() {
+    var inputs = List<Input>(), shown: Text = "{formula.method} of "
+    inputs.reserve(selections.size)
+    for position, selection in selections {
+      selection.add_inputs(number, edit inputs)
+      if position > 0 { shown.add(", ") }
+      selection.add_word(number, edit shown)
+    }
 
-  place = declared.place(name)
-  (method, is_self_zero) = formula.read_method(place, inputs, edit reader)
-  Field {
-    name,
-    place,
-    method,
-    inputs,
-    is_self_zero,
-    formula: "{formula.method} of {formula.inputs.join(", ")}",
+    // The sizes are the same in every record, so a method that suits the first suits them all.
+    if number == 0 { methods.check_inputs(method, size, inputs) }
+    field = Field {
+      name: target.name(number),
+      place: target.place(number),
+      method,
+      inputs,
+      is_self_zero,
+      formula: shown,
+    }
+
+    if target.owner() is some(records) { blanks.check_mirror(records, number, field) }
+    fields.push(field)
   }
-}
-
-// Returns a derived part's field in each record.
-fn read_part(
-  declared: Names,
-  name: Str,
-  formula: Formula,
-  edit reader: methods.Reader,
-) -> List<Field> fails Mistake {
-  part = declared.column(name)
-  var inputs = List<PartInput>()
-  for word in formula.inputs { inputs.push(declared.part_input(word, part.records)) }
-
-  // The sizes are the same in every record, so a method that suits the first suits them all.
-  (method, is_self_zero) =
-    formula.read_method(part.at(0), inputs.map(input => input.at(0)), edit reader)
-
-  fields = List.filled_by(part.records.count, number => Field {
-    name: names.numbered(name, number),
-    place: part.at(number),
-    method,
-    inputs: inputs.map(input => input.at(number)),
-    is_self_zero,
-    formula: "{formula.method} of {inputs.map(input => input.text(number)).join(", ")}",
-  })
-
-  for number, field in fields { blanks.check_mirror(part.records, number, field) }
-  fields
 }

@@ -1,3 +1,4 @@
+import ./span { Span }
 import ./tables { no_records }
 
 const drive: Str = embed "../examples/drive.layout"
