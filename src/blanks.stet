@@ -29,16 +29,15 @@ pub fn first_intrusion(fields: [Field], all_tables: [Table]) -> Intrusion? {
 
   for records in all_tables {
     if records.blank is none { continue }
-    own_prefix = "{records.name}["
     for number in 0..records.count {
       record = records.record(number)
       for (index, _) in by_start[by_start.partition_point(((_, end)) => end <= record.start)..] {
         field = fields[index]
         if field.place.start >= record.end { break }
-        if field.name.starts_with(own_prefix) { continue }
+        if field.part_of is some(own) and own.table == records.index { continue }
         return Intrusion {
           index,
-          message: "{field.name} can't overlap {records.name}[{number}], since {records.name} has blank",
+          message: "{field.name} can't overlap {records.record_name(number)}, since {records.name} has blank",
         }
       }
     }

@@ -3,7 +3,6 @@ import ./causes { Cause, Comparison }
 import ./excerpt { Excerpt, hex }
 import ./history { History }
 import ./layout { Layout, all_fit }
-import ./names
 import ./report { heading }
 import ./span { address, is_changed }
 
@@ -42,8 +41,10 @@ pub fn changes(layout: Layout, history: History, edited: [u8], repaired: [u8]) -
   Explanation { text, changed_count: changed.size }
 }
 
+// Why a field changed, if its record was empty in the original.
 fn filled(layout: Layout, index: Size) -> Text {
-  "{names.record_of(layout.fields[index].name)} is no longer empty"
+  record = layout.fields[index].part_of else panic("only a part can be in an empty record")
+  "{layout.tables[record.table].record_name(record.number)} is no longer empty"
 }
 
 // `own_fault` says why the field with an index changed, if its inputs didn't.

@@ -8,7 +8,7 @@ import ./input { Input, leave_out_the_same }
 import ./span { Span }
 import ./subset { Subset }
 import ./sums { Endian, Items, internet_of, number_in, total_of, xor_of }
-import ./tables { RecordSet, no_records }
+import ./tables { RecordId, RecordSet, no_records }
 
 // What's done to a sum or an exclusive or before it's stored.
 pub type Finish = plain | invert | negate
@@ -32,6 +32,7 @@ pub data Field {
   inputs: List<Input>,
   is_self_zero: Bool = false,  // Whether its own bytes count as zero where its inputs include them.
   formula: Text = "",          // The method and the inputs in the layout's own words, for reports.
+  part_of: RecordId? = none,   // Its record, if it's a table's part.
 }
   where not inputs.is_empty(),
     method is not :mirror(_) or (not is_self_zero and inputs[0].record is none)

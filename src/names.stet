@@ -125,6 +125,3 @@ fn Skippable.start_of(edit self, records: Table) -> Size fails Mistake {
   @starts[records.name] = start
   start
 }
-
-// Returns the record of a derived part's field, such as slot[3] for slot[3].crc.
-pub fn record_of(field_name: Str) -> Text { "{field_name.cut(']').0}]" }

@@ -94,13 +94,16 @@ fn Declarations.add(edit self, line: [Str]) fails Mistake {
     }
     [name, "at", range] | [name, "at", range, "=", ..] => @names.add(name, range)
     [name, "at", range, "times", count] | [name, "at", range, "times", count, "with", ..] =>
-      @names.add_table(read_table(name, range, count, line[min(6, line.size)..]))
+      @names.add_table(
+        read_table(name, @names.tables.size, range, count, line[min(6, line.size)..])
+      )
     [_, "at", _, "times", ..] => fail mistake("expected NAME at RANGE times COUNT")
     else => fail mistake("expected NAME at RANGE, or NAME at RANGE = METHOD of RANGE")
   }
 }
 
-fn read_table(name: Str, range: Str, count_word: Str, option_words: [Str]) -> Table fails Mistake {
+fn read_table(name: Str, index: Size, range: Str, count_word: Str, option_words: [Str]) -> Table
+    fails Mistake {
   first = words.range(range)
   count = Count.of(words.number(count_word))
     else fail mistake("a table has 1 to {max_count.with_commas()} records, not {count_word}")
@@ -119,7 +122,7 @@ fn read_table(name: Str, range: Str, count_word: Str, option_words: [Str]) -> Ta
     fail mistake("the table is too large")
   }
 
-  Table { name, first, count, stride, blank }
+  Table { name, index, first, count, stride, blank }
 }
 
 // The words after a field's equals sign.
@@ -175,6 +178,7 @@ fn add_fields(
       inputs,
       is_self_zero,
       formula: shown,
+      part_of: target.record(number),
     }
 
     if target.owner() is some(records) { blanks.check_mirror(records, number, field) }

@@ -4,7 +4,7 @@
 import ./input { Input }
 import ./reference { Reference }
 import ./span { Span }
-import ./tables { Table }
+import ./tables { RecordId, Table }
 
 // The same bytes of each of a table's records, counted from its start.
 pub data Column { records: read Table, range: Span }
@@ -17,6 +17,14 @@ pub type Target = ordinary(name: Str, Span) | part(Reference, Column)
 // The table that it's a part of.
 pub fn Target.owner(self) -> read Table? {
   if self is :part(_, column) { column.records } else { none }
+}
+
+pub fn Target.record(self, number: Size) -> RecordId? {
+  if self is :part(_, column) {
+    RecordId { table: u32(column.records.index), number: u32(number) }
+  } else {
+    none
+  }
 }
 
 pub fn Target.count(self) -> Size { @owner()?.count else 1 }

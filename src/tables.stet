@@ -8,6 +8,7 @@ pub type Count = Int where 1 <= it <= max_count
 
 pub data Table {
   name: Text,
+  index: Size,  // Its place among the layout's tables.
   first: Span,  // The record whose number is 0.
   count: Count,
   stride: Size,       // The distance from one record's start to the next one's.
@@ -27,6 +28,13 @@ pub fn Table.record(self, number: Size) -> Span { @part(number, @whole()) }
 
 // From the first record's start to the last one's end.
 pub fn Table.extent(self) -> Span { Span { start: @first.start, end: @record(@count - 1).end } }
+
+// A record, by its table's index among the layout's and its own number. It's kept small, since
+// there may be millions of fields that have one.
+pub data RecordId { table: u32, number: u32 }
+
+// Returns how reports name a record, as in slot[3].
+pub fn Table.record_name(self, number: Size) -> Text { "{@name}[{number}]" }
 
 // A record that can be empty, since its table has `blank`.
 pub data Erasable { place: Span, blank: u8 }
@@ -79,7 +87,7 @@ pub spec fn meets_empty_record(records: Table, count: Int, place: Span, block: [
 }
 
 test "a table has the gaps between its records, but none after the last" {
-  spaced = Table { name: "slot", first: Span { start: 8, end: 12 }, count: 3, stride: 6 }
+  spaced = Table { name: "slot", index: 0, first: Span { start: 8, end: 12 }, count: 3, stride: 6 }
   expect spaced.record(0) == spaced.first and spaced.record(2) == Span { start: 20, end: 24 }
   expect spaced.part(1, Span { start: 1, end: 3 }) == Span { start: 15, end: 17 }
   expect spaced.extent() == Span { start: 8, end: 24 }
