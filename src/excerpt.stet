@@ -29,21 +29,16 @@ pub fn Excerpt.of_differences(first: [u8], second: [u8]) -> Excerpt {
   Excerpt { runs, rest }
 }
 
-// Chooses the offsets that pass a test. It asks about each, so it's slower than `of_differences`.
-pub fn Excerpt.of_offsets(size: Size, is_wanted: fn(Size) -> Bool) -> Excerpt {
-  var runs = List<Span>(), rest = 0
-  for offset in 0..size {
-    if not is_wanted(offset) { continue }
-    if runs.last()?.end == offset {
-      runs[runs.size - 1].end += 1
-    } else if runs.size < max_runs_shown {
-      runs.push(Span { start: offset, end: offset + 1 })
-    } else {
-      rest += 1
-    }
+// Chooses the bytes whose flags are set.
+pub fn Excerpt.of_flagged(is_wanted: [Bool]) -> Excerpt {
+  var runs = List<Span>(), at: Size = 0
+  for _ in 0..max_runs_shown {
+    start = at + (is_wanted[at..].find(true) else return Excerpt { runs })
+    at = start + (is_wanted[start..].find(false) else is_wanted.size - start)
+    runs.push(Span { start, end: at })
   }
 
-  Excerpt { runs, rest }
+  Excerpt { runs, rest: is_wanted[at..].count(flag => flag) }
 }
 
 // Joins a description of each run.
@@ -71,6 +66,6 @@ test "a long field is shown by its first differences, and the rest are counted" 
 
 test "both ways of choosing agree on a long field" (flags: List<Bool>) {
   bytes = (flags + flags + flags).map(flag => u8(flag)) + List.filled(max_whole_size + 1, u8(1))
-  expect Excerpt.of_offsets(bytes.size, offset => bytes[offset] != 0)
+  expect Excerpt.of_flagged(bytes.map(byte => byte != 0))
     == Excerpt.of_differences(bytes, List.filled(bytes.size, u8(0)))
 }

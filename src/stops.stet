@@ -134,13 +134,14 @@ fn disagreements(
   original: [u8],
   edited: [u8],
 ) -> Excerpt {
-  (source_start, copy_start) = (mirror.source().start, mirror.place.start)
-  Excerpt.of_offsets(expected.size, offset => {
-    (source_at, copy_at) = (source_start + offset, copy_start + offset)
-    edited[copy_at] != expected[offset]
-      and (original[source_at] != edited[source_at]) == kind.is_in_source
-      and (original[copy_at] != edited[copy_at]) == kind.is_in_copy
-  })
+  (source_was, source_is) = (mirror.source().within(original), mirror.source().within(edited))
+  (copy_was, copy_is) = (mirror.place.within(original), mirror.place.within(edited))
+  Excerpt.of_flagged(List.filled_by(expected.size, at => {
+    is_in_source = source_was[at] != source_is[at]
+    is_in_copy = copy_was[at] != copy_is[at]
+    do_disagree = copy_is[at] != expected[at]
+    do_disagree and is_in_source == kind.is_in_source and is_in_copy == kind.is_in_copy
+  }))
 }
 
 fn describe_part(whole: Span, part: Span, history: History, edited: [u8]) -> Text {
