@@ -78,7 +78,9 @@ fn words_of(line: Str) -> List<Str> fails Mistake {
     fail mistake("it has a line break that isn't LF or CR LF")
   }
 
-  line.cut('#').0.split_in(separators).filter(word => not word.is_empty())
+  var found = line.cut('#').0.split_in(separators)
+  found.retain(word => not word.is_empty())
+  found
 }
 
 fn Declarations.add(edit self, line: [Str]) fails Mistake {
