@@ -7,49 +7,53 @@ pub const max_whole_size = 8
 const max_runs_shown = 8
 const max_bytes_shown = 32
 
-// The first few runs of the bytes that are worth showing, and a count of the rest. The runs are
-// counted from the field's start.
-pub type Excerpt { runs: List<Span>, rest: Size = 0 }
+// The bytes that are shown, counted from the field's start.
+pub type Excerpt =
+  | whole(Span)
+  | partial(runs: List<Span>, rest: Size)  // The first few runs, and how many bytes are left out.
 
 // Chooses where two versions of a field differ, or all of a short one.
 pub fn Excerpt.of_differences(first: [u8], second: [u8]) -> Excerpt {
-  if first.size <= max_whole_size {
-    return Excerpt { runs: [Span { start: 0, end: first.size }] }
-  }
+  if first.size <= max_whole_size { return :whole(Span { start: 0, end: first.size }) }
 
   var runs = List<Span>(), at: Size = 0
   for _ in 0..max_runs_shown {
-    run = difference.next_run(first, second, at) else return Excerpt { runs }
+    run = difference.next_run(first, second, at) else return :partial(runs, 0)
     runs.push(run)
     at = run.end
   }
 
   var rest = 0
   for offset in at..first.size { rest += Int(first[offset] != second[offset]) }
-  Excerpt { runs, rest }
+  :partial(runs, rest)
 }
 
 // Chooses the bytes whose flags are set.
 pub fn Excerpt.of_flagged(is_wanted: [Bool]) -> Excerpt {
   var runs = List<Span>(), at: Size = 0
   for _ in 0..max_runs_shown {
-    start = at + (is_wanted[at..].find(true) else return Excerpt { runs })
+    start = at + (is_wanted[at..].find(true) else return :partial(runs, 0))
     at = start + (is_wanted[start..].find(false) else is_wanted.size - start)
     runs.push(Span { start, end: at })
   }
 
-  Excerpt { runs, rest: is_wanted[at..].count(flag => flag) }
+  :partial(runs, is_wanted[at..].count(flag => flag))
 }
 
 // Joins a description of each run.
 pub fn Excerpt.show(self, describe: fn(Span) -> Text) -> Text {
-  var output = ""
-  for run in @runs { output.add(describe(run)) }
-  if @rest > 0 {
-    output.add("  and {@rest.with_noun("more byte", "more bytes")}\n")
-  }
+  match self {
+    :whole(all) => describe(all)
+    :partial(runs, rest) => {
+      var output = ""
+      for run in runs { output.add(describe(run)) }
+      if rest > 0 {
+        output.add("  and {rest.with_noun("more byte", "more bytes")}\n")
+      }
 
-  output
+      output
+    }
+  }
 }
 
 pub fn hex(bytes: [u8]) -> Text {
