@@ -1,93 +1,25 @@
-// Compares repairs of random layouts with a model that shares no code with them. The model knows
-// nothing about order: it recalculates every field until none changes.
+// Compares repairs of random layouts with the slow model in model/, which shares no code with them.
 import random
-import ./drafts { random_draft }
 import ./explain
 import ./field { Overflow }
 import ./history { History }
 import ./layout { Cycle, Layout, Overlap }
 import ./mirrors { Conflicts }
+import ./model/drafts { random_draft }
+import ./model/outcome {
+  Outcome, addresses, edited_only_in_copy, may_be_in_doubt, model_outcome, settled,
+}
+import ./model/rules {
+  Erasable, Kind, Rule, block_size, coin, layout_text, random_byte, random_rules, used_in,
+}
+import ./model/wording
 import ./parse { InvalidLine, parse_layout }
 import ./repair { BrokenOriginal, Unsettled }
 import ./report
-import ./rules {
-  Kind, Rule, Erasable, block_size, coin, layout_text, random_byte, random_rules, used_in,
-}
 import ./stops
-import ./wording
-
-// How a repair ends. Fields are named by their addresses, in order.
-type Outcome =
-  | repaired(List<u8>)
-  | broken_original(List<Size>)
-  | both_edited(List<Size>)
-  | copy_edited(List<Size>)
-  | copies_differ(List<Size>)
-  | overflow
-
-// A total that doesn't fit keeps the bytes that it was given.
-fn wanted(rule: Rule, given: [u8], block: [u8]) -> List<u8> {
-  if rule.overflow(block) is none { rule.expected(block) } else { copy rule.own(given) }
-}
-
-fn settled(rules: [Rule], given: [u8]) -> List<u8> {
-  used = used_in(rules, given)
-  var block = copy given
-  while used.first_where(each => each.own(block) != wanted(each, given, block)[..]) is some(rule) {
-    for index, byte in wanted(rule, given, block) { block[rule.start + index] = byte }
-  }
-
-  block
-}
-
-fn addresses(rules: [Rule], passes: fn(Rule) -> Bool) -> List<Size> {
-  rules.filter(passes).map(rule => rule.start).sorted()
-}
-
-fn edited_only_in_copy(rules: [Rule], original: [u8], edited: [u8]) -> List<Rule> {
-  rules.filter(rule => {
-    rule.kind is :mirror
-      and rule.own(edited) != rule.own(original)
-      and rule.covered(edited) == rule.covered(original)
-  })
-}
-
-fn model_outcome(rules: [Rule], history: History, edited: [u8]) -> Outcome {
-  used = used_in(rules, edited)
-  differing = used.filter(rule => rule.kind is :mirror and not rule.holds(edited))
-  repaired = settled(rules, edited)
-  var undone = List<Size>()
-  match history {
-    :sources_are_right => {}
-    :unknown => if not differing.is_empty() {
-      return :copies_differ(addresses(differing, _ => true))
-    }
-    :original(original) => {
-      broken = addresses(used_in(rules, original), rule => not rule.holds(original))
-      if not broken.is_empty() { return :broken_original(broken) }
-      touched = differing.filter(rule => rule.own(edited) != rule.own(original))
-      both = addresses(touched, rule => rule.covered(edited) != rule.covered(original))
-      if not both.is_empty() { return :both_edited(both) }
-      undone = addresses(
-        edited_only_in_copy(used, original, edited),
-        rule => rule.own(repaired) != rule.own(edited),
-      )
-    }
-  }
-
-  if used.any(rule => rule.overflow(repaired) is not none) { return :overflow }
-  if undone.is_empty() { :repaired(repaired) } else { :copy_edited(undone) }
-}
 
 fn starts(layout: Layout, indexes: [Size]) -> List<Size> {
   indexes.map(index => layout.fields[index].place.start)
-}
-
-fn depends_on_used(rules: [Rule], rule: Rule) -> Bool {
-  not rule.used_records().is_empty()
-    or rules.any(
-      other => other.start != rule.start and rule.covers(other) and depends_on_used(rules, other)
-    )
 }
 
 fn real_outcome(rules: [Rule], layout: Layout, history: History, edited: [u8]) -> Outcome {
@@ -99,16 +31,7 @@ fn real_outcome(rules: [Rule], layout: Layout, history: History, edited: [u8]) -
         :copy_edited => :copy_edited(starts(layout, found.fields))
         :unknown => :copies_differ(starts(layout, found.fields))
       }
-      Unsettled(found) => {
-        // No record's emptiness depends on itself here, so this can only stand for an overflow.
-        parts = used_in(rules, edited).filter(rule => rule.record?.start == found.record.start)
-        expect parts.any(part => depends_on_used(rules, part))
-        for at in found.record.start..found.record.end {
-          expect parts.any(part => part.has(at) or edited[at] == part.record?.blank)
-        }
-
-        :overflow
-      }
+      Unsettled(found) => :unsettled(found.record.start, found.record.end)
       Overflow(found) => {
         block = settled(rules, edited)
         expect used_in(rules, edited).any(rule => {
@@ -121,6 +44,22 @@ fn real_outcome(rules: [Rule], layout: Layout, history: History, edited: [u8]) -
       }
     }
   })
+}
+
+// No record's emptiness depends on itself in these layouts. So a record is only named in place of a
+// total that doesn't fit, and otherwise the repair ends just as the model says.
+fn compare_outcome(
+  rules: [Rule],
+  layout: Layout,
+  history: History,
+  edited: [u8],
+  expected: Outcome,
+) {
+  match real_outcome(rules, layout, history, edited) {
+    :unsettled(start, end) =>
+      expect expected is :overflow and may_be_in_doubt(rules, edited, start, end)
+    actual => expect actual == expected
+  }
 }
 
 // Edits any byte, or one of a field, or both copies of a mirror.
@@ -309,8 +248,8 @@ fn compare_repairs(rules: [Rule], layout: Layout, original: [u8], edited: [u8]) 
   var reached = List<Text>()
   compare_check(rules, layout, edited)
   for history in [History.original(original), :unknown, :sources_are_right] {
-    outcome = real_outcome(rules, layout, history, edited)
-    expect outcome == model_outcome(rules, history, edited)
+    outcome = model_outcome(rules, history, edited)
+    compare_outcome(rules, layout, history, edited, outcome)
     expect repair.second_run_changes_nothing(layout, edited, history)
     reached.push("{outcome}".cut('(').0)
     if check_advice(rules, layout, history, original, edited) > 1 { reached.push("several lost") }
@@ -327,11 +266,30 @@ fn compare_repairs(rules: [Rule], layout: Layout, original: [u8], edited: [u8]) 
       :both_edited(found) | :copy_edited(found) | :copies_differ(found) => {
         compare_refusal(rules, found, layout, history, edited)
       }
-      :broken_original(_) | :overflow => {}
+      :broken_original(_) | :overflow | :unsettled(_, _) => {}
     }
   }
 
   reached
+}
+
+// Returns the places of the fields in their order, or in their cycle. Which overlap is shown
+// depends on the order of the lines, so those are left out.
+fn arrangement(text: Str) -> (Str, List<Text>) {
+  layout = parse_layout(text) catch e {
+    match e {
+      Cycle(cycle) => return ("cycle", cycle.fields.map(field => "{field.place}"))
+      Overlap(_) => return ("overlap", [])
+      else => panic("{e}")
+    }
+  }
+
+  ("order", layout.order.map(index => "{layout.fields[index].place}"))
+}
+
+fn refused_line(text: Str) -> Str {
+  _ = parse_layout(text) catch InvalidLine(found) { return text.lines()[found.line_number - 1] }
+  panic("the layout was accepted")
 }
 
 test "a repair agrees with the model" (seed: u32) { _ = compare_with_model(seed) }
@@ -342,7 +300,7 @@ test "a repair agrees with the model on a fixed set of layouts, which reach ever
     for case in compare_with_model(seed) { counts.increment(case) }
   }
 
-  // There are six outcomes, and advice that would lose several edits. Each kind but a mirror is
+  // The model has six outcomes, and advice that would lose several edits. Each kind but a mirror is
   // written with and without self=zero.
   expect counts.size == 6 + 1 + 2 * Kind.all.size - 1 + phrases.size
   expect counts.all((_, count) => count >= 5)
@@ -374,25 +332,6 @@ test "a repair of tables agrees with the model on a fixed set, which adds and de
   ] {
     expect counts.any((name, count) => name.ends_with(case) and count >= 5)
   }
-}
-
-// Returns the places of the fields in their order, or in their cycle. Which overlap is shown
-// depends on the order of the lines, so those are left out.
-fn arrangement(text: Str) -> (Str, List<Text>) {
-  layout = parse_layout(text) catch e {
-    match e {
-      Cycle(cycle) => return ("cycle", cycle.fields.map(field => "{field.place}"))
-      Overlap(_) => return ("overlap", [])
-      else => panic("{e}")
-    }
-  }
-
-  ("order", layout.order.map(index => "{layout.fields[index].place}"))
-}
-
-fn refused_line(text: Str) -> Str {
-  _ = parse_layout(text) catch InvalidLine(found) { return text.lines()[found.line_number - 1] }
-  panic("the layout was accepted")
 }
 
 test "tables have the same order, cycles and overlaps as by hand, unless blank refuses them" {

@@ -271,3 +271,22 @@ pub fn random_rules(edit rng: random.Rng) -> List<Rule> {
   rng.shuffle(edit rules)
   rules
 }
+
+test "the model's CRC and Internet checksum give the published values" {
+  var rng = random.new(0)
+  modbus = Rule {
+    ..random_rule(edit rng),
+    kind: :crc,
+    start: 9,
+    size: 2,
+    inputs: [(0, 9)],
+    is_big: true,
+    is_reflected: true,
+    init: 0xffff,
+    poly: 0x8005,
+    xorout: 0,
+  }
+
+  expect modbus.expected("123456789??") == [0x4b, 0x37]
+  expect internet([0, 1, 0xf2, 3, 0xf4, 0xf5, 0xf6, 0xf7]) == [0x22, 0x0d]
+}
