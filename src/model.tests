@@ -356,67 +356,3 @@ test "tables have the same order, cycles and overlaps as by hand, unless blank r
 
   expect counts.size == 4 and counts.all((_, count) => count >= 20)
 }
-
-// Makes two tables whose checks often come out blank, and may cover the sums of their used records.
-fn tangled_text(edit rng: random.Rng) -> Text {
-  var text = ""
-  for number, name in ["a", "b"] {
-    seed = ["0+1", "of_a", "of_b"][rng.below(3)]
-    text.add("""
-      of_{name} at {number}+1 = {["sum", "xor"][rng.below(2)]} of {name}[used].data
-      {name} at {2 + 4 * number}+2 times 2 with blank=1
-      {name}[].data at 0+1
-      {name}[].check at 1+1 = xor of {seed} with init={rng.below(2)}
-
-      """)
-  }
-
-  text
-}
-
-// Whether the block is sealed, going by the words of the layout that has these lines.
-fn is_tangle_sealed(lines: [Str], edited: [u8], block: [u8]) -> Bool {
-  for number in 0..2 {
-    var sum = u8(0)
-    for at in [2 + 4 * number, 4 + 4 * number] {
-      if block[at..at + 2] != [1, 1] {
-        sum = if lines[4 * number].contains("sum") { sum + block[at] } else { sum ^ block[at] }
-      }
-
-      line = lines[4 * number + 3]
-      seed = block[if line.contains("of_a") { 0 } else if line.contains("of_b") { 1 } else { at }]
-      check = if edited[at..at + 2] == [1, 1] { 1 } else { seed ^ u8(line.ends_with("1")) }
-      if block[at..at + 2] != [edited[at], check] { return false }
-    }
-
-    if block[number] != sum { return false }
-  }
-
-  true
-}
-
-test "if checks cover the sums of the used records, a repair seals the block or has cause to stop" {
-  var counts = Map<Text, Int>()
-  for seed in 0..2000 {
-    var rng = random.new(seed)
-    text = tangled_text(edit rng)
-    edited = List.filled_by(10, _ => u8(rng.below(3)))
-    layout = parse_layout(text)
-    repaired = repair.repair(layout, edited, :unknown) catch Unsettled(found) {
-      lines = text.lines()
-      (of_a, of_b) = (lines[3], lines[7])
-      expect of_a.contains("of_a")
-        or of_b.contains("of_b")
-        or (of_a.contains("of_b") and of_b.contains("of_a"))
-      expect edited[found.record.start] == 1 and edited[found.record.start + 1] != 1
-      counts.increment("stopped")
-      continue
-    }
-
-    expect is_tangle_sealed(text.lines(), edited, repaired)
-    expect repair.repair(layout, repaired, :unknown) == repaired
-    counts.increment("emptied {layout.empty_records(edited) != layout.empty_records(repaired)}")
-  }
-
-  expect counts.size == 3 and counts.all((_, count) => count >= 50)
-}

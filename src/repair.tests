@@ -1,4 +1,3 @@
-import random
 import ./mirrors { Conflicts }
 import ./parse { parse_layout }
 
@@ -14,6 +13,19 @@ const sealed: List<u8> = [9, 3, 3, 1, 2]
 
 fn repaired(edited: [u8], has_original: Bool = true) -> List<u8> {
   repair(parse_layout(nested), edited, if has_original { :original(sealed) } else { :unknown })
+}
+
+// Makes a pass for each table, and one more, with no way to give up sooner. Returns the block and
+// the number of passes, if that settles it. It's here for settling.tests, which can't make a pass.
+pub fn patiently_settled(layout: Layout, edited: [u8]) -> (List<u8>, Int)? {
+  var empties = layout.empty_records(edited)
+  for passes in 1..=layout.tables.size + 1 {
+    block = recalculate(layout, edited, empties, :unknown).0
+    if layout.empty_records(block) == empties { return (block, passes) }
+    empties = layout.empty_records(block)
+  }
+
+  none
 }
 
 test "one edit reaches every field that depends on it, and a second run changes nothing" {
@@ -189,166 +201,4 @@ test "a record that's emptied can empty another table's, or keep it in use" {
     """)
   expect repair(layout, [1, 1, 7, 1, 9, 1], :unknown)
     == if init == 9 { [0, 0, 7, 7, 9, 9] } else { [9, 0, 7, 7, 9, 2] }
-}
-
-// Two tables with a total each. Their checks are the same in every record, and come from `seeds`.
-fn seeded(seeds: (Str, Str), more: Str = "") -> Layout {
-  parse_layout("""
-    all_a at 0+1 = total of a[used].count
-    all_b at 1+1 = total of b[used].count
-    a at 2+2 times 2 with blank=0xff
-    a[].count at 0+1
-    a[].check at 1+1 = xor of {seeds.0}
-    b at 6+2 times 2 with blank=0xff
-    b[].count at 0+1
-    b[].check at 1+1 = xor of {seeds.1}
-    spare at 10+1 = mirror of all_b
-    constant at 11+1
-    {more}
-    """)
-}
-
-// Returns the total that doesn't fit, or the record that's named.
-fn blamed(layout: Layout, edited: [u8]) -> Text {
-  _ = repair(layout, edited, :sources_are_right) catch e {
-    return match e {
-      Overflow(found) => found.name
-      Unsettled(found) => "{found.record}"
-      else => panic("{e}")
-    }
-  }
-
-  ""
-}
-
-// Each table's second record is half erased. Only the total of b is too large, unless that one
-// comes out empty.
-fn blamed_by_seeds(seed_a: Str, seed_b: Str) -> Text {
-  blamed(seeded((seed_a, seed_b)), [0, 0, 0, 0, 0xff, 1, 5, 0, 0xff, 1, 7, 1])
-}
-
-test blamed_by_seeds {
-  "constant", "constant"     => "all_b"
-  "all_a, 0+1", "constant"   => "all_b"
-  "constant", "all_b"        => "0x08..0x0a"
-  "all_a, 0+1", "all_b"      => "0x08..0x0a"
-  "constant", "spare"        => "0x08..0x0a"
-  "all_b", "all_a, constant" => "0x08..0x0a"
-  "all_b", "all_a"           => ""
-}
-
-test "only a half-erased record whose check depends on [used] is named" {
-  sources = ["constant", "0+1", "all_a", "all_b", "spare"]
-  var counts = Map<Text, Int>()
-  for seed in 0..1000 {
-    var rng = random.new(seed)
-    picks = [rng.below(sources.size), rng.below(sources.size)]
-    edited = List.filled_by(12, _ => [u8(0), 1, 200, 0xff, 0xff][rng.below(5)])
-    suspects = [2, 4, 6, 8][..].filter(
-      at => edited[at] == 0xff and edited[at + 1] != 0xff and picks[at / 6] >= 2
-    )
-    answer = blamed(seeded((sources[picks[0]], sources[picks[1]])), edited)
-    is_record = answer.starts_with("0x")
-    expect not is_record or suspects.any(at => answer == "{Span { start: at, end: at + 2 }}")
-    counts.increment(if is_record { "a record" } else { answer })
-  }
-
-  expect counts.size == 4 and counts.all((_, count) => count >= 50)
-}
-
-test "a total is in doubt by way of the fields that it covers, and by no others" {
-  (inputs, expected) = each(("spare, constant", "0x08..0x0a"), ("all_a, constant", "outer"))
-  layout = seeded(("constant", "all_b, 0+1"), "outer at 12+1 = total of {inputs}")
-  expect blamed(layout, [0, 0, 2, 0, 3, 0, 0, 0, 0xff, 1, 0, 0xff, 0]) == expected
-}
-
-test "a record leaves no doubt if it's empty, or has a check that's sure not to be blank" {
-  expect blamed(seeded(("all_b", "all_b")), [0, 0, 0xff, 0xff, 0xff, 0xff, 200, 0, 200, 0, 0, 0])
-    == "all_b"
-
-  layout = parse_layout("""
-    all at 0+1 = total of t[used].count
-    t at 1+3 times 2 with blank=0xff
-    t[].count at 0+1
-    t[].check at 1+1 = xor of all
-    t[].own at 2+1 = xor of 0+1 with invert
-    """)
-  expect blamed(layout, [0, 5, 0, 0, 0xff, 0, 0]) == "all"
-}
-
-// Makes a pass for each table, and one more, with no way to give up sooner. Returns the block and
-// the number of passes, if that settles it.
-fn patiently_settled(layout: Layout, edited: [u8]) -> (List<u8>, Int)? {
-  var empties = layout.empty_records(edited)
-  for passes in 1..=layout.tables.size + 1 {
-    block = recalculate(layout, edited, empties, :unknown).0
-    if layout.empty_records(block) == empties { return (block, passes) }
-    empties = layout.empty_records(block)
-  }
-
-  none
-}
-
-// Makes small tables whose checks often come out blank, and cover the next table's xor, and
-// sometimes another's.
-fn webbed(edit rng: random.Rng, count: Size) -> Layout {
-  var text = ""
-  for number in 0..count {
-    var seeds: Text = "{["of", "copy"][rng.below(2)]}{(number + 1) % count}"
-    if rng.below(3) == 0 { seeds.add(", of{rng.below(count)}") }
-    text.add("""
-      of{number} at {6 * number}+1 = xor of t{number}[used].data
-      copy{number} at {6 * number + 1}+1 = xor of of{number}
-      t{number} at {6 * number + 2}+2 times {1 + rng.below(2)} with blank=1
-      t{number}[].data at 0+1
-      t{number}[].check at 1+1 = xor of {seeds} with init={rng.below(2)}
-
-      """)
-  }
-
-  // These only allow more passes.
-  for number in 0..rng.below(12) { text.add("idle{number} at 0+1 times 1\n") }
-  parse_layout(text)
-}
-
-test "a repair only gives up on a block that a pass for each table wouldn't settle" {
-  var counts = Map<Int, Int>()
-  for seed in 0..3000 {
-    var rng = random.new(seed)
-    count = 1 + rng.below(9)
-    layout = webbed(edit rng, count)
-    edited = List.filled_by(6 * count, at => u8(rng.below(4) < if at % 2 == 0 { 3 } else { 1 }))
-    if patiently_settled(layout, edited) is some((block, passes)) {
-      expect repair(layout, edited, :unknown) == block
-      counts.increment(min(passes, 6))
-    } else {
-      expect repair(layout, edited, :unknown) fails Unsettled { .. }
-      counts.increment(0)
-    }
-  }
-
-  expect counts.size == 7 and counts.all((_, count) => count >= 20)
-}
-
-// Returns why the repair gives up on a half-erased record, whose check is its table's summary.
-fn reason_for_giving_up(method: Str, other_count: u8, more: Str) -> UnsettledReason? {
-  layout = parse_layout("""
-    all at 0+1 = {method} of t[used].count
-    t at 1+2 times 2 with blank=0xff
-    t[].count at 0+1
-    t[].check at 1+1 = xor of all
-    {more}
-    """)
-  _ = repair(layout, [0, other_count, 0, 0xff, 1], :unknown) catch Unsettled(found) {
-    return found.reason
-  }
-
-  none
-}
-
-test reason_for_giving_up {
-  "sum", 0, ""   => :out_of_passes
-  "sum", 0, "idle at 0+1 times 1\nspare at 0+1 times 1" => :in_a_circle
-  "total", 5, "" => :total_in_doubt
-  "sum", 5, ""   => none
 }
