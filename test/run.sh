@@ -20,6 +20,15 @@ cmp edited.bin elsewhere.bin
 "$PROGRAM" check "$layout" edited.bin > report
 grep -qF 'Wrong fields: 0 of 6.' report
 
+# A second edit needs the first repair's result as its original.
+cp edited.bin again.bin
+printf '\172' | dd of=again.bin bs=1 seek=24 conv=notrunc 2> /dev/null
+code=0
+"$PROGRAM" repair "$layout" again.bin --original "$original" 2> report || code=$?
+[ "$code" = 1 ]
+"$PROGRAM" repair "$layout" again.bin --original edited.bin > report
+"$PROGRAM" check "$layout" again.bin > report
+
 # A second run doesn't even replace the file.
 ln edited.bin link.bin
 "$PROGRAM" repair "$layout" edited.bin --original "$original" > report

@@ -47,6 +47,22 @@ test "erasing a record takes its count out of the total" with scenarios {
   })
 }
 
+test "a record whose data alone is erased gets a valid check, and is counted" with scenarios {
+  with_tool(() => {
+    write_file(
+      "layout",
+      counted_slots + """
+        slot[].check at 3+1 = xor of 0..3 with init=1
+        all at 16+1 = total of slot[used].count
+        """,
+    )
+    write_file("old", "ab13cd24........c")
+    write_file("block", "ab13...4........c")
+    expect run_command("repair layout block --original old").exit_code == 0
+    expect read_file_bytes("block") == copy "ab13.../........_".bytes
+  })
+}
+
 test "a record that's added is in use, with its recalculated check" with scenarios {
   with_tool(() => {
     write_file(
