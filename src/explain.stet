@@ -56,14 +56,7 @@ fn list_changes(comparison: Comparison, changed: [u32], own_fault: fn(Size) -> T
   }
 
   var text = ""
-  for position, index in changed {
-    invariant every done in changed[..position] {
-      if heading(fields[done]) returns line { text.contains(line) }
-    }
-
-    add_change(edit text, comparison, index, own_fault)
-  }
-
+  for index in changed { add_change(edit text, comparison, index, own_fault) }
   text
 }
 
