@@ -1,6 +1,9 @@
 // A block's derived fields, and the order in which they can be calculated.
 //
 // A field depends on each field that lies in the bytes it covers, even partly.
+//
+// An empty record matters in two ways. Its own fields aren't in use, so they're never checked or
+// written (`fields_in_use`). And if it's one that `[used]` reads, it's skipped (`empty_records`).
 part proofs/layout
 
 import graph
